@@ -1,0 +1,104 @@
+// Elements of place names, such as "church", and the spellings by which they're found.
+import text_search
+import unicode
+
+// A name made ready for searching: its words in lower case, with a space on both sides of each.
+pub type SearchKey { with_accents: Text, without_accents: Text }
+
+// `pattern` has a space at each end that has to be the end of a word, so kil- is " kil".
+pub type Spelling { pub readonly written: Text, pattern: Text }
+
+pub data Element { label: Text, spellings: List<Spelling> }
+
+pub type ListError =
+  | empty
+  | bad_line(line: Int)
+  | bad_spelling(line: Int, written: Text)
+  | repeated(line: Int, label: Text)
+
+pub fn ListError.message(self) -> Text {
+  match self {
+    :empty => "there are no elements"
+    :bad_line(line) =>
+      "line {line}: expected an element and its spellings, as in church: kil-, -kirk"
+    :bad_spelling(line, written) =>
+      "line {line}: \"{written}\" isn't a spelling, such as cill, kil- or -kirk"
+    :repeated(line, label) => "line {line}: {label} is already listed"
+  }
+}
+
+fn is_in_word(char: Char) -> Bool {
+  not char.is_space() and not unicode.is_punctuation_or_symbol(char)
+}
+
+fn lower_case_words(text: Str) -> Text {
+  // A soft hyphen or a joiner is invisible, so it mustn't keep a spelling from matching.
+  var visible = ""
+  for char in text.chars {
+    if not unicode.is_default_ignorable(char) { visible.push_char(char) }
+  }
+
+  lower_case = unicode.name_key(visible)
+  unicode
+    .split_where(lower_case, char => not is_in_word(char))
+    .filter(word => not word.is_empty())
+    .join(" ")
+}
+
+pub fn SearchKey.new(name: Str) -> SearchKey {
+  with_accents = " {lower_case_words(name)} "
+  SearchKey { with_accents, without_accents: text_search.fold(with_accents) }
+}
+
+// Refuses other punctuation, since kil* or kil;cill would quietly find the wrong names.
+fn Spelling.parse(written: Str) -> Spelling? {
+  for char in written.chars {
+    if not (is_in_word(char) or char.is_space() or char is '-' | '.' | '\'' | '’') { return none }
+  }
+
+  words = lower_case_words(written)
+  if words.is_empty() { return none }
+  start = if written.starts_with("-") { "" } else { " " }
+  end = if written.ends_with("-") { "" } else { " " }
+  Spelling { written, pattern: "{start}{words}{end}" }
+}
+
+// The pattern keeps its accents, so dun finds Dún, but the Swedish -ö doesn't find every final o.
+fn Spelling.is_in(self, name: SearchKey) -> Bool {
+  name.without_accents.contains(@pattern) or name.with_accents.contains(@pattern)
+}
+
+pub fn Element.is_in(self, name: SearchKey) -> Bool {
+  @spellings.any(spelling => spelling.is_in(name))
+}
+
+fn parse_element(text: Str, line: Int) -> Element {
+  (label, some(list)) = text.cut(':') else fail ListError.bad_line(line)
+  if label.is_blank() or list.is_blank() { fail ListError.bad_line(line) }
+
+  var spellings = List<Spelling>()
+  for part in list.split(',') {
+    written = unicode.trim(part)
+    spellings.push(Spelling.parse(written) else fail ListError.bad_spelling(line, written))
+  }
+
+  Element { label: unicode.trim(label), spellings }
+}
+
+// Reads lines such as "church: kil-, cill, -kirk". A # starts a comment.
+pub fn parse(text: Str) -> List<Element> {
+  var elements = List<Element>(), labels = Set<Text>()
+  for index, line in text.trim_prefix("\u{feff}").lines() {
+    (content, _) = line.cut('#')
+    if content.is_blank() { continue }
+    element = parse_element(content, index + 1)
+    if not labels.add(unicode.name_key(element.label)) {
+      fail ListError.repeated(index + 1, element.label)
+    }
+
+    elements.push(element)
+  }
+
+  if elements.is_empty() { fail ListError.empty }
+  elements
+}

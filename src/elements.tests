@@ -1,0 +1,40 @@
+fn finds(spellings: Str, name: Str) -> Bool { parse("x: {spellings}")[0].is_in(SearchKey(name)) }
+
+test "a hyphen says where the word may go on" {
+  names = ["Kil", "Kilmore", "Upper Kilmore", "Ballykil", "Ballykilmore", "Rathmore"]
+  expect names.map(name => finds("kil", name)) == [true, false, false, false, false, false]
+  expect names.map(name => finds("kil-", name)) == [true, true, true, false, false, false]
+  expect names.map(name => finds("-kil", name)) == [true, false, false, true, false, false]
+  expect names.map(name => finds("-kil-", name)) == [true, true, true, true, true, false]
+}
+
+test "any spelling will do" {
+  expect finds("kil-, -kirk", each("Kilmore", "Falkirk", "Kilkirk"))
+  expect not finds("kil-, -kirk", "Kirkton")
+}
+
+test "punctuation and any kind of space separate words" {
+  expect finds("wood", each("Green-Wood", "(Wood)", "Wood's End", "Old\u{a0}Wood", "Old\nWood"))
+  expect finds("st. mary's", each("St Mary’s Well", "ST.  MARY'S"))
+  expect finds("-wood", "Greenwo\u{ad}od")
+}
+
+test "accents only matter where the spelling has them" {
+  expect finds("dun", each("Dún Mór", "DUN MOR", "Du\u{301}n"))
+  expect finds(each("-ö", "-Ö", "-o\u{308}"), each("Värmdö", "VÄRMDO\u{308}"))
+  expect not finds("-ö", "Örebro")
+}
+
+test "a list may have comments, blank lines and a byte-order mark" {
+  list = parse("\u{feff}# Irish\r\n\r\nholy well: tober- ,tobar # Both are common.\r\nfort: rath-")
+  expect list.map(element => element.label) == ["holy well", "fort"]
+  expect list[0].spellings.map(spelling => spelling.written) == ["tober-", "tobar"]
+}
+
+test "a mistake in a list is refused with its line" {
+  expect parse("# Nothing yet\n") fails ListError.empty
+  expect parse("\n{each("church", "church:", ": kil-")}") fails ListError.bad_line(2)
+  expect parse("fort: dun\nFort: rath") fails ListError.repeated(2, "Fort")
+  written = each("", "-", "kil*", "kil; cill")
+  expect parse("church: kirk, {written}") fails ListError.bad_spelling(1, written)
+}
