@@ -1,0 +1,48 @@
+test "eastings and northings are measured from the middle" {
+  places = parse("name,easting,northing\nKilmore,1000,5000\n\"Wood, The\",1004,5003.464\n,,\n")
+  expect places.map(place => place.name) == ["Kilmore", "Wood, The"]
+  expect places[0].point == Point { east: -2000, north: -1000 }
+  expect places[1].point == Point { east: 2000, north: 1000 }
+}
+
+test "columns are found by their headings, whatever the separator" {
+  expected = parse("name,latitude,longitude\nA,53.5,-8\nB,54,-7.25\n")
+  expect expected[1].point.east > 0 and expected[1].point.north > 0
+  expect parse("\u{feff}Lng, Lat ,County,NAME\r\n-8, 53.5,,A\r\n-7.25,54,Cavan,B\r\n") == expected
+  expect parse("name\tlat\tlon\nA\t53.5\t-8\nB\t54\t-7.25\n") == expected
+  expect parse("name;lat;long\nA;53,5;-8\nB;54;-7,25\n") == expected
+}
+
+test "the extreme coordinates are accepted" {
+  expect parse("name,lat,lon\nA,90,180\nB,-90,-180\n").size == 2
+  expect parse("name,easting,northing\nA,1e8,1e8\nB,-1e8,-1e8\n").size == 2
+}
+
+test "a place that can't be mapped is refused, and not skipped" {
+  written = each("", "north", "90.1", "nan", "1e999")
+  expect parse("name,lat,lon\nA,1,1\nB,{written},1\n") fails SurveyError.bad_coordinate(
+    3,
+    :latitude,
+    written,
+  )
+  expect parse("name,lat,lon\n ,1,1\n") fails SurveyError.no_name(2)
+  expect parse("name,lat,lon\nA,1\n") fails SurveyError.malformed(_)
+}
+
+test "a survey needs its columns and a place" {
+  expect parse(
+    each("", "name,lat,northing\nA,1,1", "lat,lon\n1,1")
+  ) fails SurveyError.missing_columns
+  expect parse("name,lat,lon\n") fails SurveyError.empty
+}
+
+test "damaged input is read or refused" (position: u8, byte: u8) {
+  var bytes = copy "name,lat,lon\n\"Dún, An\",53.5,-8\nB,54,-7.25\n".bytes
+  bytes[Int(position) % bytes.size] = byte
+  places = parse(bytes.utf8_lossy()) catch e {
+    expect not e.message().is_empty()
+    return
+  }
+
+  expect not places.is_empty()
+}
