@@ -1,0 +1,61 @@
+// Gathers places into hexagons, and counts their names.
+import ./elements { Element }
+import ./hexagons { Hexagon, Point, Side, Width, holds }
+import ./survey { Place }
+
+// A hexagon that has at least one name.
+pub data Cell { hexagon: Hexagon, names: Size }
+
+// How many names an area has, and how many of those have some element.
+pub data Tally { names: Size, matches: Size } where matches <= names
+
+fn count_by_hexagon(points: [Point], width: Width) -> Map<Hexagon, Size> {
+  claim every hexagon: Hexagon {
+    (result.get(hexagon) else 0) == points.count(point => holds(hexagon, width, point))
+  }
+
+  claim every _, count in result { count > 0 }
+  claim result.values().sum() == points.size
+
+  var counts = Map<Hexagon, Size>()
+  for point in points {
+    counts.get_or_insert(hexagons.containing(point, width), 0) += 1
+  }
+
+  counts
+}
+
+// The cells are sorted from north to south, so that the order of the places makes no difference.
+pub fn gather(points: [Point], width: Width) -> List<Cell> {
+  claim every cell in result {
+    cell.names > 0 and cell.names == points.count(point => holds(cell.hexagon, width, point))
+  }
+
+  claim result.sum(cell => cell.names) == points.size
+
+  var cells = count_by_hexagon(points, width).map((hexagon, names) => Cell { hexagon, names })
+  cells.sort_by(cell => (-cell.hexagon.row, cell.hexagon.column))
+  cells
+}
+
+// Returns a tally for each of the cells that these places were gathered into.
+pub fn tally(cells: [Cell], places: [Place], width: Width, element: Element) -> List<Tally> {
+  claim result.size == cells.size
+  claim every index, cell in cells {
+    result[index].names == cell.names
+      and result[index].matches == places.count(
+        place => element.is_in(place.key) and holds(cell.hexagon, width, place.point)
+      )
+  }
+
+  matching = places.filter(place => element.is_in(place.key)).map(place => place.point)
+  matches = count_by_hexagon(matching, width)
+  cells.map(cell => Tally { names: cell.names, matches: matches.get(cell.hexagon) else 0 })
+}
+
+// Returns, for each cell, the positions of the cells that share a side with it.
+pub fn find_neighbors(cells: [Cell]) -> List<List<Size>> {
+  var positions = Map<Hexagon, Size>()
+  for index, cell in cells { positions[cell.hexagon] = index }
+  cells.map(cell => Side.all.filter_map(side => positions.get(cell.hexagon.neighbor(side))))
+}
