@@ -27,6 +27,9 @@ pub fn Point.from_meters(east: F64, north: F64) -> Point? {
   }
 }
 
+// Returns east and north.
+pub fn Point.meters(self) -> (F64, F64) { (F64(@east) / 1000.0, F64(@north) * root_three / 1000.0) }
+
 // The point is between each of the hexagon's three pairs of opposite sides. The three western sides
 // belong to the hexagon, and the three eastern sides to its neighbors.
 pub spec fn holds(hexagon: Hexagon, width: Width, point: Point) -> Bool {
