@@ -59,3 +59,14 @@ pub fn find_neighbors(cells: [Cell]) -> List<List<Size>> {
   for index, cell in cells { positions[cell.hexagon] = index }
   cells.map(cell => Side.all.filter_map(side => positions.get(cell.hexagon.neighbor(side))))
 }
+
+pub fn total(tallies: [Tally]) -> Tally {
+  Tally { names: tallies.sum(each => each.names), matches: tallies.sum(each => each.matches) }
+}
+
+pub fn total_at(tallies: [Tally], positions: [Size]) -> Tally {
+  Tally {
+    names: positions.sum(position => tallies[position].names),
+    matches: positions.sum(position => tallies[position].matches),
+  }
+}
