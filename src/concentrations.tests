@@ -1,0 +1,96 @@
+import ./counting { Cell }
+import ./hexagons { Hexagon }
+
+const side = 10
+
+// Ten rows of ten hexagons, in which the one at position 34 is in row 3.
+fn grid() -> List<List<Size>> {
+  counting.find_neighbors(List.filled_by(side * side, index => Cell {
+    hexagon: Hexagon { row: index / side, column: 2 * (index % side) + index / side % 2 },
+    names: 1,
+  }))
+}
+
+fn tally(matches: Size, names: Size) -> Tally { Tally { names, matches } }
+
+// The cells of each concentration, in a grid that has `usual` everywhere but at these positions.
+fn found_in(usual: Tally, changes: [(Size, Tally)]) -> List<List<Size>> {
+  var tallies = List.filled(side * side, usual)
+  for (position, changed) in changes { tallies[position] = changed }
+  find(tallies, grid(), 30).map(found => found.cells.sorted())
+}
+
+test "hexagons that touch are one concentration, and the strongest comes first" {
+  high = tally(20, 40)
+  expect found_in(tally(2, 40), [(11, high), (66, high), (67, high), (77, high)])
+    == [[66, 67, 77], [11]]
+}
+
+test "one name isn't a concentration, however rare the element or empty its hexagon" {
+  expect found_in(tally(0, 40), [(44, tally(1, each(1, 2, 30)))]).is_empty()
+  expect found_in(tally(0, 1), [(44, tally(1, 1))]).is_empty()
+}
+
+test "a few names of a rare element are a concentration if they're together" {
+  expect found_in(tally(0, 40), [(44, tally(3, 40))]) == [[44]]
+}
+
+test "a thickly surveyed district with the usual share isn't a concentration" {
+  expect found_in(tally(4, 40), [(44, tally(400, 4000)), (45, tally(500, 5000))]).is_empty()
+}
+
+test "a thinly surveyed district is one, though it has fewer matches than the rest" {
+  thin = tally(8, 10)
+  expect found_in(tally(10, 100), [(44, thin), (45, thin), (54, thin)]) == [[44, 45, 54]]
+}
+
+test "a sparse hexagon doesn't cut a concentration in two" {
+  high = tally(30, 40)
+  expect found_in(tally(2, 40), [(43, high), (44, tally(0, 1)), (45, high)]) == [[43, 44, 45]]
+}
+
+test "a common element can have a concentration, but not one that's in every name or none" {
+  expect found_in(tally(28, 40), [(44, tally(40, 40)), (45, tally(40, 40))]) == [[44, 45]]
+  expect found_in(tally(each(0, 40), 40), []).is_empty()
+}
+
+test "an element that's scattered by chance is outlined on about one map in 20" {
+  set_time_limit(120s)
+  neighbors = grid()
+  var rng = random.new(7), outlined = 0
+  for map in 0..200 {
+    share = [0.01, 0.05, 0.2, 0.5][map % 4]
+    var tallies = List<Tally>()
+    for cell in 0..side * side {
+      names = 1 + rng.below(if cell < 30 { 100 } else { 30 })
+      var matches = 0
+      for _ in 0..names {
+        if rng.chance(share) { matches += 1 }
+      }
+
+      tallies.push(tally(matches, names))
+    }
+
+    if not find(tallies, neighbors, 30).is_empty() { outlined += 1 }
+  }
+
+  // 10 are expected, and this is within 2.5 standard deviations of that.
+  expect 3 <= outlined <= 17
+}
+
+test "the groups are the connected parts of the high cells" (seed: u32) {
+  var rng = random.new(seed)
+  neighbors = grid()
+  is_high = List.filled_by(side * side, _ => rng.chance(0.4))
+  groups = connected_groups(is_high, neighbors)
+  for cell, is_wanted in is_high {
+    expect groups.sum(group => group.count(each => each == cell)) == if is_wanted { 1 } else { 0 }
+  }
+
+  for group in groups {
+    for index, cell in group {
+      expect index == 0 or group[..index].any(earlier => neighbors[cell].has(earlier))
+      expect neighbors[cell].all(neighbor => group.has(neighbor) == is_high[neighbor])
+    }
+  }
+}
