@@ -6,7 +6,7 @@ import ./hexagons { Hexagon, Side }
 pub data Spot { east: Int, north: Int }
 
 // Counterclockwise, so that each of `Side.all` runs from the corner at its position to the next.
-const corner_steps = [(1, -1), (1, 1), (0, 2), (-1, 1), (-1, -1), (0, -2)]
+pub const corner_steps = [(1, -1), (1, 1), (0, 2), (-1, 1), (-1, -1), (0, -2)]
 
 pub fn center(hexagon: Hexagon) -> Spot { Spot { east: hexagon.column, north: 3 * hexagon.row } }
 
