@@ -6,6 +6,7 @@ import ./hexagons { Width }
 import ./shares { Share }
 import ./sizing { Evidence }
 import ./survey { Place }
+import ./wording
 
 // `tallies` and `shares` have an item for each of the atlas's cells.
 pub data ElementMap {
@@ -36,4 +37,11 @@ pub fn build(places: [Place], wanted: [Element], width: Width, evidence: Evidenc
   }
 
   Atlas { width, evidence, cells, maps }
+}
+
+pub fn Atlas.summary(self) -> Text {
+  names = wording.counted(@cells.sum(cell => cell.names), "name")
+  sparse = @cells.count(cell => cell.names < @evidence)
+  "{names} in {wording.counted(@cells.size, "hexagon")}, {wording.distance(@width)} wide "
+    + "({sparse.with_commas()} with fewer than {@evidence.with_commas()} names)"
 }

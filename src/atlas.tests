@@ -2,6 +2,7 @@ test "each element gets its own map of the same hexagons" {
   rows = "Kilmore,0,0\n".repeat(30) + "Rathmore,0,0\n".repeat(10) + "Rathbeg,2000,0\n".repeat(40)
   places = survey.parse("name,easting,northing\n{rows}")
   whole = build(places, elements.parse("church: kil-\nfort: rath-"), 1000, 30)
+  expect whole.summary() == "80 names in 2 hexagons, 1 km wide (0 with fewer than 30 names)"
   expect whole.cells.map(cell => cell.names) == [40, 40]
   expect whole.maps.map(map => map.overall.matches) == [30, 50]
   expect whole.maps[0].shares.map(share => share.fraction()) == [0.75, 0.0]

@@ -15,6 +15,7 @@ data Options {
   survey: cli.File,  // a CSV file with name, and latitude and longitude or easting and northing
   elements: cli.File,  // a line for each element, such as "church: kil-, cill, -kirk"
   out: cli.File?,  // save the picture here, and don't print it
+  title: Text = "Elements in place names",  // the heading of the page
   evidence: Evidence = 30,  // how many names a hexagon needs in order not to be sparse
   width: Width?,  // make the hexagons this wide, and don't choose a size
 }
@@ -23,6 +24,7 @@ Options is cli.Cli {
   survey as "SURVEY",
   elements as "ELEMENTS",
   out as "-o --out FILE",
+  title as "--title TEXT",
   evidence as "--evidence NAMES",
   width as "--width METERS"
 }
@@ -66,7 +68,7 @@ fn run(options: Options) {
   }
 
   whole = atlas.build(places, wanted, hexagon_width(places, options), options.evidence)
-  picture = page.draw(whole)
+  picture = page.draw(whole, options.title)
   io.save_or_print(options.out?.path(), add => add(picture)) catch e {
     fail Failure.write_failed("couldn't write the picture: {e}")
   }

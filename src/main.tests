@@ -41,6 +41,14 @@ test "the width and the evidence can be chosen" with scenarios {
   })
 }
 
+test "the title and the labels can't break the picture" with scenarios {
+  with_tool(() => {
+    write_file("elements", "<b>\u{1}: kil-")
+    picture = run_command("survey elements --title R&D").stdout
+    expect picture.contains(">R&amp;D</text>") and picture.contains(">&lt;b&gt;\u{fffd}</text>")
+  })
+}
+
 test "mistakes in the input are explained" with scenarios {
   with_tool(() => {
     write_file("bad", "name,lat,lon\nKilmore,95,0\n")

@@ -1,63 +1,77 @@
 // Lays the maps out on one SVG page.
 import markup
 import ./atlas { Atlas, ElementMap }
+import ./blocks { Block, paragraph, side_by_side, stacked }
+import ./legends
 import ./map_drawing { Frame, map_width }
+import ./wording
 
 const style: Html = embed "style.html"
-const margin = 36.0
+const margin = 40.0
+const column_step = map_width + margin
 
-// A piece of the page, which is drawn from its own top left corner.
-data Block { height: F64, drawing: Html }
-
-fn placed(block: Block, x: F64, y: F64) -> Html {
-  "<g transform='translate({x.round_to(2)} {y.round_to(2)})'>\n{block.drawing}</g>\n"
-}
-
-fn stacked(blocks: [Block], gap: F64) -> Block {
-  var parts = List<Html>(), top = 0.0
-  for index, block in blocks {
-    if index > 0 { top += gap }
-    parts.push(placed(block, 0.0, top))
-    top += block.height
-  }
-
-  Block { height: top, drawing: "{parts}" }
-}
-
-fn side_by_side(blocks: [Block]) -> Block {
-  var parts = List<Html>(), height = 0.0
-  for index, block in blocks {
-    parts.push(placed(block, F64(index) * (map_width + margin), 0.0))
-    height = max(height, block.height)
-  }
-
-  Block { height, drawing: "{parts}" }
-}
-
-fn panel(whole: Atlas, map: ElementMap, frame: Frame) -> Block {
-  heading = Block {
-    height: 24.0,
-    drawing: "<text y='20' font-size='22'>{map.element.label}</text>\n",
-  }
-
+fn heading(map: ElementMap) -> Block {
+  spellings = map.element.spellings.map(spelling => spelling.written).join(", ")
   stacked(
-    [heading, Block { height: frame.height, drawing: map_drawing.draw(whole, map, frame) }],
-    14.0,
+    [
+      paragraph(map.element.label, :heading, map_width),
+      paragraph(wording.tally(map.overall), :body, map_width),
+      paragraph(spellings, :note, map_width),
+    ],
+    0.0,
   )
 }
 
-pub fn draw(whole: Atlas) -> Text {
+// Each part has a row of its own, so that the maps line up however long their headings are.
+fn row_of_maps(whole: Atlas, maps: [ElementMap], frame: Frame) -> Block {
+  drawings =
+    maps.map(map => Block { height: frame.height, drawing: map_drawing.draw(whole, map, frame) })
+  stacked(
+    [
+      side_by_side(maps.map(map => heading(map)), column_step),
+      side_by_side(drawings, column_step),
+      side_by_side(maps.map(map => legends.colors(map.overall)), column_step),
+    ],
+    16.0,
+  )
+}
+
+fn header(whole: Atlas, title: Str, width: F64) -> Block {
+  stacked([paragraph(title, :title, width), paragraph(whole.summary(), :body, width)], 2.0)
+}
+
+fn footer(whole: Atlas, frame: Frame, columns: Int) -> Block {
+  keys = stacked([legends.sizes(frame), legends.scale_bar(frame, whole.width)], 12.0)
+  explanation =
+    "A hexagon's area shows its number of names, and its color shows the element's share of them. "
+      + "One with fewer than {whole.evidence.with_commas()} names is pulled toward its neighbors' share. "
+      + "An outline marks connected hexagons where the share is higher than chance is likely to make it."
+  notes = paragraph(explanation, :note, F64(max(columns - 1, 1)) * column_step - margin)
+  if columns == 1 { stacked([keys, notes], 12.0) } else { side_by_side([keys, notes], column_step) }
+}
+
+fn rule(width: F64) -> Block {
+  Block { height: 0.0, drawing: "<rect class='rule' width='{width}' height='1'/>\n" }
+}
+
+pub fn draw(whole: Atlas, title: Str) -> Text {
   frame = Frame(whole.cells)
   columns = if whole.maps.size == 4 { 2 } else { min(whole.maps.size, 3) }
-  panels = whole.maps.map(map => panel(whole, map, frame))
-  body = stacked(panels.chunks(columns).map(row => side_by_side(row)), margin)
+  inner_width = F64(columns) * column_step - margin
+  var sections: List<Block> = [header(whole, title, inner_width), rule(inner_width)]
+  for maps in whole.maps.chunks(columns) {
+    sections.push(row_of_maps(whole, maps, frame))
+    sections.push(rule(inner_width))
+  }
 
-  width = F64(columns) * (map_width + margin) + margin
+  sections.push(footer(whole, frame, columns))
+  body = stacked(sections, 18.0)
+  width = inner_width + 2.0 * margin
   height = (body.height + 2.0 * margin).ceil()
   svg: Html = """
     <svg xmlns='http://www.w3.org/2000/svg' width='{width}' height='{height}' viewBox='0 0 {width} {height}'>
     {style}<rect class='paper' width='{width}' height='{height}'/>
-    {placed(body, margin, margin)}</svg>
+    {body.placed(margin, margin)}</svg>
 
     """
   svg.xml()

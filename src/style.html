@@ -5,4 +5,9 @@ text { font-family: Georgia, 'DejaVu Serif', serif; fill: #2b2622 }
 .halo, .outline { fill: none; stroke-linejoin: round }
 .halo { stroke: #fdfbf6; stroke-width: 4 }
 .outline { stroke: #2b2622; stroke-width: 1.8 }
+.note, .label { fill: #655d54 }
+.label { font-size: 11px; text-anchor: middle }
+.rule { fill: #ddd6c6 }
+.sample { fill: #a9a193 }
+.bar { fill: none; stroke: #655d54 }
 </style>
