@@ -7,5 +7,16 @@ test "each element gets its own map of the same hexagons" {
   expect whole.maps.map(map => map.overall.matches) == [30, 50]
   expect whole.maps[0].shares.map(share => share.fraction()) == [0.75, 0.0]
   expect whole.maps[1].shares.map(share => share.fraction()) == [0.25, 1.0]
-  expect whole.maps.map(map => map.concentrations.flat_map(found => found.cells)) == [[0], [1]]
+  expect whole.maps.map(map => map.findings.flat_map(found => found.hexagons))
+    == [[whole.cells[0].hexagon], [whole.cells[1].hexagon]]
+}
+
+test "a concentration's examples are its own commonest matches" {
+  west = ["Kilroe", "Kilmore", "Kilmore", "Kilduff", "Kilbeg", "Rath", "Rath", "Rath"]
+  rows = west.map(name => "{name},0,0\n").join("").repeat(5)
+    + "Kilbane,9000,0\n".repeat(20)
+    + "Rath,9000,0\n".repeat(200)
+  whole =
+    build(survey.parse("name,easting,northing\n{rows}"), elements.parse("church: kil-"), 1000, 30)
+  expect whole.maps[0].findings.map(found => found.examples) == [["Kilmore", "Kilbeg", "Kilduff"]]
 }

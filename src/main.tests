@@ -32,6 +32,17 @@ test "the picture is printed or saved" with scenarios {
   })
 }
 
+test "each map says what was found" with scenarios {
+  with_tool(() => {
+    write_file("elements", "church: kil-\nany: kil-, rath-\nwood: derry-")
+    picture = run_command("survey elements").stdout
+    expect picture.contains(">30 of 40 names (75%), 2× the overall share<")
+    expect picture.contains(">such as Kilmore<") and picture.count("class='badge'") == 2
+    expect picture.count("No concentration stands out from chance.") == 1
+    expect picture.count("No name has this element.") == 1
+  })
+}
+
 test "the width and the evidence can be chosen" with scenarios {
   with_tool(() => {
     expect run_command("survey elements --width 9000").stdout

@@ -102,11 +102,21 @@ fn draw_outline(loops: [List<Spot>], frame: Frame) -> Html {
   "<path class='halo' d='{path}'/><path class='outline' d='{path}'/>\n"
 }
 
+// The number that ties an outline to its caption.
+pub fn badge(number: Int, x: F64, y: F64) -> Html {
+  center = "translate({x.round_to(2)} {y.round_to(2)})"
+  "<g class='badge' transform='{center}'><circle r='8.5'/><text y='3.7'>{number}</text></g>\n"
+}
+
 pub fn draw(whole: Atlas, map: ElementMap, frame: Frame) -> Html {
   var parts = List.filled_by(whole.cells.size, index => draw_cell(whole, map, frame, index))
-  for found in map.concentrations {
-    loops = outlines.trace_border(found.cells.map(index => whole.cells[index].hexagon))
-    parts.push(draw_outline(loops, frame))
+  borders = map.findings.map(found => outlines.trace_border(found.hexagons))
+  for loops in borders { parts.push(draw_outline(loops, frame)) }
+  for index, loops in borders {
+    top = loops.flat_map(border => border).min_by(corner => (-corner.north, corner.east))
+      else panic("a concentration has hexagons")
+    (x, y) = frame.pixel(top)
+    parts.push(badge(index + 1, x, y - 4.0))
   }
 
   "{parts}"

@@ -1,9 +1,10 @@
 // Lays the maps out on one SVG page.
 import markup
-import ./atlas { Atlas, ElementMap }
+import ./atlas { Atlas, ElementMap, Finding }
 import ./blocks { Block, paragraph, side_by_side, stacked }
 import ./legends
 import ./map_drawing { Frame, map_width }
+import ./shares { Share }
 import ./wording
 
 const style: Html = embed "style.html"
@@ -22,6 +23,35 @@ fn heading(map: ElementMap) -> Block {
   )
 }
 
+fn caption(number: Int, found: Finding, map: ElementMap) -> Block {
+  indent = 26.0
+  multiple = Share.of(found.tally).fraction() / Share.of(map.overall).fraction()
+  counts = "{wording.tally(found.tally)}, {multiple.round_to(1)}× the overall share"
+  text = stacked(
+    [
+      paragraph(counts, :body, map_width - indent),
+      paragraph("such as {found.examples.join(", ")}", :note, map_width - indent),
+    ],
+    0.0,
+  )
+  side_by_side([Block { height: 18.0, drawing: map_drawing.badge(number, 9.0, 9.0) }, text], indent)
+}
+
+fn captions(map: ElementMap) -> Block {
+  if map.overall.matches == 0 {
+    return paragraph("No name has this element.", :body, map_width)
+  }
+
+  if map.findings.is_empty() {
+    return paragraph("No concentration stands out from chance.", :body, map_width)
+  }
+
+  stacked(
+    List.filled_by(map.findings.size, index => caption(index + 1, map.findings[index], map)),
+    6.0,
+  )
+}
+
 // Each part has a row of its own, so that the maps line up however long their headings are.
 fn row_of_maps(whole: Atlas, maps: [ElementMap], frame: Frame) -> Block {
   drawings =
@@ -31,6 +61,7 @@ fn row_of_maps(whole: Atlas, maps: [ElementMap], frame: Frame) -> Block {
       side_by_side(maps.map(map => heading(map)), column_step),
       side_by_side(drawings, column_step),
       side_by_side(maps.map(map => legends.colors(map.overall)), column_step),
+      side_by_side(maps.map(map => captions(map)), column_step),
     ],
     16.0,
   )

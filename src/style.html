@@ -10,4 +10,6 @@ text { font-family: Georgia, 'DejaVu Serif', serif; fill: #2b2622 }
 .rule { fill: #ddd6c6 }
 .sample { fill: #a9a193 }
 .bar { fill: none; stroke: #655d54 }
+.badge circle { fill: #2b2622; stroke: #fdfbf6 }
+.badge text { fill: #fdfbf6; font: bold 10px sans-serif; text-anchor: middle }
 </style>
