@@ -8,6 +8,7 @@ import ./hexagons { Width }
 import ./page
 import ./sizing { Evidence }
 import ./survey { Place }
+import ./warnings
 import ./wording
 
 // Maps where elements such as "church" are unusually common in place names, as an SVG picture.
@@ -68,6 +69,10 @@ fn run(options: Options) {
   }
 
   whole = atlas.build(places, wanted, hexagon_width(places, options), options.evidence)
+  for warning in warnings.list(places, whole) {
+    Log.line("hexnames: warning: {system.unquoted_line(warning)}")
+  }
+
   picture = page.draw(whole, options.title)
   io.save_or_print(options.out?.path(), add => add(picture)) catch e {
     fail Failure.write_failed("couldn't write the picture: {e}")

@@ -17,7 +17,7 @@ fn with_tool(scene: fn()) {
   })
 }
 
-fn refusal(exit_code: u8, message: Str) -> CommandResult {
+fn complaint(exit_code: u8, message: Str) -> CommandResult {
   CommandResult { exit_code, stderr: "hexnames: {message}\n" }
 }
 
@@ -60,14 +60,31 @@ test "the title and the labels can't break the picture" with scenarios {
   })
 }
 
+test "a stray place, or too narrow a width, gets a warning and a picture" with scenarios {
+  with_tool(() => {
+    expect run_command("survey elements -o map.svg") == CommandResult {}
+    expect run_command("survey elements -o map.svg --width 100 --evidence 50") == complaint(
+      0,
+      "warning: over a third of the hexagons have fewer than 50 names. Try a larger --width",
+    )
+    write_file("survey", villages() + "Typo,502000,0\n")
+    expect run_command("survey elements -o map.svg") == complaint(
+      0,
+      "warning: Typo is 500 km from the middle of the survey, which stretches the map. Check its coordinates",
+    )
+  })
+}
+
 test "mistakes in the input are explained" with scenarios {
   with_tool(() => {
     write_file("bad", "name,lat,lon\nKilmore,95,0\n")
     expect run_command("bad elements")
-      == refusal(1, "bad: line 2: the latitude \"95\" isn't a number from -90 to 90 degrees")
-    expect run_command("survey bad")
-      == refusal(1, "bad: line 1: expected an element and its spellings, as in church: kil-, -kirk")
-    expect run_command("survey elements --evidence 81") == refusal(
+      == complaint(1, "bad: line 2: the latitude \"95\" isn't a number from -90 to 90 degrees")
+    expect run_command("survey bad") == complaint(
+      1,
+      "bad: line 1: expected an element and its spellings, as in church: kil-, -kirk",
+    )
+    expect run_command("survey elements --evidence 81") == complaint(
       1,
       "the survey has 80 names, and a hexagon needs 81. Lower --evidence, or give a --width",
     )
@@ -76,9 +93,9 @@ test "mistakes in the input are explained" with scenarios {
 
 test "wrong files and options are refused" with scenarios {
   with_tool(() => {
-    expect run_command("x elements") == refusal(2, "\"x\": no such file or folder")
-    expect run_command("survey elements -o ./survey") == refusal(2, "--out is one of the inputs")
-    expect run_command("survey elements -o elements") == refusal(2, "--out is one of the inputs")
+    expect run_command("x elements") == complaint(2, "\"x\": no such file or folder")
+    expect run_command("survey elements -o ./survey") == complaint(2, "--out is one of the inputs")
+    expect run_command("survey elements -o elements") == complaint(2, "--out is one of the inputs")
     expect read_file("survey") == villages()
     expect run_command("survey elements --width 0").exit_code == 2
     expect run_command("survey elements --evidence 1").exit_code == 2

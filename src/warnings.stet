@@ -1,0 +1,37 @@
+// What's worth telling the user, though a picture can still be drawn.
+import ./atlas { Atlas }
+import ./sizing
+import ./survey { Place }
+import ./wording
+
+// The value that this fraction of the values are below.
+fn quantile(values: [F64], fraction: F64) -> F64 {
+  position = (fraction * F64(values.size)).to_int() else panic("that's a position")
+  values.sorted_by(value => value)[position]
+}
+
+// One mistyped coordinate, or a 0,0 for "unknown", stretches the map until the rest is one hexagon.
+fn stray_place(places: [Place]) -> Text? {
+  positions = places.map(place => place.point.meters())
+  middle_east = quantile(positions.map(position => position.0), 0.5)
+  middle_north = quantile(positions.map(position => position.1), 0.5)
+  distances = positions.map(((east, north)) => (east - middle_east).hypot(north - middle_north))
+  furthest = try distances.find_max_by(distance => distance)
+  if distances[furthest] <= 5.0 * quantile(distances, 0.9) { return none }
+
+  name = places[furthest].name
+  kilometers = (distances[furthest] / 1000.0).round_to(1)
+  "{name} is {kilometers} km from the middle of the survey, which stretches the map. Check its coordinates"
+}
+
+pub fn list(places: [Place], whole: Atlas) -> List<Text> {
+  var warnings = List<Text>()
+  if stray_place(places) is some(warning) { warnings.push(warning) }
+  if not sizing.most_have_enough(whole.cells, whole.evidence) {
+    warnings.push(
+      "over a third of the hexagons have fewer than {wording.counted(whole.evidence, "name")}. Try a larger --width"
+    )
+  }
+
+  warnings
+}
