@@ -33,6 +33,9 @@ pub fn gather(points: [Point], width: Width) -> List<Cell> {
 
   claim result.sum(cell => cell.names) == points.size
 
+  // No hexagon is listed twice, so the total can't hide a place that was left out.
+  claim every cell in result { result.count(other => other.hexagon == cell.hexagon) == 1 }
+
   var cells = count_by_hexagon(points, width).map((hexagon, names) => Cell { hexagon, names })
   cells.sort_by(cell => (-cell.hexagon.row, cell.hexagon.column))
   cells
