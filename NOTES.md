@@ -18,3 +18,24 @@ The spec is a short brief. These are the readings that were chosen, for the owne
 5. One name alone never makes a concentration.
 6. A district is never outlined just because it was surveyed thickly.
 7. An outline goes around one connected group of hexagons, and nothing else.
+
+## Other rules that a user would notice
+- A place on a border goes to the hexagon on its east. Positions are first rounded to about a
+  millimeter.
+- The grid is centered on the survey's bounding box, so a new place at the edge can shift it.
+- Degrees are flattened by an equal-area projection, with north up at the middle of the survey.
+- Headings may be in any case or order. `lat`, `lon`, `long` and `lng` work too, and other columns
+  are ignored. If a survey has both kinds of coordinates, degrees are used.
+- A survey that's separated by semicolons may use decimal commas.
+- A row with a blank name or a bad coordinate stops the run, and a wholly blank row is skipped.
+  Eastings and northings go up to 100,000 km either way.
+- A survey with fewer names than `--evidence` is refused, unless `--width` is given.
+- There's a warning if `--width` leaves over a third of the hexagons sparse, or if a place is more
+  than five times as far from the middle as nine in ten are. The picture is still drawn.
+- A spelling may have several words, but no punctuation besides hyphens, periods and apostrophes.
+- A name may count for several elements. An element can't be listed twice.
+- The most thickly surveyed tenth of the hexagons are all drawn at full size, as the key says.
+- A hexagon with no names isn't drawn, and doesn't connect the hexagons beside it.
+- A sparse hexagon can be inside an outline on its neighbors' evidence, with no match of its own.
+- The same places give the same picture, in whatever order they're listed.
+- `--out` can't be one of the inputs, and is replaced all at once or not at all.
