@@ -2,6 +2,8 @@
 import server/scenarios {
   CommandResult, check_all_or_nothing, read_file, run_command, start_command, write_file,
 }
+import ./model { Count, Counts, Row, Site }
+import ./reader { DrawnMap, Pixel, is_about, is_hexagon, middle, read_maps }
 
 const header = "name,easting,northing\n"
 
@@ -115,5 +117,81 @@ test "a reader that goes away ends the tool with 141" with scenarios {
     process = start_command("survey elements")
     process.close_output()
     expect process.wait_for_exit(1m) == 141
+  })
+}
+
+type SmallEvidence = Int where 2 <= it <= 12
+
+// Runs the command on an invented survey, and returns its maps.
+fn maps_of(rows: [Row], evidence: Int) -> List<DrawnMap> {
+  write_file("survey", model.survey_file(rows))
+  write_file("elements", model.elements_file())
+  maps = read_maps(run_command("survey elements --width 1000 --evidence {evidence}").stdout)
+  expect maps.map(map => map.heading) == model.wanted().map(element => "{element.label}")
+  maps
+}
+
+// An invented survey always has its northwest corner, which is drawn first, and its southeast,
+// which is drawn last and is seven hexagons further east.
+fn DrawnMap.hexagon_width(self) -> F64 {
+  (middle(@hexagons[@hexagons.size - 1].ground).x - middle(@hexagons[0].ground).x) / 7.0
+}
+
+fn DrawnMap.center_of(self, site: Site) -> Pixel {
+  northwest = middle(@hexagons[0].ground)
+  half = @hexagon_width() / 2.0
+  Pixel {
+    x: northwest.x + F64(site.column + 7) * half,
+    y: northwest.y + F64(3 - site.row) * half * 3.0.sqrt(),
+  }
+}
+
+fn percent(share: Count) -> Text { wording.percent(F64(share.matches) / F64(share.names)) }
+
+fn in_words(count: Count) -> Text {
+  "{count.matches} of {count.names.with_noun("name", "names")} ({percent(count)})"
+}
+
+test "a hexagon's area shows its names, and its color shows its pulled share" (
+  seed: u32,
+  evidence: SmallEvidence,
+) with scenarios {
+  rows = model.invent(seed, evidence)
+  with_tool(() => {
+    for index, map in maps_of(rows, evidence) {
+      counts = Counts(rows, model.wanted()[index], evidence)
+      expect map.texts[0] == in_words(counts.within(_ => true))
+      expect map.key_colors == model.colors.first_items(map.key_colors.size).map(color => color.1)
+      expect map.hexagons.size == counts.by_site.size
+
+      width = map.hexagon_width()
+      for position, site in counts.by_site.keys() {
+        drawn = map.hexagons[position]
+        expect is_hexagon(drawn.ground, map.center_of(site), width)
+        expect is_hexagon(drawn.mark, map.center_of(site), 0.94 * width * counts.area(site).sqrt())
+
+        share = counts.share(site)
+        expect drawn.color == counts.color_of(share) and map.key_colors.has(drawn.color)
+
+        own = counts.by_site[site]
+        pulled = if own.names < evidence { ", sparse and shown as {percent(share)}" } else { "" }
+        expect drawn.tip == in_words(own) + pulled
+      }
+    }
+  })
+}
+
+test "a lone name of a rare element is drawn small, and in its neighbors' color" with scenarios {
+  with_tool(() => {
+    thick = "Kilmore,0,0\n".repeat(10) + "Rath,0,0\n".repeat(90)
+    write_file("survey", header + thick + "Kilbeg,1000,0\n" + "Rath,-1000,0\n".repeat(25))
+    [west, town, lone] = read_maps(run_command("survey elements --width 1000").stdout)[0].hexagons
+      else panic("there are three hexagons")
+    expect lone.tip == "1 of 1 name (100%), sparse and shown as 13%"
+    expect [west.color, town.color, lone.color] == ["#8fb0c4", "#f3dda4", "#f3dda4"]
+
+    full = town.mark[0].distance(town.mark[3])
+    expect is_about(west.mark[0].distance(west.mark[3]), full / 2.0)
+    expect is_about(lone.mark[0].distance(lone.mark[3]), full / 10.0)
   })
 }

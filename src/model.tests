@@ -1,0 +1,151 @@
+// Invents small surveys, and works out slowly what their maps should show. It follows README.md,
+// and must use none of the program's own code.
+import random
+
+// A hexagon's center is 500 m east for each column, and 866 m north for each row.
+pub data Site { row: Int, column: Int }
+
+pub data Row { name: Text, site: Site }
+
+// An element, and all of the invented names that have it.
+pub data Wanted { label: Str, spellings: Str, names: List<Text> }
+
+pub fn wanted() -> List<Wanted> {
+  [
+    Wanted {
+      label: "church",
+      spellings: "kil-, -kirk",
+      names: ["Kilmore", "Kilkirk", "Falkirk", "Rath Kilbeg"],
+    },
+    Wanted { label: "fort", spellings: "rath-", names: ["Rathmore", "Rath Kilbeg"] },
+  ]
+}
+
+// Seven rows of hexagons, from the northwest corner to the southeast.
+pub fn sites() -> List<Site> {
+  var all = List<Site>()
+  for row in reverse -3..4 {
+    for column in -7..=7 {
+      if (row + column) % 2 == 0 { all.push(Site { row, column }) }
+    }
+  }
+
+  all
+}
+
+pub fn Site.touches(self, other: Site) -> Bool {
+  (@column - other.column).pow(2) + 3 * (@row - other.row).pow(2) == 4
+}
+
+// Each element is common around two sites. Many hexagons are empty, or close to having just enough
+// names. The first and the last always have some, which keeps the grid's center at site 0, 0.
+pub fn invent(seed: u32, evidence: Int) -> List<Row> {
+  var rng = random.new(seed), rows = List<Row>()
+  all = sites()
+  centers = wanted().map(_ => rng.sample(all, 2))
+  for index, site in all {
+    usual = [0, 0, 1, 1, 2, evidence - 1, evidence, evidence + 1, rng.below(3 * evidence)]
+    least = if index == 0 or index == all.size - 1 { 1 } else { 0 }
+    for _ in 0..max(least, usual[rng.below(usual.size)]) {
+      var name = "Ballyduff"
+      for number, element in wanted() {
+        is_near = centers[number].any(center => center == site or center.touches(site))
+        if rng.chance(if is_near { 0.8 } else { 0.06 }) {
+          name = element.names[rng.below(element.names.size)]
+        }
+      }
+
+      rows.push(Row { name, site })
+    }
+  }
+
+  rng.shuffle(edit rows)
+  rows
+}
+
+pub fn survey_file(rows: [Row]) -> Text {
+  "name,easting,northing\n"
+    + rows.map(row => "{row.name},{500 * row.site.column},{866 * row.site.row}\n").join("")
+}
+
+pub fn elements_file() -> Text {
+  wanted().map(element => "{element.label}: {element.spellings}\n").join("")
+}
+
+pub data Count { matches: Int, names: Int }
+
+// One element's counts, in the hexagons that have names.
+pub data Counts { by_site: Map<Site, Count>, evidence: Int }
+
+pub fn Counts.new(rows: [Row], element: Wanted, evidence: Int) -> Counts {
+  var by_site = Map<Site, Count>()
+  for site in sites() {
+    here = rows.filter(row => row.site == site)
+    matches = here.count(row => element.names.has(row.name))
+    if not here.is_empty() { by_site[site] = Count { matches, names: here.size } }
+  }
+
+  Counts { by_site, evidence }
+}
+
+pub fn Counts.within(self, is_inside: fn(Site) -> Bool) -> Count {
+  var matches = 0, names = 0
+  for site, count in @by_site {
+    if is_inside(site) {
+      matches += count.matches
+      names += count.names
+    }
+  }
+
+  Count { matches, names }
+}
+
+// The share that a hexagon shows. It takes `evidence` names one at a time: its own, then its
+// neighbors', then the survey's. Each name is cut into pieces, so that the count is exact.
+pub fn Counts.share(self, site: Site) -> Count {
+  own = @by_site[site]
+  if own.names >= @evidence { return own }
+
+  nearby = @within(other => other.touches(site))
+  survey = @within(_ => true)
+  pieces = own.names * max(nearby.names, 1) * survey.names
+  var matches = 0
+  for taken in 0..@evidence {
+    source = if taken < own.names {
+      own
+    } else if taken < own.names + nearby.names {
+      nearby
+    } else {
+      survey
+    }
+
+    matches += pieces / source.names * source.matches
+  }
+
+  Count { matches, names: pieces * @evidence }
+}
+
+// From blue to dark red. Each color starts at so many percent of the survey's share.
+pub const colors: List<(Int, Text)> = [
+  (0, "#8fb0c4"),
+  (50, "#c3d3d8"),
+  (100, "#f3dda4"),
+  (150, "#f3ad5f"),
+  (200, "#e2713d"),
+  (300, "#b93a32"),
+  (500, "#741a38"),
+]
+
+pub fn Counts.color_of(self, share: Count) -> Text {
+  survey = @within(_ => true)
+  if survey.matches == 0 { return colors[0].1 }
+  percent = 100 * share.matches * survey.names / (share.names * survey.matches)
+  colors[colors.count(color => color.0 <= percent) - 1].1
+}
+
+// A hexagon's area, as a fraction of the largest that's drawn.
+pub fn Counts.area(self, site: Site) -> F64 {
+  thickest_first = @by_site.values().map(count => count.names).sorted().reversed()
+  full = thickest_first[thickest_first.size.ceil_div(10) - 1]
+  min(F64(@by_site[site].names) / F64(full), 1.0)
+}

@@ -1,0 +1,90 @@
+// Reads a finished picture back, so that a test can look at what a person would see.
+
+pub data Pixel { x: F64, y: F64 }
+
+// `ground` is the whole hexagon, and `mark` is the colored one inside it.
+pub data DrawnHexagon { tip: Text, ground: List<Pixel>, mark: List<Pixel>, color: Text }
+
+// All that's in the column under one heading.
+pub data DrawnMap {
+  heading: Text,
+  hexagons: List<DrawnHexagon> = [],
+  key_colors: List<Text> = [],
+  texts: List<Text> = [],
+}
+
+fn between(line: Str, start: Str, end: Str) -> Str {
+  (_, some(rest)) = line.cut_text(start) else panic("a line lacks one of its parts")
+  rest.cut_text(end).0
+}
+
+fn pixel(pair: Str) -> Pixel {
+  [some(x), some(y)] = pair.words().map(word => word.to_float()) else panic("that isn't a pixel")
+  Pixel { x, y }
+}
+
+fn closed_loops(path: Str) -> List<List<Pixel>> {
+  expect path.starts_with("M") and path.ends_with("Z")
+  path[1..path.size - 1].split_text("ZM").map(part => part.split('L').map(pair => pixel(pair)))
+}
+
+fn shown_text(line: Str) -> Str { between(line, ">", "</text>") }
+
+fn DrawnMap.add(edit self, line: Str) {
+  if line.starts_with("<g><title>") {
+    @hexagons.push(DrawnHexagon {
+      tip: between(line, "<title>", "</title>"),
+      ground: closed_loops(between(line, "class='ground' d='", "'"))[0],
+      mark: closed_loops(between(line, "<path d='", "'"))[0],
+      color: between(line, "fill='", "'"),
+    })
+  } else if line.starts_with("<rect x=") {
+    @key_colors.push(between(line, "fill='", "'"))
+  } else if line.starts_with("<text ") {
+    @texts.push(shown_text(line))
+  }
+}
+
+// A part of the page belongs to the nearest heading on its left, until a rule ends that row of
+// maps.
+pub fn read_maps(picture: Str) -> List<DrawnMap> {
+  var maps = List<DrawnMap>(), shifts = List<F64>(), row = List<(F64, Size)>()
+  for line in picture.lines() {
+    var left = 0.0
+    for shift in shifts { left += shift }
+    if line.starts_with("<g transform=") {
+      shifts.push(pixel(between(line, "(", ")")).x)
+    } else if line.starts_with("</g>") {
+      _ = shifts.pop()
+    } else if line.starts_with("<rect class='rule'") {
+      row.clear()
+    } else if line.starts_with("<text class='heading'") {
+      row.push((left, maps.size))
+      maps.push(DrawnMap { heading: shown_text(line) })
+    } else if row.last_where(column => column.0 <= left) is some((_, index)) {
+      maps[index].add(line)
+    }
+  }
+
+  maps
+}
+
+// The point halfway between a hexagon's opposite corners.
+pub fn middle(corners: [Pixel]) -> Pixel {
+  Pixel { x: (corners[0].x + corners[3].x) / 2.0, y: (corners[0].y + corners[3].y) / 2.0 }
+}
+
+pub fn Pixel.distance(self, other: Pixel) -> F64 { (@x - other.x).hypot(@y - other.y) }
+
+// The picture's numbers are rounded to a hundredth of a pixel.
+pub fn is_about(drawn: F64, exact: F64) -> Bool { (drawn - exact).abs() < 0.05 }
+
+// Says whether the corners are those of a regular hexagon that's this wide between its flat sides.
+pub fn is_hexagon(corners: [Pixel], center: Pixel, width: F64) -> Bool {
+  side = width / 3.0.sqrt()
+  corners.size == 6
+    and [0, 1, 2, 3, 4, 5].all(
+      index => is_about(corners[index].distance(center), side)
+        and is_about(corners[index].distance(corners[(index + 1) % 6]), side)
+    )
+}
