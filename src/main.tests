@@ -2,8 +2,8 @@
 import server/scenarios {
   CommandResult, check_all_or_nothing, read_file, run_command, start_command, write_file,
 }
-import ./model { Count, Counts, Row, Site }
-import ./reader { DrawnMap, Pixel, is_about, is_hexagon, middle, read_maps }
+import ./model { Count, Counts, Row, Site, Wanted }
+import ./reader { DrawnMap, DrawnOutline, Pixel, is_about, is_hexagon, middle, read_maps }
 
 const header = "name,easting,northing\n"
 
@@ -193,5 +193,112 @@ test "a lone name of a rare element is drawn small, and in its neighbors' color"
     full = town.mark[0].distance(town.mark[3])
     expect is_about(west.mark[0].distance(west.mark[3]), full / 2.0)
     expect is_about(lone.mark[0].distance(lone.mark[3]), full / 10.0)
+  })
+}
+
+// Returns the sites inside an outline, and checks that it runs once along each side between one of
+// them and a hexagon outside, and nowhere else.
+fn DrawnMap.sites_inside(self, outline: DrawnOutline) -> List<Site> {
+  inside = model.sites().filter(site => outline.encloses(@center_of(site)))
+  side = @hexagon_width() / 3.0.sqrt()
+  var border_sides = 0
+  for site in inside {
+    center = @center_of(site)
+    open_sides = 6 - inside.count(other => other.touches(site))
+    expect open_sides == outline.strokes().count(
+      ((from, to)) => is_about(from.distance(center), side) and is_about(to.distance(center), side)
+    )
+    border_sides += open_sides
+  }
+
+  expect outline.strokes().size == border_sides
+  inside
+}
+
+// Checks the numbers and the captions against what's inside each outline, and returns that.
+fn DrawnMap.captioned_groups(
+  self,
+  rows: [Row],
+  element: Wanted,
+  counts: Counts,
+) -> List<List<Site>> {
+  groups = @outlines.map(outline => @sites_inside(outline))
+  numbers = List.filled_by(groups.size, index => "{index + 1}")
+  expect @badges.map(badge => badge.number) == numbers + numbers
+
+  survey = counts.within(_ => true)
+  var captions = List<Text>()
+  for index, group in groups {
+    center = @center_of(group[0])
+    badge = @badges[index].center
+    expect is_about(badge.x, center.x)
+    expect is_about(badge.y, center.y - @hexagon_width() / 3.0.sqrt() - 4.0)
+
+    own = counts.within(site => group.has(site))
+    multiple = (F64(own.matches) / F64(own.names)) / (F64(survey.matches) / F64(survey.names))
+    captions.push("{in_words(own)}, {multiple.round_to(1)}× the overall share")
+
+    names = rows.filter(row => group.has(row.site)).map(row => row.name)
+    examples = element.names
+      .filter(name => names.has(name))
+      .sorted_by(name => (-names.count(each => each == name), name[..]))
+    captions.push("such as {examples.first_items(3).join(", ")}")
+  }
+
+  expect @texts.last_items(captions.size) == captions
+  groups
+}
+
+test "each outline goes around a whole group, and its caption counts what's inside" (
+  seed: u32,
+  evidence: SmallEvidence,
+) with scenarios {
+  rows = model.invent(seed, evidence)
+  with_tool(() => {
+    for index, map in maps_of(rows, evidence) {
+      element = model.wanted()[index]
+      counts = Counts(rows, element, evidence)
+      outlined = map.captioned_groups(rows, element, counts)
+      candidates = counts.candidates()
+      expect outlined.all(group => candidates.has(group))
+      expect Set.of(outlined).size == outlined.size
+
+      // The strongest come first, and none is passed over for a weaker one. Chance reaches a
+      // strength of 15 on far fewer than one map in 20.
+      var bar = F64.infinity()
+      for group in outlined {
+        expect counts.strength(group) <= bar + 1e-9
+        bar = counts.strength(group)
+      }
+
+      for group in candidates {
+        if not outlined.has(group) { expect counts.strength(group) <= min(bar, 15.0) + 1e-9 }
+      }
+    }
+  })
+}
+
+test "an outline leaves out a hole, and stops at a hexagon that has no names" with scenarios {
+  hole = Site { row: 0, column: -4 }
+  ring = model.sites().filter(site => site.touches(hole))
+  long_row = model.sites().filter(site => site.row == 3 and site.column >= -3)
+  gap = Site { row: 2, column: 6 }
+  beyond = Site { row: 1, column: 7 }
+
+  var rows = List<Row>()
+  for site in model.sites() {
+    is_high = ring.has(site) or long_row.has(site) or site == beyond
+    name = if is_high { "Kilmore" } else { "Ballyduff" }
+    if site != gap {
+      rows.grow_by(if long_row.has(site) { 10 } else { 12 }, Row { name, site })
+    }
+  }
+
+  with_tool(() => {
+    map = maps_of(rows, 10)[0]
+    church = model.wanted()[0]
+    expect map.captioned_groups(rows, church, Counts(rows, church, 10))
+      == [ring, long_row, [beyond]]
+    expect map.outlines.map(outline => outline.loops.size) == [2, 1, 1]
   })
 }

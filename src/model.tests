@@ -149,3 +149,48 @@ pub fn Counts.area(self, site: Site) -> F64 {
   full = thickest_first[thickest_first.size.ceil_div(10) - 1]
   min(F64(@by_site[site].names) / F64(full), 1.0)
 }
+
+// At least 1.5 times the survey's share, or halfway from it to 100%.
+fn Counts.is_high(self, share: Count) -> Bool {
+  survey = @within(_ => true)
+  2 * share.matches * survey.names >= 3 * survey.matches * share.names
+    or 2 * (share.names - share.matches) * survey.names
+      <= (survey.names - survey.matches) * share.names
+}
+
+// The groups that are outlined if they beat chance, each in the order of `sites`.
+pub fn Counts.candidates(self) -> List<List<Site>> {
+  high = @by_site.keys().filter(site => @is_high(@share(site)))
+  var groups = List<List<Site>>()
+  for start in high {
+    if groups.any(group => group.has(start)) { continue }
+    var group: List<Site> = [start]
+    for _ in high {
+      group = high.filter(site => group.any(member => member == site or member.touches(site)))
+    }
+
+    groups.push(group)
+  }
+
+  groups.filter(group => {
+    own = @within(site => group.has(site))
+    own.matches >= 3 and @is_high(own)
+  })
+}
+
+// Half of the G statistic, for names inside or outside the group, with or without the element.
+pub fn Counts.strength(self, group: [Site]) -> F64 {
+  survey = @within(_ => true)
+  var sum = 0.0
+  for part in [@within(site => group.has(site)), @within(site => not group.has(site))] {
+    for (seen, overall) in [
+      (part.matches, survey.matches),
+      (part.names - part.matches, survey.names - survey.matches),
+    ] {
+      expected = F64(part.names * overall) / F64(survey.names)
+      if seen > 0 { sum += F64(seen) * (F64(seen) / expected).ln() }
+    }
+  }
+
+  sum
+}

@@ -5,10 +5,15 @@ pub data Pixel { x: F64, y: F64 }
 // `ground` is the whole hexagon, and `mark` is the colored one inside it.
 pub data DrawnHexagon { tip: Text, ground: List<Pixel>, mark: List<Pixel>, color: Text }
 
+pub data DrawnOutline { loops: List<List<Pixel>> }
+pub data Badge { number: Text, center: Pixel }
+
 // All that's in the column under one heading.
 pub data DrawnMap {
   heading: Text,
   hexagons: List<DrawnHexagon> = [],
+  outlines: List<DrawnOutline> = [],
+  badges: List<Badge> = [],
   key_colors: List<Text> = [],
   texts: List<Text> = [],
 }
@@ -38,6 +43,13 @@ fn DrawnMap.add(edit self, line: Str) {
       mark: closed_loops(between(line, "<path d='", "'"))[0],
       color: between(line, "fill='", "'"),
     })
+  } else if line.contains("class='outline'") {
+    path = between(line, "class='outline' d='", "'")
+    expect between(line, "class='halo' d='", "'") == path
+    @outlines.push(DrawnOutline { loops: closed_loops(path) })
+  } else if line.starts_with("<g class='badge'") {
+    number = between(between(line, "<text", "</text>"), ">", "<")
+    @badges.push(Badge { number, center: pixel(between(line, "(", ")")) })
   } else if line.starts_with("<rect x=") {
     @key_colors.push(between(line, "fill='", "'"))
   } else if line.starts_with("<text ") {
@@ -87,4 +99,18 @@ pub fn is_hexagon(corners: [Pixel], center: Pixel, width: F64) -> Bool {
       index => is_about(corners[index].distance(center), side)
         and is_about(corners[index].distance(corners[(index + 1) % 6]), side)
     )
+}
+
+// Every straight stroke of the outline, including the one that closes each loop.
+pub fn DrawnOutline.strokes(self) -> List<(Pixel, Pixel)> {
+  @loops.flat_map(
+    corners => List.filled_by(corners.size, at => (corners[at], corners[(at + 1) % corners.size]))
+  )
+}
+
+// A line that runs east from a hexagon's center only crosses upright strokes.
+pub fn DrawnOutline.encloses(self, center: Pixel) -> Bool {
+  crossings =
+    @strokes().count(((from, to)) => (from.y > center.y) != (to.y > center.y) and from.x > center.x)
+  crossings % 2 == 1
 }
