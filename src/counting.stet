@@ -1,6 +1,6 @@
 // Gathers places into hexagons, and counts their names.
 import ./elements { Element }
-import ./hexagons { Hexagon, Point, Side, Width, holds }
+import ./hexagons { Hexagon, Point, Side, Width, holds, touches }
 import ./survey { Place }
 
 // A hexagon that has at least one name.
@@ -15,6 +15,7 @@ fn count_by_hexagon(points: [Point], width: Width) -> Map<Hexagon, Size> {
   }
 
   claim every _, count in result { count > 0 }
+  claim every point in points { result.has(hexagons.containing(point, width)) }
   claim result.values().sum() == points.size
 
   var counts = Map<Hexagon, Size>()
@@ -33,8 +34,12 @@ pub fn gather(points: [Point], width: Width) -> List<Cell> {
 
   claim result.sum(cell => cell.names) == points.size
 
-  // No hexagon is listed twice, so the total can't hide a place that was left out.
+  // No hexagon is listed twice, and none that holds a place is left out.
   claim every cell in result { result.count(other => other.hexagon == cell.hexagon) == 1 }
+  claim result.all_distinct(cell => cell.hexagon)
+  claim every point in points {
+    any cell in result { cell.hexagon == hexagons.containing(point, width) }
+  }
 
   var cells = count_by_hexagon(points, width).map((hexagon, names) => Cell { hexagon, names })
   cells.sort_by(cell => (-cell.hexagon.row, cell.hexagon.column))
@@ -56,10 +61,28 @@ pub fn tally(cells: [Cell], places: [Place], width: Width, element: Element) -> 
   cells.map(cell => Tally { names: cell.names, matches: matches.get(cell.hexagon) else 0 })
 }
 
+// The list has the position of each cell that shares a side with the hexagon, once, and no other.
+pub spec fn lists_neighbors(positions: [Size], hexagon: Hexagon, cells: [Cell]) -> Bool {
+  positions.all_distinct(position => position)
+    and (every position in positions { position < cells.size })
+    and every position, cell in cells { positions.has(position) == touches(hexagon, cell.hexagon) }
+}
+
 // Returns, for each cell, the positions of the cells that share a side with it.
 pub fn find_neighbors(cells: [Cell]) -> List<List<Size>> {
+  proved require cells.all_distinct(cell => cell.hexagon)
+
+  claim result.size == cells.size
+  claim every index, cell in cells { lists_neighbors(result[index], cell.hexagon, cells) }
+
   var positions = Map<Hexagon, Size>()
-  for index, cell in cells { positions[cell.hexagon] = index }
+  for index, cell in cells {
+    invariant every hexagon, at in positions { at < index and cells[at].hexagon == hexagon }
+    invariant every at in 0..index { positions.get(cells[at].hexagon) == at }
+
+    positions[cell.hexagon] = index
+  }
+
   cells.map(cell => Side.all.filter_map(side => positions.get(cell.hexagon.neighbor(side))))
 }
 

@@ -81,6 +81,20 @@ pub table Side | rows: Int | columns: Int {
   southeast    | -1        | 1
 }
 
+// Two hexagons share a side if their centers are one width apart.
+pub spec fn touches(one: Hexagon, other: Hexagon) -> Bool {
+  rows = (one.row - other.row).abs()
+  columns = (one.column - other.column).abs()
+  (rows == 0 and columns == 2) or (rows == 1 and columns == 1)
+}
+
+// A column is half a width, and a row is √3 times that.
+pub proof fn touching_is_one_width_apart(one: Hexagon, other: Hexagon) {
+  spec rows = one.row - other.row
+  spec columns = one.column - other.column
+  claim touches(one, other) == (columns * columns + 3 * rows * rows == 2 * 2)
+}
+
 pub fn Hexagon.neighbor(self, side: Side) -> Hexagon {
   Hexagon { row: @row + side.rows, column: @column + side.columns }
 }
