@@ -9,6 +9,22 @@ pub data Cell { hexagon: Hexagon, names: Size }
 // How many names an area has, and how many of those have some element.
 pub data Tally { names: Size, matches: Size } where matches <= names
 
+// A tally as claims count it, with no limit on its size.
+pub spec data Count { names: Int, matches: Int }
+
+pub spec fn Tally.count(self) -> Count { Count { names: @names, matches: @matches } }
+
+pub spec fn count_all(tallies: [Tally]) -> Count {
+  Count { names: tallies.sum(each => each.names), matches: tallies.sum(each => each.matches) }
+}
+
+pub spec fn count_at(tallies: [Tally], positions: [Size]) -> Count {
+  Count {
+    names: positions.sum(position => tallies.get(position)?.names else 0),
+    matches: positions.sum(position => tallies.get(position)?.matches else 0),
+  }
+}
+
 fn count_by_hexagon(points: [Point], width: Width) -> Map<Hexagon, Size> {
   claim every hexagon: Hexagon {
     (result.get(hexagon) else 0) == points.count(point => holds(hexagon, width, point))
@@ -87,10 +103,14 @@ pub fn find_neighbors(cells: [Cell]) -> List<List<Size>> {
 }
 
 pub fn total(tallies: [Tally]) -> Tally {
+  claim result.count() == count_all(tallies)
+
   Tally { names: tallies.sum(each => each.names), matches: tallies.sum(each => each.matches) }
 }
 
 pub fn total_at(tallies: [Tally], positions: [Size]) -> Tally {
+  claim result.count() == count_at(tallies, positions)
+
   Tally {
     names: positions.sum(position => tallies[position].names),
     matches: positions.sum(position => tallies[position].matches),

@@ -21,6 +21,11 @@ test "where the neighbors are sparse too, the survey makes up the rest" {
   expect percent(estimate(tally(5, 5), tally(10, 10), survey, 30)) == "55.0"
 }
 
+// This is an open question in NOTES.md.
+test "the survey can outweigh a few neighbors, and move a hexagon away from their share" {
+  expect percent(estimate(tally(1, 2), tally(5, 5), survey, 30)) == "27.7"
+}
+
 test "each cell borrows from its own neighbors" {
   row = [tally(1, 1), tally(0, 40), tally(30, 40), tally(0, 1)]
   found = estimate_all(row, [[1], [0, 2], [1, 3], [2]], 10)
