@@ -5,7 +5,7 @@
 // of nearly every deal. The deals keep each hexagon's number of names, which is what allows for how
 // thickly it was surveyed.
 import random
-import ./counting { Tally }
+import ./counting { Count, Tally, count_all, count_at, is_mutual }
 import ./shares { Share }
 import ./sizing { Evidence }
 
@@ -26,34 +26,151 @@ pub fn high_share(survey: Tally) -> Share {
   Share { part: min(3 * survey.matches, survey.matches + survey.names), whole: 2 * survey.names }
 }
 
-fn connected_groups(is_high: [Bool], neighbors: [List<Size>]) -> List<List<Size>> {
-  var groups = List<List<Size>>(), is_waiting = copy is_high
-  for start in 0..is_high.size {
-    if not is_waiting[start] { continue }
-    is_waiting[start] = false
-    var group: List<Size> = [start], next = 0
-    while next < group.size {
-      for neighbor in neighbors[group[next]] {
-        if is_waiting[neighbor] {
-          is_waiting[neighbor] = false
-          group.push(neighbor)
+// The same rule for claims, about so many matches in so many names.
+pub spec fn is_high(matches: Int, names: Int, survey: Count) -> Bool {
+  2 * matches * survey.names >= 3 * survey.matches * names
+    or 2 * matches * survey.names >= (survey.matches + survey.names) * names
+}
+
+pub spec fn which_are_high(shown: [Share], survey: Count) -> [Bool] {
+  shown.map(share => is_high(share.part, share.whole, survey))
+}
+
+// Each cell after the first is a neighbor of an earlier one, so there's a path to it from the
+// first.
+pub spec fn is_connected(group: [Size], neighbors: [List<Size>]) -> Bool {
+  every index in 1..group.size {
+    any earlier in 0..index {
+      neighbors.get(group[earlier]) is some(beside) and beside.has(group[index])
+    }
+  }
+}
+
+// Returns `start` and the waiting cells that can be reached from it, which then stop waiting.
+fn take_group(start: Size, edit is_waiting: [Bool], neighbors: [List<Size>]) -> List<Size> {
+  proved require start < is_waiting.size and is_waiting[start]
+
+  claim result.size > 0 and result[0] == start
+  claim result.all_distinct(cell => cell) and is_connected(result, neighbors)
+  claim every cell in result { cell < is_waiting.size and (old is_waiting)[cell] }
+  claim every cell in 0..is_waiting.size {
+    is_waiting[cell] == ((old is_waiting)[cell] and not result.has(cell))
+  }
+
+  claim every cell in result {
+    cell < neighbors.size and every neighbor in neighbors[cell] {
+      neighbor < is_waiting.size and not is_waiting[neighbor]
+    }
+  }
+
+  is_waiting[start] = false
+  var group: List<Size> = [start], next = 0
+  while next < group.size {
+    invariant group.size > 0 and group[0] == start and 0 <= next <= group.size
+    invariant group.all_distinct(cell => cell)
+    invariant is_connected(group, neighbors)
+    invariant every cell in group { cell < is_waiting.size and (old is_waiting)[cell] }
+    invariant every cell in 0..is_waiting.size {
+      is_waiting[cell] == ((old is_waiting)[cell] and not group.has(cell))
+    }
+
+    invariant every at in 0..next {
+      group[at] < neighbors.size and every neighbor in neighbors[group[at]] {
+        neighbor < is_waiting.size and not is_waiting[neighbor]
+      }
+    }
+
+    member = group[next]
+    for side, neighbor in neighbors[member] {
+      invariant next < group.size and group[0] == start and group[next] == member
+      invariant group.all_distinct(cell => cell)
+      invariant is_connected(group, neighbors)
+      invariant every cell in group { cell < is_waiting.size and (old is_waiting)[cell] }
+      invariant every cell in 0..is_waiting.size {
+        is_waiting[cell] == ((old is_waiting)[cell] and not group.has(cell))
+      }
+
+      invariant every at in 0..next {
+        group[at] < neighbors.size and every other in neighbors[group[at]] {
+          other < is_waiting.size and not is_waiting[other]
         }
       }
 
-      next += 1
+      invariant every other in neighbors[member][..side] {
+        other < is_waiting.size and not is_waiting[other]
+      }
+
+      if is_waiting[neighbor] {
+        is_waiting[neighbor] = false
+        group.push(neighbor)
+      }
     }
 
-    groups.push(group)
+    next += 1
+  }
+
+  group
+}
+
+// The group is one whole connected patch of the wanted cells, and lists each of its cells once.
+pub spec fn is_patch(group: [Size], is_wanted: [Bool], neighbors: [List<Size>]) -> Bool {
+  group.size > 0
+    and group.all_distinct(cell => cell)
+    and is_connected(group, neighbors)
+    and every cell in group {
+      cell < is_wanted.size
+        and cell < neighbors.size
+        and is_wanted[cell]
+        and every neighbor in neighbors[cell] {
+          neighbor < is_wanted.size and group.has(neighbor) == is_wanted[neighbor]
+        }
+    }
+}
+
+fn connected_groups(is_wanted: [Bool], neighbors: [List<Size>]) -> List<List<Size>> {
+  proved require is_mutual(neighbors)
+
+  claim every group in result { is_patch(group, is_wanted, neighbors) }
+  claim every cell in 0..is_wanted.size {
+    result.count(group => group.has(cell)) == Int(is_wanted[cell])
+  }
+
+  var groups = List<List<Size>>(), is_waiting = copy is_wanted
+  for start in 0..is_wanted.size {
+    invariant is_waiting.size == is_wanted.size
+    invariant every group in groups { is_patch(group, is_wanted, neighbors) }
+    invariant every cell in 0..start { not is_waiting[cell] }
+    invariant every cell in 0..is_wanted.size {
+      groups.count(group => group.has(cell)) + Int(is_waiting[cell]) == Int(is_wanted[cell])
+    }
+
+    invariant every cell in 0..is_wanted.size {
+      if is_wanted[cell] and not is_waiting[cell] {
+        cell < neighbors.size and every neighbor in neighbors[cell] {
+          neighbor < is_wanted.size and not is_waiting[neighbor]
+        }
+      }
+    }
+
+    if is_waiting[start] { groups.push(take_group(start, edit is_waiting, neighbors)) }
   }
 
   groups
 }
 
+pub spec fn stands_out(group: Count, survey: Count) -> Bool {
+  opaque
+
+  // One name can't make a concentration, and nor can two.
+  group.matches >= 3
+    // Nor can a thick survey: the element has a greater share there than it has overall.
+    and group.matches * survey.names > survey.matches * group.names
+    and is_high(group.matches, group.names, survey)
+}
+
 // This judges a group by its own names, and not by any that its sparse hexagons borrowed.
 fn has_enough_matches(group: Tally, survey: Tally) -> Bool {
-  claim if result {
-    group.matches >= 3 and group.matches * survey.names > survey.matches * group.names
-  }
+  claim if result { stands_out(group.count(), survey.count()) }
 
   group.matches >= min_matches
     and survey.matches < survey.names
@@ -66,13 +183,27 @@ fn candidates(
   neighbors: [List<Size>],
   evidence: Evidence,
 ) -> List<Concentration> {
+  proved require is_mutual(neighbors)
+
+  claim if shares.estimate_all(tallies, neighbors, evidence) returns shown {
+    every found in result {
+      is_patch(found.cells, which_are_high(shown, count_all(tallies)), neighbors)
+    }
+  }
+
+  claim every cell in 0..tallies.size { result.count(found => found.cells.has(cell)) <= 1 }
+  claim every found in result { found.tally.count() == count_at(tallies, found.cells) }
+  claim every found in result { stands_out(found.tally.count(), count_all(tallies)) }
+
   survey = counting.total(tallies)
   threshold = high_share(survey)
-  is_high =
-    shares.estimate_all(tallies, neighbors, evidence).map(share => share.is_at_least(threshold))
-  connected_groups(is_high, neighbors)
+  shown = shares.estimate_all(tallies, neighbors, evidence)
+  is_wanted = shown.map(share => share.is_at_least(threshold))
+  prove is_wanted == which_are_high(shown, count_all(tallies))
+  groups = connected_groups(is_wanted, neighbors)
     .map(cells => Concentration { cells, tally: counting.total_at(tallies, cells) })
-    .filter(group => has_enough_matches(group.tally, survey))
+  prove every cell in 0..tallies.size { groups.count(found => found.cells.has(cell)) <= 1 }
+  groups.filter(group => has_enough_matches(group.tally, survey))
 }
 
 // The logarithm of the probability of these matches, given their own share.
@@ -106,6 +237,8 @@ fn deal(tallies: [Tally], edit homes: [Size], edit rng: random.Rng) -> List<Tall
 
 // The strength that a group has to exceed. The seed is fixed, so a survey always gets the same map.
 fn strength_of_chance(tallies: [Tally], neighbors: [List<Size>], evidence: Evidence) -> F64 {
+  proved require is_mutual(neighbors)
+
   survey = counting.total(tallies)
   var homes = List<Size>(), rng = random.new(1), strongest = List<F64>()
   for index, tally in tallies { homes.grow_by(tally.names, index) }
@@ -124,20 +257,22 @@ fn strength_of_chance(tallies: [Tally], neighbors: [List<Size>], evidence: Evide
 
 // Returns the strongest first.
 pub fn find(tallies: [Tally], neighbors: [List<Size>], evidence: Evidence) -> List<Concentration> {
-  // A concentration's tally is of the names that are really in it.
-  claim every found in result {
-    found.tally.names == found.cells.sum(cell => tallies[cell].names)
-      and found.tally.matches == found.cells.sum(cell => tallies[cell].matches)
+  proved require is_mutual(neighbors)
+
+  // A concentration is one whole connected patch of the cells that show a high share, and it lists
+  // none of them twice.
+  claim if shares.estimate_all(tallies, neighbors, evidence) returns shown {
+    every found in result {
+      is_patch(found.cells, which_are_high(shown, count_all(tallies)), neighbors)
+    }
   }
 
-  // One name can't make a concentration, and nor can two.
-  claim every found in result { found.tally.matches >= 3 }
+  // No cell is in two concentrations.
+  claim every cell in 0..tallies.size { result.count(found => found.cells.has(cell)) <= 1 }
 
-  // Nor can a thick survey: the element has a greater share there than it has overall.
-  claim every found in result {
-    found.tally.matches * tallies.sum(tally => tally.names)
-      > tallies.sum(tally => tally.matches) * found.tally.names
-  }
+  // A concentration's tally is of the names that are really in it, and those alone make it one.
+  claim every found in result { found.tally.count() == count_at(tallies, found.cells) }
+  claim every found in result { stands_out(found.tally.count(), count_all(tallies)) }
 
   var groups = candidates(tallies, neighbors, evidence)
   if groups.is_empty() { return groups }

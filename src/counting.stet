@@ -84,12 +84,20 @@ pub spec fn lists_neighbors(positions: [Size], hexagon: Hexagon, cells: [Cell]) 
     and every position, cell in cells { positions.has(position) == touches(hexagon, cell.hexagon) }
 }
 
+// If one cell is another's neighbor, that one is its neighbor too.
+pub spec fn is_mutual(neighbors: [List<Size>]) -> Bool {
+  every cell, beside in neighbors {
+    every other in beside { other < neighbors.size and neighbors[other].has(cell) }
+  }
+}
+
 // Returns, for each cell, the positions of the cells that share a side with it.
 pub fn find_neighbors(cells: [Cell]) -> List<List<Size>> {
   proved require cells.all_distinct(cell => cell.hexagon)
 
   claim result.size == cells.size
   claim every index, cell in cells { lists_neighbors(result[index], cell.hexagon, cells) }
+  claim is_mutual(result)
 
   var positions = Map<Hexagon, Size>()
   for index, cell in cells {
