@@ -1,9 +1,9 @@
 // Works out all that the picture shows: one grid of hexagons, and a map of it for each element.
 import ./census { Census, all_tallies_add_up, tallies_add_up }
-import ./concentrations
-import ./counting { Cell, Tally, count_all, count_at, is_mutual, lists_neighbors }
+import ./concentrations { is_high, is_patch, stands_out, which_are_high }
+import ./counting { Cell, Count, Tally, count_all, count_at, is_mutual, lists_neighbors }
 import ./elements { Element }
-import ./hexagons { Hexagon, Width, holds, touches }
+import ./hexagons { Hexagon, Width, are_connected, holds, touches }
 import ./shares { Share, is_topped_up }
 import ./sizing { Evidence }
 import ./survey { Place }
@@ -51,6 +51,77 @@ pub spec fn has_true_shares(map: ElementMap, cells: [Cell], census: Census, evid
     }
 }
 
+// The area is a connected group of the hexagons that show a high share, and no other one touches
+// it.
+pub spec fn is_whole_patch(area: [Hexagon], cells: [Cell], shown: [Share], survey: Count) -> Bool {
+  opaque
+
+  area.size > 0
+    and area.all_distinct(hexagon => hexagon)
+    and are_connected(area)
+    and (every hexagon in area {
+      any cell in cells { cell.hexagon == hexagon }
+    })
+    and shown.size == cells.size
+    and every index, cell in cells {
+      shows_high = is_high(shown[index].part, shown[index].whole, survey)
+      if area.has(cell.hexagon) {
+        shows_high
+      } else {
+        not shows_high or every hexagon in area { not touches(hexagon, cell.hexagon) }
+      }
+    }
+}
+
+// Each finding is a whole patch. Its tally counts the places in it, and those alone make it stand
+// out. No hexagon is in two findings.
+pub spec fn has_true_findings(map: ElementMap, cells: [Cell], census: Census) -> Bool {
+  opaque
+
+  (every found in map.findings {
+    is_whole_patch(found.hexagons, cells, map.shares, census.overall())
+      and found.tally.count() == census.within(hexagon => found.hexagons.has(hexagon))
+      and stands_out(found.tally.count(), census.overall())
+  })
+    and every cell in cells {
+      map.findings.count(found => found.hexagons.has(cell.hexagon)) <= 1
+    }
+}
+
+fn hexagons_at(cells: [Cell], positions: [Size]) -> List<Hexagon> {
+  claim result.size == positions.size
+  claim every index, position in positions {
+    position < cells.size and result[index] == cells[position].hexagon
+  }
+
+  claim if cells.all_distinct(cell => cell.hexagon) {
+    every position, cell in cells { result.has(cell.hexagon) == positions.has(position) }
+  }
+
+  positions.map(position => cells[position].hexagon)
+}
+
+proof fn patch_of_hexagons(
+  area: [Hexagon],
+  group: [Size],
+  cells: [Cell],
+  neighbors: [List<Size>],
+  shown: [Share],
+  survey: Count,
+) {
+  require cells.all_distinct(cell => cell.hexagon)
+  require neighbors.size == cells.size and shown.size == cells.size
+  require every index, cell in cells { lists_neighbors(neighbors[index], cell.hexagon, cells) }
+  require is_patch(group, which_are_high(shown, survey), neighbors)
+  require area.size == group.size
+  require every index, position in group { area[index] == cells[position].hexagon }
+
+  claim is_whole_patch(area, cells, shown, survey)
+
+  prove every position, cell in cells { area.has(cell.hexagon) == group.has(position) }
+  prove are_connected(area)
+}
+
 fn map_element(
   places: [Place],
   element: Element,
@@ -68,6 +139,7 @@ fn map_element(
   spec census = Census.of(places, width, element)
   claim result.element == element
   claim has_true_shares(result, cells, census, evidence)
+  claim has_true_findings(result, cells, census)
 
   tallies = counting.tally(cells, places, width, element)
   prove every cell in cells { census.names.count_of(cell.hexagon) == cell.names }
@@ -83,20 +155,29 @@ fn map_element(
     tallies_add_up(census, cells, tallies, neighbors[index], other => touches(cell.hexagon, other))
   }
 
+  shown = shares.estimate_all(tallies, neighbors, evidence)
+  groups = concentrations.find(tallies, neighbors, evidence)
   var findings = List<Finding>()
-  for found in concentrations.find(tallies, neighbors, evidence) {
-    area = found.cells.map(index => cells[index].hexagon)
+  for done, found in groups {
+    invariant every each in findings {
+      is_whole_patch(each.hexagons, cells, shown, census.overall())
+        and each.tally.count() == census.within(hexagon => each.hexagons.has(hexagon))
+        and stands_out(each.tally.count(), census.overall())
+    }
+
+    invariant every position, cell in cells {
+      findings.count(each => each.hexagons.has(cell.hexagon))
+        == groups[..done].count(group => group.cells.has(position))
+    }
+
+    area = hexagons_at(cells, found.cells)
+    proof patch_of_hexagons(area, found.cells, cells, neighbors, shown, census.overall())
+    proof tallies_add_up(census, cells, tallies, found.cells, hexagon => area.has(hexagon))
     examples = commonest_names(places, area, width, element)
     findings.push(Finding { hexagons: area, tally: found.tally, examples })
   }
 
-  ElementMap {
-    element,
-    overall: counting.total(tallies),
-    tallies,
-    shares: shares.estimate_all(tallies, neighbors, evidence),
-    findings,
-  }
+  ElementMap { element, overall: counting.total(tallies), tallies, shares: shown, findings }
 }
 
 // The cells are the hexagons that hold a place, each with its number of them.
@@ -119,7 +200,9 @@ pub fn build(places: [Place], wanted: [Element], width: Width, evidence: Evidenc
   claim result.maps.size == wanted.size
   claim every index, map in result.maps {
     census = Census.of(places, width, wanted[index])
-    map.element == wanted[index] and has_true_shares(map, result.cells, census, evidence)
+    map.element == wanted[index]
+      and has_true_shares(map, result.cells, census, evidence)
+      and has_true_findings(map, result.cells, census)
   }
 
   cells = counting.gather(places.map(place => place.point), width)

@@ -88,6 +88,13 @@ pub spec fn touches(one: Hexagon, other: Hexagon) -> Bool {
   (rows == 0 and columns == 2) or (rows == 1 and columns == 1)
 }
 
+// Each hexagon after the first touches an earlier one, so there's a path between any two.
+pub spec fn are_connected(group: [Hexagon]) -> Bool {
+  every index in 1..group.size {
+    any earlier in 0..index { touches(group[earlier], group[index]) }
+  }
+}
+
 // A column is half a width, and a row is √3 times that.
 pub proof fn touching_is_one_width_apart(one: Hexagon, other: Hexagon) {
   spec rows = one.row - other.row
