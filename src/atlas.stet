@@ -119,7 +119,6 @@ proof fn patch_of_hexagons(
   claim is_whole_patch(area, cells, shown, survey)
 
   prove every position, cell in cells { area.has(cell.hexagon) == group.has(position) }
-  prove are_connected(area)
 }
 
 fn map_element(
@@ -159,12 +158,6 @@ fn map_element(
   groups = concentrations.find(tallies, neighbors, evidence)
   var findings = List<Finding>()
   for done, found in groups {
-    invariant every each in findings {
-      is_whole_patch(each.hexagons, cells, shown, census.overall())
-        and each.tally.count() == census.within(hexagon => each.hexagons.has(hexagon))
-        and stands_out(each.tally.count(), census.overall())
-    }
-
     invariant every position, cell in cells {
       findings.count(each => each.hexagons.has(cell.hexagon))
         == groups[..done].count(group => group.cells.has(position))

@@ -59,7 +59,6 @@ proof fn counts_add_up(homes: [Hexagon], area: [Hexagon]) {
     rest = area[..area.size - 1]
     counts_add_up(homes, rest)
     count_either(homes, rest, last)
-    prove area == rest + [last]
   }
 }
 
@@ -79,12 +78,10 @@ pub proof fn tallies_add_up(
   claim count_at(tallies, positions) == census.within(is_inside)
 
   area = positions.map(position => cells[position].hexagon)
-  prove every cell in cells { area.has(cell.hexagon) == is_inside(cell.hexagon) }
   counts_add_up(census.names, area)
   counts_add_up(census.matches, area)
   count_same(census.names, home => area.has(home), is_inside)
   count_same(census.matches, home => area.has(home), is_inside)
-  prove count_at(tallies, positions).names == area.sum(hexagon => census.names.count_of(hexagon))
   prove count_at(tallies, positions).matches
     == area.sum(hexagon => census.matches.count_of(hexagon))
 }
@@ -97,8 +94,6 @@ pub proof fn all_tallies_add_up(census: Census, cells: [Cell], tallies: [Tally])
   area = cells.map(cell => cell.hexagon)
   counts_add_up(census.names, area)
   counts_add_up(census.matches, area)
-  prove every home in census.names { area.has(home) }
-  prove every home in census.matches { area.has(home) }
   prove tallies.map(tally => tally.names) == area.map(hexagon => census.names.count_of(hexagon))
   prove tallies.map(tally => tally.matches) == area.map(hexagon => census.matches.count_of(hexagon))
 }

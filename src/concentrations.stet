@@ -66,34 +66,14 @@ fn take_group(start: Size, edit is_waiting: [Bool], neighbors: [List<Size>]) -> 
   is_waiting[start] = false
   var group: List<Size> = [start], next = 0
   while next < group.size {
-    invariant group.size > 0 and group[0] == start and 0 <= next <= group.size
     invariant group.all_distinct(cell => cell)
     invariant is_connected(group, neighbors)
-    invariant every cell in group { cell < is_waiting.size and (old is_waiting)[cell] }
-    invariant every cell in 0..is_waiting.size {
-      is_waiting[cell] == ((old is_waiting)[cell] and not group.has(cell))
-    }
-
-    invariant every at in 0..next {
-      group[at] < neighbors.size and every neighbor in neighbors[group[at]] {
-        neighbor < is_waiting.size and not is_waiting[neighbor]
-      }
-    }
 
     member = group[next]
     for side, neighbor in neighbors[member] {
-      invariant next < group.size and group[0] == start and group[next] == member
-      invariant group.all_distinct(cell => cell)
-      invariant is_connected(group, neighbors)
       invariant every cell in group { cell < is_waiting.size and (old is_waiting)[cell] }
       invariant every cell in 0..is_waiting.size {
         is_waiting[cell] == ((old is_waiting)[cell] and not group.has(cell))
-      }
-
-      invariant every at in 0..next {
-        group[at] < neighbors.size and every other in neighbors[group[at]] {
-          other < is_waiting.size and not is_waiting[other]
-        }
       }
 
       invariant every other in neighbors[member][..side] {
@@ -137,13 +117,12 @@ fn connected_groups(is_wanted: [Bool], neighbors: [List<Size>]) -> List<List<Siz
 
   var groups = List<List<Size>>(), is_waiting = copy is_wanted
   for start in 0..is_wanted.size {
-    invariant is_waiting.size == is_wanted.size
     invariant every group in groups { is_patch(group, is_wanted, neighbors) }
-    invariant every cell in 0..start { not is_waiting[cell] }
     invariant every cell in 0..is_wanted.size {
       groups.count(group => group.has(cell)) + Int(is_waiting[cell]) == Int(is_wanted[cell])
     }
 
+    // No finished group is beside a waiting cell, so a later group can't touch an earlier one.
     invariant every cell in 0..is_wanted.size {
       if is_wanted[cell] and not is_waiting[cell] {
         cell < neighbors.size and every neighbor in neighbors[cell] {

@@ -122,10 +122,7 @@ pub proof fn neighbors_always_count(
   prove low.whole == high.whole
   missing = evidence - own.names
   weight = if missing <= fewer.names { missing } else { survey.names }
-  prove high.part - low.part == weight * (more.matches - fewer.matches) by {
-    cases missing <= fewer.names
-  }
-
+  prove high.part - low.part == weight * (more.matches - fewer.matches)
   prove low.part < high.part
 }
 
