@@ -204,7 +204,20 @@ fn strength(group: Tally, survey: Tally) -> F64 {
 }
 
 // `homes` has the position of each name's cell, in any order.
+spec fn lists_every_name(homes: [Size], tallies: [Tally]) -> Bool {
+  every cell, tally in tallies { homes.count_of(cell) == tally.names }
+}
+
 fn deal(tallies: [Tally], edit homes: [Size], edit rng: random.Rng) -> List<Tally> {
+  proved require lists_every_name(homes, tallies)
+
+  claim is_permutation(homes, old homes)
+
+  // A deal is surveyed exactly as thickly as the real map, and has as many matches.
+  claim result.size == tallies.size
+  claim every cell, tally in tallies { result[cell].names == tally.names }
+  claim result.sum(tally => tally.matches) == tallies.sum(tally => tally.matches)
+
   var dealt = tallies.map(tally => Tally { names: tally.names, matches: 0 })
   for index in 0..counting.total(tallies).matches {
     homes.swap(index, index + rng.below(homes.size - index))
@@ -220,8 +233,17 @@ fn strength_of_chance(tallies: [Tally], neighbors: [List<Size>], evidence: Evide
 
   survey = counting.total(tallies)
   var homes = List<Size>(), rng = random.new(1), strongest = List<F64>()
-  for index, tally in tallies { homes.grow_by(tally.names, index) }
+  for index, tally in tallies {
+    invariant every cell, each in tallies {
+      homes.count_of(cell) == if cell < index { each.names } else { 0 }
+    }
+
+    homes.grow_by(tally.names, index)
+  }
+
   for _ in 0..deals {
+    invariant lists_every_name(homes, tallies)
+
     var best = 0.0
     for group in candidates(deal(tallies, edit homes, edit rng), neighbors, evidence) {
       best = max(best, strength(group.tally, survey))

@@ -78,6 +78,81 @@ test "an element that's scattered by chance is outlined on about one map in 20" 
   expect 3 <= outlined <= 17
 }
 
+test "a town is outlined no more often than chance allows, however thickly it was surveyed" {
+  set_time_limit(120s)
+  neighbors = grid()
+  var rng = random.new(11), outlined = 0
+  for _ in 0..100 {
+    var tallies = List<Tally>()
+    for cell in 0..side * side {
+      names = if cell is 44 | 45 | 54 { 3000 } else { 1 + rng.below(40) }
+      var matches = 0
+      for _ in 0..names {
+        if rng.chance(0.003) { matches += 1 }
+      }
+
+      tallies.push(tally(matches, names))
+    }
+
+    if not find(tallies, neighbors, 30).is_empty() { outlined += 1 }
+  }
+
+  // At most 5 are expected, and this is within 2.5 standard deviations of that.
+  expect outlined <= 10
+}
+
+fn homes_of(tallies: [Tally]) -> List<Size> {
+  var homes = List<Size>()
+  for cell, each in tallies { homes.grow_by(each.names, cell) }
+  homes
+}
+
+test "a deal gives every name the same chance, wherever the real matches are" {
+  tallies = [tally(5, 5), tally(0, 45), tally(5, 950)]
+  var rng = random.new(3), totals = [0, 0, 0]
+  for _ in 0..2000 {
+    var homes = homes_of(tallies)
+    for cell, dealt in deal(tallies, edit homes, edit rng) { totals[cell] += dealt.matches }
+  }
+
+  // Each name should get 20 matches, and this allows 3 standard deviations.
+  expect (totals[0] - 100).abs() <= 30 and (totals[1] - 900).abs() <= 88
+}
+
+test "the bar is the least that beats 190 of 199 deals" (seed: u32) {
+  var rng = random.new(seed)
+  evidence = 2 + rng.below(30)
+  tallies = List.filled_by(6, _ => {
+    names = 1 + rng.below(40)
+    tally(rng.below(names / 2 + 1), names)
+  })
+
+  in_a_row: List<List<Size>> = [[1], [0, 2], [1, 3], [2, 4], [3, 5], [4]]
+  var homes = homes_of(tallies), dealer = random.new(1), best = List<F64>()
+  for _ in 0..199 {
+    strengths = candidates(deal(tallies, edit homes, edit dealer), in_a_row, evidence)
+      .map(group => strength(group.tally, counting.total(tallies)))
+    best.push(strengths.max_by(each => each) else 0.0)
+  }
+
+  bar = strength_of_chance(tallies, in_a_row, evidence)
+  expect best.count(each => each < bar) < 190 <= best.count(each => each <= bar)
+}
+
+// All of the matches fall in one of the two hexagons in 2 of 20 deals, or in 2 of 252.
+test "a group that only ties with chance isn't outlined" {
+  apart: List<List<Size>> = [[], []]
+  expect find([tally(3, 3), tally(0, 3)], apart, 2).is_empty()
+  expect find([tally(5, 5), tally(0, 5)], apart, 2).map(found => found.cells) == [[0]]
+}
+
+// The expected values are half of the G statistic for each table of counts.
+test "a group's strength is its log likelihood ratio" {
+  expect strength(tally(20, 40), tally(50, 1000)).to_fixed(3) == "37.291"
+  expect strength(tally(5, 5), tally(5, 10)).to_fixed(3) == "6.931"
+  expect strength(tally(40, 800), tally(50, 1000)).abs() < 1e-9
+}
+
 test "the groups are the connected parts of the high cells" (seed: u32) {
   var rng = random.new(seed)
   neighbors = grid()
