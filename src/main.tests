@@ -3,7 +3,7 @@ import server/scenarios {
   CommandResult, check_all_or_nothing, read_file, run_command, start_command, write_file,
 }
 import ./model { Count, Counts, Row, Site, Wanted }
-import ./reader { DrawnMap, DrawnOutline, Pixel, is_about, is_hexagon, middle, read_maps }
+import ./reader { DrawnMap, DrawnOutline, Pixel, all_text, is_about, is_hexagon, middle, read_maps }
 
 const header = "name,easting,northing\n"
 
@@ -74,6 +74,39 @@ test "a stray place, or too narrow a width, gets a warning and a picture" with s
       0,
       "warning: Typo is 500 km from the middle of the survey, which stretches the map. Check its coordinates",
     )
+  })
+}
+
+test "a third of the hexagons may be sparse, and any more get a warning" with scenarios {
+  with_tool(() => {
+    one_of_three = villages() + "Kilbeg,1000,0\n".repeat(29)
+    write_file("survey", one_of_three)
+    expect run_command("survey elements -o map.svg --width 100") == CommandResult {}
+    expect all_text(read_file("map.svg") else "")
+      .contains("109 names in 3 hexagons, 100 m wide (1 with fewer than 30 names)")
+
+    write_file("survey", one_of_three + "Rath,500,0\n".repeat(30) + "Rath,1500,0\n")
+    expect run_command("survey elements -o map.svg --width 100") == complaint(
+      0,
+      "warning: over a third of the hexagons have fewer than 30 names. Try a larger --width",
+    )
+    expect all_text(read_file("map.svg") else "")
+      .contains("140 names in 5 hexagons, 100 m wide (2 with fewer than 30 names)")
+  })
+}
+
+test "a place is stray from five times as far out as the rest, in any direction" with scenarios {
+  (near, far) = each(("4990,0", "5010,0"), ("0,-4990", "0,-5010"))
+  rows = header + ["-1000,0", "0,0", "1000,0"].map(point => "Rath,{point}\n".repeat(30)).join("")
+  with_tool(() => {
+    write_file("survey", rows + "Typo,{near}\n")
+    expect run_command("survey elements -o map.svg") == CommandResult {}
+
+    write_file("survey", rows + "Typo,{far}\n")
+    expect run_command("survey elements -o map.svg --width 100 --evidence 31").stderr.lines() == [
+      "hexnames: warning: Typo is 5 km from the middle of the survey, which stretches the map. Check its coordinates",
+      "hexnames: warning: over a third of the hexagons have fewer than 31 names. Try a larger --width",
+    ]
   })
 }
 
@@ -178,6 +211,36 @@ test "a hexagon's area shows its names, and its color shows its pulled share" (
         expect drawn.tip == in_words(own) + pulled
       }
     }
+  })
+}
+
+test "the chosen width is the narrowest that leaves most hexagons enough names" (
+  seed: u32,
+  evidence: SmallEvidence,
+) with scenarios {
+  // Every site has at least one name, so that there are always enough in all.
+  rows = model.invent(seed, evidence) + model.sites().map(site => Row { name: "Rath", site })
+  with_tool(() => {
+    write_file("survey", model.survey_file(rows))
+    chosen = run_command("survey elements --evidence {evidence}")
+    names =
+      read_maps(chosen.stdout)[0].hexagons.map(drawn => drawn.tip.words().get(2)?.to_int() else 0)
+    expect names.sum() == rows.size and chosen.stderr == ""
+    expect 3 * names.count(count => count >= evidence) >= 2 * names.size
+
+    // The survey is 7 km across, so 150 m is the narrowest that puts no more than 48 across it.
+    for width in [
+      150, 200, 250, 300, 400, 500, 600, 800, 1000, 1200, 1500, 2000, 2500, 3000, 4000, 5000, 6000,
+      8000,
+    ] {
+      given = run_command("survey elements --evidence {evidence} --width {width}")
+      if given.stderr == "" {
+        expect given == chosen
+        return
+      }
+    }
+
+    panic("the widest holds nearly the whole survey")
   })
 }
 

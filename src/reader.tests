@@ -35,6 +35,11 @@ fn closed_loops(path: Str) -> List<List<Pixel>> {
 
 fn shown_text(line: Str) -> Str { between(line, ">", "</text>") }
 
+// The page's text on one line, however it was wrapped.
+pub fn all_text(picture: Str) -> Text {
+  picture.lines().filter(line => line.starts_with("<text ")).map(line => shown_text(line)).join(" ")
+}
+
 fn DrawnMap.add(edit self, line: Str) {
   if line.starts_with("<g><title>") {
     @hexagons.push(DrawnHexagon {

@@ -30,6 +30,8 @@ fn extent(points: [Point]) -> F64 {
 }
 
 pub fn most_have_enough(cells: [Cell], evidence: Evidence) -> Bool {
+  claim result == (cells.count(cell => cell.names < evidence) * 3 <= cells.size)
+
   3 * cells.count(cell => cell.names >= evidence) >= 2 * cells.size
 }
 

@@ -27,6 +27,18 @@ test "places that share a few points still get hexagons that can be seen" {
   expect choose_width(List.filled(40, at(0, 0)), 30) == 1
 }
 
+test "the map's longer side sets the narrowest width, whichever way it runs" {
+  (east, north) = each((30_000, 1000), (1000, 30_000))
+  points = List.filled(40, at(-east, -north)) + List.filled(40, at(east, north))
+  expect choose_width(points, 30) == 1500
+}
+
+test "the round widths go up in the same steps for each power of ten" {
+  expect round_widths().is_sorted()
+  expect round_widths().filter(width => 1000 <= width <= 10_000)
+    == [1000, 1200, 1500, 2000, 2500, 3000, 4000, 5000, 6000, 8000, 10_000]
+}
+
 type Coordinate = Int where -100_000_000 <= it <= 100_000_000
 
 test "there's a width whenever the whole survey has enough names" (

@@ -1,6 +1,6 @@
 // What's worth telling the user, though a picture can still be drawn.
 import ./atlas { Atlas }
-import ./sizing
+import ./sizing { Evidence }
 import ./survey { Place }
 import ./wording
 
@@ -24,13 +24,19 @@ fn stray_place(places: [Place]) -> Text? {
   "{name} is {kilometers} km from the middle of the survey, which stretches the map. Check its coordinates"
 }
 
+fn sparse_hexagons(evidence: Evidence) -> Text {
+  "over a third of the hexagons have fewer than {wording.counted(evidence, "name")}. Try a larger --width"
+}
+
 pub fn list(places: [Place], whole: Atlas) -> List<Text> {
+  claim if whole.cells.count(cell => cell.names < whole.evidence) * 3 > whole.cells.size {
+    result.has(sparse_hexagons(whole.evidence))
+  }
+
   var warnings = List<Text>()
   if stray_place(places) is some(warning) { warnings.push(warning) }
   if not sizing.most_have_enough(whole.cells, whole.evidence) {
-    warnings.push(
-      "over a third of the hexagons have fewer than {wording.counted(whole.evidence, "name")}. Try a larger --width"
-    )
+    warnings.push(sparse_hexagons(whole.evidence))
   }
 
   warnings
