@@ -3,7 +3,9 @@ import server/scenarios {
   CommandResult, check_all_or_nothing, read_file, run_command, start_command, write_file,
 }
 import ./model { Count, Counts, Row, Site, Wanted }
-import ./reader { DrawnMap, DrawnOutline, Pixel, all_text, is_about, is_hexagon, middle, read_maps }
+import ./reader {
+  DrawnMap, DrawnOutline, Pixel, across, all_text, is_about, is_hexagon, middle, read_maps,
+}
 
 const header = "name,easting,northing\n"
 
@@ -42,6 +44,40 @@ test "each map says what was found" with scenarios {
     expect picture.contains(">such as Kilmore<") and picture.count("class='badge'") == 2
     expect picture.count("No concentration stands out from chance.") == 1
     expect picture.count("No name has this element.") == 1
+  })
+}
+
+test "each element gets its own map, however many rows they take" with scenarios {
+  numbers = List.filled_by(each(1, 3, 4, 7), index => index + 1)
+  with_tool(() => {
+    rows = numbers.map(number => "Name{number},0,0\n".repeat(number)).join("")
+    write_file("survey", header + rows + "Rath,0,0\n".repeat(100 - numbers.sum()))
+    write_file("elements", numbers.map(number => "e{number}: name{number}\n").join(""))
+    maps = read_maps(run_command("survey elements").stdout)
+    expect maps.size == numbers.size
+    for index, map in maps {
+      number = index + 1
+      counted = "{number} of 100 names ({number}%)"
+      expect map.heading == "e{number}" and map.texts[..2] == [counted, "name{number}"]
+      expect map.hexagons.map(drawn => drawn.tip) == [counted]
+
+      // The key has the survey's share above the word "overall".
+      expect map.texts[4..6] == ["{number}%", "overall"]
+    }
+  })
+}
+
+test "the keys to size and distance agree with the map" with scenarios {
+  with_tool(() => {
+    write_file("survey", villages() + "Rath,4000,0\n".repeat(20))
+    picture = run_command("survey elements --width 2000").stdout
+    [west, full, half] = read_maps(picture)[0].hexagons else panic("there are three villages")
+    expect all_text(picture).contains("2 names 20 names 40 or more 2 km")
+
+    [_, sample_of_20, sample_of_40] = reader.size_samples(picture) else panic("there are three")
+    expect is_about(across(sample_of_20), across(half.mark))
+    expect is_about(across(sample_of_40), across(full.mark))
+    expect is_about(reader.bar_length(picture), middle(west.ground).distance(middle(full.ground)))
   })
 }
 
@@ -253,9 +289,9 @@ test "a lone name of a rare element is drawn small, and in its neighbors' color"
     expect lone.tip == "1 of 1 name (100%), sparse and shown as 13%"
     expect [west.color, town.color, lone.color] == ["#8fb0c4", "#f3dda4", "#f3dda4"]
 
-    full = town.mark[0].distance(town.mark[3])
-    expect is_about(west.mark[0].distance(west.mark[3]), full / 2.0)
-    expect is_about(lone.mark[0].distance(lone.mark[3]), full / 10.0)
+    full = across(town.mark)
+    expect is_about(across(west.mark), full / 2.0)
+    expect is_about(across(lone.mark), full / 10.0)
   })
 }
 

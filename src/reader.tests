@@ -33,11 +33,14 @@ fn closed_loops(path: Str) -> List<List<Pixel>> {
   path[1..path.size - 1].split_text("ZM").map(part => part.split('L').map(pair => pixel(pair)))
 }
 
-fn shown_text(line: Str) -> Str { between(line, ">", "</text>") }
+fn shown_text(line: Str) -> Str { between(between(line, "<text", "</text>"), ">", "<") }
 
 // The page's text on one line, however it was wrapped.
 pub fn all_text(picture: Str) -> Text {
-  picture.lines().filter(line => line.starts_with("<text ")).map(line => shown_text(line)).join(" ")
+  picture.lines()
+    .filter(line => line.contains("<text class="))
+    .map(line => shown_text(line))
+    .join(" ")
 }
 
 fn DrawnMap.add(edit self, line: Str) {
@@ -53,8 +56,7 @@ fn DrawnMap.add(edit self, line: Str) {
     expect between(line, "class='halo' d='", "'") == path
     @outlines.push(DrawnOutline { loops: closed_loops(path) })
   } else if line.starts_with("<g class='badge'") {
-    number = between(between(line, "<text", "</text>"), ">", "<")
-    @badges.push(Badge { number, center: pixel(between(line, "(", ")")) })
+    @badges.push(Badge { number: shown_text(line), center: pixel(between(line, "(", ")")) })
   } else if line.starts_with("<rect x=") {
     @key_colors.push(between(line, "fill='", "'"))
   } else if line.starts_with("<text ") {
@@ -85,6 +87,19 @@ pub fn read_maps(picture: Str) -> List<DrawnMap> {
 
   maps
 }
+
+pub fn size_samples(picture: Str) -> List<List<Pixel>> {
+  samples = picture.lines().filter(line => line.starts_with("<path class='sample'"))
+  samples.flat_map(line => closed_loops(between(line, " d='", "'")))
+}
+
+pub fn bar_length(picture: Str) -> F64 {
+  path = between(picture, "<path class='bar' d='", "'")
+  between(path, "H", "V").to_float() else panic("that isn't a length")
+}
+
+// The distance between a hexagon's opposite corners.
+pub fn across(corners: [Pixel]) -> F64 { corners[0].distance(corners[3]) }
 
 // The point halfway between a hexagon's opposite corners.
 pub fn middle(corners: [Pixel]) -> Pixel {

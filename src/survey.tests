@@ -13,6 +13,11 @@ test "columns are found by their headings, whatever the separator" {
   expect parse("name;lat;long\nA;53,5;-8\nB;54;-7,25\n") == expected
 }
 
+test "degrees are used if a survey has meters too" {
+  expect parse("name,easting,northing,lat,lon\nA,0,0,53.5,-8\nB,9,9,54,-7.25\n")
+    == parse("name,lat,lon\nA,53.5,-8\nB,54,-7.25\n")
+}
+
 test "the extreme coordinates are accepted" {
   expect parse("name,lat,lon\nA,90,180\nB,-90,-180\n").size == 2
   expect parse("name,easting,northing\nA,1e8,1e8\nB,-1e8,-1e8\n").size == 2
