@@ -1,9 +1,9 @@
 // Works out all that the picture shows: one grid of hexagons, and a map of it for each element.
-import ./census { Census, all_tallies_add_up, tallies_add_up }
+import ./census { Census, all_tallies_add_up, is_gathered, places_are_tallied, tallies_add_up }
 import ./concentrations { is_high, is_patch, stands_out, which_are_high }
 import ./counting { Cell, Count, Tally, count_all, count_at, is_mutual, lists_neighbors }
 import ./elements { Element }
-import ./hexagons { Hexagon, Width, are_connected, holds, touches }
+import ./hexagons { Hexagon, Width, are_connected, touches }
 import ./shares { Share, is_topped_up }
 import ./sizing { Evidence }
 import ./survey { Place }
@@ -101,6 +101,7 @@ fn hexagons_at(cells: [Cell], positions: [Size]) -> List<Hexagon> {
   positions.map(position => cells[position].hexagon)
 }
 
+// A patch of positions in the lists of neighbors is a patch of hexagons on the map.
 proof fn patch_of_hexagons(
   area: [Hexagon],
   group: [Size],
@@ -141,12 +142,7 @@ fn map_element(
   claim has_true_findings(result, cells, census)
 
   tallies = counting.tally(cells, places, width, element)
-  prove every cell in cells { census.names.count_of(cell.hexagon) == cell.names }
-  prove every index, cell in cells {
-    census.matches.count_of(cell.hexagon) == tallies[index].matches
-  }
-
-  prove census.is_tallied(cells, tallies)
+  proof places_are_tallied(places, width, element, cells, tallies)
   proof all_tallies_add_up(census, cells, tallies)
   prove every index, cell in cells {
     count_at(tallies, neighbors[index]) == census.within(other => touches(cell.hexagon, other))
@@ -171,18 +167,6 @@ fn map_element(
   }
 
   ElementMap { element, overall: counting.total(tallies), tallies, shares: shown, findings }
-}
-
-// The cells are the hexagons that hold a place, each with its number of them.
-pub spec fn is_gathered(cells: [Cell], places: [Place], width: Width) -> Bool {
-  cells.all_distinct(cell => cell.hexagon)
-    and (every cell in cells {
-      cell.names > 0
-        and cell.names == places.count(place => holds(cell.hexagon, width, place.point))
-    })
-    and every place in places {
-      any cell in cells { cell.hexagon == hexagons.containing(place.point, width) }
-    }
 }
 
 pub fn build(places: [Place], wanted: [Element], width: Width, evidence: Evidence) -> Atlas {

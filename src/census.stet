@@ -27,6 +27,18 @@ pub spec fn Census.at(self, hexagon: Hexagon) -> Count {
 
 pub spec fn Census.overall(self) -> Count { Count { names: @names.size, matches: @matches.size } }
 
+// The cells are the hexagons that hold a place, each with its number of them.
+pub spec fn is_gathered(cells: [Cell], places: [Place], width: Width) -> Bool {
+  cells.all_distinct(cell => cell.hexagon)
+    and (every cell in cells {
+      cell.names > 0
+        and cell.names == places.count(place => holds(cell.hexagon, width, place.point))
+    })
+    and every place in places {
+      any cell in cells { cell.hexagon == hexagons.containing(place.point, width) }
+    }
+}
+
 // Every place is in one of the cells, and each cell's tally counts the places in it.
 pub spec fn Census.is_tallied(self, cells: [Cell], tallies: [Tally]) -> Bool {
   tallies.size == cells.size
@@ -38,6 +50,31 @@ pub spec fn Census.is_tallied(self, cells: [Cell], tallies: [Tally]) -> Bool {
       any cell in cells { cell.hexagon == home }
     })
     and every index, cell in cells { tallies[index].count() == @at(cell.hexagon) }
+}
+
+// What `counting.tally` claims of its result is enough.
+pub proof fn places_are_tallied(
+  places: [Place],
+  width: Width,
+  element: Element,
+  cells: [Cell],
+  tallies: [Tally],
+) {
+  require is_gathered(cells, places, width) and tallies.size == cells.size
+  require every index, cell in cells {
+    tallies[index].names == cell.names
+      and tallies[index].matches == places.count(
+        place => element.is_in(place.key) and holds(cell.hexagon, width, place.point)
+      )
+  }
+
+  spec census = Census.of(places, width, element)
+  claim census.is_tallied(cells, tallies)
+
+  prove every cell in cells { census.names.count_of(cell.hexagon) == cell.names }
+  prove every index, cell in cells {
+    census.matches.count_of(cell.hexagon) == tallies[index].matches
+  }
 }
 
 proof fn count_either(homes: [Hexagon], area: [Hexagon], last: Hexagon) {
