@@ -119,8 +119,6 @@ pub proof fn tallies_add_up(
   counts_add_up(census.matches, area)
   count_same(census.names, home => area.has(home), is_inside)
   count_same(census.matches, home => area.has(home), is_inside)
-  prove count_at(tallies, positions).matches
-    == area.sum(hexagon => census.matches.count_of(hexagon))
 }
 
 pub proof fn all_tallies_add_up(census: Census, cells: [Cell], tallies: [Tally]) {

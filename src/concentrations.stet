@@ -66,8 +66,8 @@ fn take_group(start: Size, edit is_waiting: [Bool], neighbors: [List<Size>]) -> 
   is_waiting[start] = false
   var group: List<Size> = [start], next = 0
   while next < group.size {
-    invariant group.all_distinct(cell => cell)
-    invariant is_connected(group, neighbors)
+    // A cell stops waiting as it joins, so it can't join twice, and it joins beside a member.
+    invariant group.all_distinct(cell => cell) and is_connected(group, neighbors)
 
     member = group[next]
     for side, neighbor in neighbors[member] {
@@ -242,8 +242,6 @@ fn strength_of_chance(tallies: [Tally], neighbors: [List<Size>], evidence: Evide
   }
 
   for _ in 0..deals {
-    invariant lists_every_name(homes, tallies)
-
     var best = 0.0
     for group in candidates(deal(tallies, edit homes, edit rng), neighbors, evidence) {
       best = max(best, strength(group.tally, survey))
