@@ -6,8 +6,8 @@ The spec is a short brief. These are the readings that were chosen, for the owne
   hexagons that hold any.
 - **Where is a sparse hexagon pulled when its neighbors are short of names too?** It takes all of
   theirs, and the rest at the whole survey's share. That can move it away from its neighbors' share:
-  1 of 2 names, beside 5 of 5, is shown as 28% where the survey has 10%. Pulling it toward them alone
-  would let one name color six hexagons.
+  1 of 2 names, beside 5 of 5, is shown as 28% where the survey has 10%. Pulling it toward them
+  alone would let one name color six hexagons.
 - **Is pulling sparse cells enough to stop one name from making a concentration?** Not for a rare
   element, where one name in 30 is still many times the usual share. So a concentration also needs
   three names with the element, and has to be unlikely by chance.

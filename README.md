@@ -59,17 +59,41 @@ Case and punctuation are ignored. So are accents, unless the spelling has some: 
   element with no pattern is outlined on at most about one map in 20.
 
 ## What's proved
-- Every point on the flat map lies in exactly one hexagon, even on a border, and is counted there.
-- A hexagon's count for an element is the number of its names that match, so each counts once.
-- A width that the command chooses leaves at most a third of the occupied hexagons sparse.
-- Given a hexagon's counts and its neighbors': with enough names it keeps its own share. If it's
-  sparse, and they have enough to lend, it moves toward their share and never past it. A lone match
-  among them lifts it no more than one name in 30 (the evidence) above the survey's share.
-- Every concentration holds at least three names with the element, and a greater share of it than
-  the whole survey has.
+The proofs start from the places on the flat map, and end at the numbers and groups of hexagons that
+are handed to the drawing code (`atlas.build`). They take as given which names have an element.
+
+- **Counts.** Every place lies in exactly one hexagon, even on a border, and is counted there. A
+  hexagon's count for an element is the number of its names that match, so each counts once.
+- **Size.** A width that's chosen leaves at most a third of the occupied hexagons sparse. At any
+  width, if more than a third are sparse, the list of warnings says so.
+- **Shares.** A hexagon with enough names keeps its own share. A sparse one is topped up from the
+  places in the six hexagons that touch it, and then from the whole survey, exactly as described
+  above.
+  - If its neighbors have enough to lend, it moves toward their share and never past it.
+  - If they don't, it moves from the share of it and them together toward the survey's, and never
+    past that. This can be away from the neighbors' own share.
+  - Either way, more matches among its neighbors' names give it a greater share, other counts being
+    equal. A lone match in it and them lifts it no more than one name in 30 (the evidence) above the
+    survey's share.
+- **Concentrations.** Each is a connected group of occupied hexagons that all show a high share, and
+  it leaves out no high hexagon that touches it. No hexagon is listed twice, or is in two
+  concentrations on one map.
+  - The counts for its caption are of the places in those hexagons, and no others.
+  - At least three of those places have the element. Their share is high too, without any borrowed
+    names, and is greater than the whole survey's.
+- **Chance.** Each deal keeps every hexagon's number of names, and the survey's number of matches.
+
+The proofs are about runs that finish. They don't rule out running out of memory, or a stop at a
+failed check. Arithmetic, positions in lists and the ranges of types, such as that a share is at
+most 100%, are checked at run time wherever the compiler can't prove them.
 
 ## What's only tested
-Reading the files, flattening the globe, matching spellings and finding each hexagon's neighbors.
-That a width is found, and is the narrowest. That real concentrations are found, that they're
-connected, and how often chance makes one. Passing the counts from step to step, and all of the
-drawing, including the outlines.
+- Reading the files, flattening the globe and matching spellings.
+- That a width is found, and is the narrowest. That the command uses it, and prints its warnings.
+- That real concentrations are found, and come strongest first, since finding none would keep every
+  proof true. That the deals are fair, that a group has to beat them, and how often chance makes
+  one.
+- All of the drawing, including the tracing of outlines. Tests run the command on generated surveys,
+  read the SVG back, and compare each hexagon's position, area and color, and each outline and
+  caption, with a slow model (src/model.tests). The keys and the layout are tested on examples.
+- That the order of the places makes no difference, and that `--out` is replaced all at once.
