@@ -3,10 +3,10 @@ import ./hexagons { Hexagon }
 
 const side = 10
 
-// Ten rows of ten hexagons, in which the one at position 34 is in row 3.
-fn grid() -> List<List<Size>> {
-  counting.find_neighbors(List.filled_by(side * side, index => Cell {
-    hexagon: Hexagon { row: index / side, column: 2 * (index % side) + index / side % 2 },
+// Usually ten rows of ten hexagons, in which the one at position 34 is in row 3.
+fn grid(across: Size = side) -> List<List<Size>> {
+  counting.find_neighbors(List.filled_by(across * across, index => Cell {
+    hexagon: Hexagon { row: index / across, column: 2 * (index % across) + index / across % 2 },
     names: 1,
   }))
 }
@@ -54,6 +54,24 @@ test "a common element can have a concentration, but not one that's in every nam
   expect found_in(tally(each(0, 40), 40), []).is_empty()
 }
 
+// Each of the names has the element by chance.
+fn scattered(names: Size, share: F64, edit rng: random.Rng) -> Tally {
+  var matches = 0
+  for _ in 0..names {
+    if rng.chance(share) { matches += 1 }
+  }
+
+  tally(matches, names)
+}
+
+// One match makes a hexagon high here, so chance alone joins them into long chains.
+test "one hexagon with 40 times a rare element's share is found in a large survey" {
+  var rng = random.new(1)
+  var tallies = List.filled_by(36 * 36, _ => scattered(46, 0.011, edit rng))
+  tallies[666] = tally(24, 52)
+  expect find(tallies, grid(36), 30).any(found => found.cells.has(666))
+}
+
 test "an element that's scattered by chance is outlined on about one map in 20" {
   set_time_limit(120s)
   neighbors = grid()
@@ -63,12 +81,7 @@ test "an element that's scattered by chance is outlined on about one map in 20" 
     var tallies = List<Tally>()
     for cell in 0..side * side {
       names = 1 + rng.below(if cell < 30 { 100 } else { 30 })
-      var matches = 0
-      for _ in 0..names {
-        if rng.chance(share) { matches += 1 }
-      }
-
-      tallies.push(tally(matches, names))
+      tallies.push(scattered(names, share, edit rng))
     }
 
     if not find(tallies, neighbors, 30).is_empty() { outlined += 1 }
@@ -86,12 +99,7 @@ test "a town is outlined no more often than chance allows, however thickly it wa
     var tallies = List<Tally>()
     for cell in 0..side * side {
       names = if cell is 44 | 45 | 54 { 3000 } else { 1 + rng.below(40) }
-      var matches = 0
-      for _ in 0..names {
-        if rng.chance(0.003) { matches += 1 }
-      }
-
-      tallies.push(tally(matches, names))
+      tallies.push(scattered(names, 0.003, edit rng))
     }
 
     if not find(tallies, neighbors, 30).is_empty() { outlined += 1 }
