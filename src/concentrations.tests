@@ -72,6 +72,30 @@ test "one hexagon with 40 times a rare element's share is found in a large surve
   expect find(tallies, grid(36), 30).any(found => found.cells.has(666))
 }
 
+// By Chernoff's bound, chance gives so many matches, where `usual` are expected, less than once in
+// 10^15 tries.
+fn is_beyond_chance(matches: Int, usual: F64) -> Bool {
+  F64(matches) > usual and F64(matches) * (F64(matches) / usual).ln() - F64(matches) + usual > 35.0
+}
+
+test "a spot that chance can't explain is found, whatever the survey's size and share" (seed: u32) {
+  set_time_limit(120s)
+  var rng = random.new(seed)
+  across = rng.between(10, 36)
+  neighbors = grid(across)
+  share = 0.002 * 50.0.pow(rng.float())  // From 0.2% to 10%.
+  var tallies = neighbors.map(_ => scattered(rng.between(15, 65), share, edit rng))
+
+  // The spot is one hexagon, or it and those around it.
+  center = rng.below(tallies.size)
+  var spot: List<Size> = [center], matches = 1
+  if rng.chance(0.5) { spot.extend(neighbors[center]) }
+  while not is_beyond_chance(matches * spot.size, share * F64(40 * spot.size)) { matches += 1 }
+  for cell in spot { tallies[cell] = tally(matches, 40) }
+
+  expect find(tallies, neighbors, 30).any(found => spot.all(cell => found.cells.has(cell)))
+}
+
 test "an element that's scattered by chance is outlined on about one map in 20" {
   set_time_limit(120s)
   neighbors = grid()
