@@ -55,8 +55,9 @@ Case and punctuation are ignored. So are accents, unless the spelling has some: 
 - **Concentrations.** Touching hexagons form a group if each has at least 1.5 times the survey's
   share, or is halfway from it to 100%. A group is outlined if its own names reach that share too,
   at least three have the element, and it beats chance. For that, the element is dealt out at random
-  among the names 199 times, and the group must be stronger than the best group of 190 deals. So an
-  element with no pattern is outlined on at most about one map in 20.
+  among the names 199 times, and the group must be stronger than the best group of 191 deals, or have
+  a stronger core than any deal has. A core is one of its hexagons, alone or with those in the group
+  that touch it. So an element with no pattern is outlined on at most about one map in 20.
 
 ## What's proved
 The proofs start from the places on the flat map, and end at the numbers and groups of hexagons that

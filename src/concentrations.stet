@@ -4,6 +4,9 @@
 // out at random among the survey's names, many times over, and a group has to beat the best group
 // of nearly every deal. The deals keep each hexagon's number of names, which is what allows for how
 // thickly it was surveyed.
+//
+// Luck also joins high hexagons into long chains, which as a whole can be stronger than a small
+// spot that luck could never make. So a group can beat the deals by its core, too.
 import random
 import ./counting { Count, Tally, count_all, count_at, is_mutual }
 import ./shares { Share }
@@ -11,9 +14,10 @@ import ./sizing { Evidence }
 
 const min_matches = 3
 
-// If chance is all there is, the real map is among the best 10 of 200 one time in 20.
+// If chance is all there is, the real map has one of the best 9 groups of 200 maps, or the best
+// core, at most one time in 20.
 const deals = 199
-const max_better_deals = 9
+const max_better_deals = 8
 
 // `cells` are positions in the list of cells.
 pub data Concentration { cells: List<Size>, tally: Tally }
@@ -203,6 +207,21 @@ fn strength(group: Tally, survey: Tally) -> F64 {
     - log_likelihood(survey.matches, survey.names)
 }
 
+// A core is one of the group's hexagons, alone or with those in the group that touch it. This is
+// the strength of the best one that has enough matches by itself, or else 0.
+fn core_strength(group: [Size], tallies: [Tally], neighbors: [List<Size>], survey: Tally) -> F64 {
+  members = Set.of(group)
+  var best = 0.0
+  for cell in group {
+    around = neighbors[cell].filter(other => members.has(other)) + [cell]
+    for core in [tallies[cell], counting.total_at(tallies, around)] {
+      if has_enough_matches(core, survey) { best = max(best, strength(core, survey)) }
+    }
+  }
+
+  best
+}
+
 // `homes` has the position of each name's cell, in any order.
 spec fn lists_every_name(homes: [Size], tallies: [Tally]) -> Bool {
   every cell, tally in tallies { homes.count_of(cell) == tally.names }
@@ -227,12 +246,15 @@ fn deal(tallies: [Tally], edit homes: [Size], edit rng: random.Rng) -> List<Tall
   dealt
 }
 
-// The strength that a group has to exceed. The seed is fixed, so a survey always gets the same map.
-fn strength_of_chance(tallies: [Tally], neighbors: [List<Size>], evidence: Evidence) -> F64 {
+// A group has to exceed one of these strengths.
+data Bar { whole: F64, core: F64 }
+
+// The seed is fixed, so a survey always gets the same map.
+fn strength_of_chance(tallies: [Tally], neighbors: [List<Size>], evidence: Evidence) -> Bar {
   proved require is_mutual(neighbors)
 
   survey = counting.total(tallies)
-  var homes = List<Size>(), rng = random.new(1), strongest = List<F64>()
+  var homes = List<Size>(), rng = random.new(1), strongest = List<F64>(), best_core = 0.0
   for index, tally in tallies {
     invariant every cell, each in tallies {
       homes.count_of(cell) == if cell < index { each.names } else { 0 }
@@ -243,15 +265,17 @@ fn strength_of_chance(tallies: [Tally], neighbors: [List<Size>], evidence: Evide
 
   for _ in 0..deals {
     var best = 0.0
-    for group in candidates(deal(tallies, edit homes, edit rng), neighbors, evidence) {
+    dealt = deal(tallies, edit homes, edit rng)
+    for group in candidates(dealt, neighbors, evidence) {
       best = max(best, strength(group.tally, survey))
+      best_core = max(best_core, core_strength(group.cells, dealt, neighbors, survey))
     }
 
     strongest.push(best)
   }
 
   strongest.sort_by(best => -best)
-  strongest[max_better_deals]
+  Bar { whole: strongest[max_better_deals], core: best_core }
 }
 
 // Returns the strongest first.
@@ -278,7 +302,10 @@ pub fn find(tallies: [Tally], neighbors: [List<Size>], evidence: Evidence) -> Li
 
   survey = counting.total(tallies)
   bar = strength_of_chance(tallies, neighbors, evidence)
-  groups.retain(group => strength(group.tally, survey) > bar)
+  groups.retain(
+    group => strength(group.tally, survey) > bar.whole
+      or core_strength(group.cells, tallies, neighbors, survey) > bar.core
+  )
   groups.sort_by(group => -strength(group.tally, survey))
   groups
 }

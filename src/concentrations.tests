@@ -151,7 +151,7 @@ test "a deal gives every name the same chance, wherever the real matches are" {
   expect (totals[0] - 100).abs() <= 30 and (totals[1] - 900).abs() <= 88
 }
 
-test "the bar is the least that beats 190 of 199 deals" (seed: u32) {
+test "the bar is the least that beats 191 of 199 deals, or for a core all of them" (seed: u32) {
   var rng = random.new(seed)
   evidence = 2 + rng.below(30)
   tallies = List.filled_by(6, _ => {
@@ -160,15 +160,22 @@ test "the bar is the least that beats 190 of 199 deals" (seed: u32) {
   })
 
   in_a_row: List<List<Size>> = [[1], [0, 2], [1, 3], [2, 4], [3, 5], [4]]
-  var homes = homes_of(tallies), dealer = random.new(1), best = List<F64>()
+  var homes = homes_of(tallies)
+  var dealer = random.new(1)
+  var best = List<F64>()
+  var cores: List<F64> = [0.0]
+  survey = counting.total(tallies)
   for _ in 0..199 {
-    strengths = candidates(deal(tallies, edit homes, edit dealer), in_a_row, evidence)
-      .map(group => strength(group.tally, counting.total(tallies)))
+    dealt = deal(tallies, edit homes, edit dealer)
+    groups = candidates(dealt, in_a_row, evidence)
+    cores.append(groups.map(group => core_strength(group.cells, dealt, in_a_row, survey)))
+    strengths = groups.map(group => strength(group.tally, survey))
     best.push(strengths.max_by(each => each) else 0.0)
   }
 
   bar = strength_of_chance(tallies, in_a_row, evidence)
-  expect best.count(each => each < bar) < 190 <= best.count(each => each <= bar)
+  expect best.count(each => each < bar.whole) < 191 <= best.count(each => each <= bar.whole)
+  expect cores.max_by(each => each) == bar.core
 }
 
 // All of the matches fall in one of the two hexagons in 2 of 20 deals, or in 2 of 252.
@@ -183,6 +190,21 @@ test "a group's strength is its log likelihood ratio" {
   expect strength(tally(20, 40), tally(50, 1000)).to_fixed(3) == "37.291"
   expect strength(tally(5, 5), tally(5, 10)).to_fixed(3) == "6.931"
   expect strength(tally(40, 800), tally(50, 1000)).abs() < 1e-9
+}
+
+test "a core is a hexagon or its part of the group, and needs enough matches of its own" {
+  in_a_row: List<List<Size>> = [[1], [0, 2], [1, 3], [2, 4], [3]]
+  survey = tally(100, 10_000)
+  even = List.filled(5, tally(4, 40))
+  expect core_strength([0, 1, 2, 3, 4], even, in_a_row, survey) == strength(tally(12, 120), survey)
+  expect core_strength([1, 2], even, in_a_row, survey) == strength(tally(8, 80), survey)
+
+  peak = [1, 1, 20, 1, 1].map(matches => tally(matches, 40))
+  expect core_strength([0, 1, 2, 3, 4], peak, in_a_row, survey) == strength(tally(20, 40), survey)
+
+  // Neither a lone name nor a share that's unusually low makes a core.
+  weak = [tally(1, 1), tally(0, 29), tally(3, 2000), tally(0, 29), tally(2, 2)]
+  expect core_strength([0, 1, 2, 3, 4], weak, in_a_row, survey) == 0.0
 }
 
 test "the groups are the connected parts of the high cells" (seed: u32) {

@@ -362,8 +362,8 @@ test "each outline goes around a whole group, and its caption counts what's insi
       expect outlined.all(group => candidates.has(group))
       expect Set.of(outlined).size == outlined.size
 
-      // The strongest come first, and none is passed over for a weaker one. Chance reaches a
-      // strength of 15 on far fewer than one map in 20.
+      // The strongest come first, and none is passed over for one that's weaker both as a whole
+      // and at its core. Chance reaches a strength of 15 on far fewer than one map in 20.
       var bar = F64.infinity()
       for group in outlined {
         expect counts.strength(group) <= bar + 1e-9
@@ -371,7 +371,12 @@ test "each outline goes around a whole group, and its caption counts what's insi
       }
 
       for group in candidates {
-        if not outlined.has(group) { expect counts.strength(group) <= min(bar, 15.0) + 1e-9 }
+        if outlined.has(group) { continue }
+        expect counts.strength(group) <= 15.0
+        expect outlined.all(
+          other => counts.strength(group) <= counts.strength(other) + 1e-9
+            or counts.core_strength(group) <= counts.core_strength(other) + 1e-9
+        )
       }
     }
   })

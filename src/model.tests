@@ -178,6 +178,20 @@ pub fn Counts.candidates(self) -> List<List<Site>> {
   })
 }
 
+// The strength of the best part of the group that reaches no further than a site's neighbors.
+pub fn Counts.core_strength(self, group: [Site]) -> F64 {
+  var best = 0.0
+  for center in group {
+    for reach in [0, 1] {
+      core = group.filter(site => site == center or (reach == 1 and site.touches(center)))
+      own = @within(site => core.has(site))
+      if own.matches >= 3 and @is_high(own) { best = max(best, @strength(core)) }
+    }
+  }
+
+  best
+}
+
 // Half of the G statistic, for names inside or outside the group, with or without the element.
 pub fn Counts.strength(self, group: [Site]) -> F64 {
   survey = @within(_ => true)
