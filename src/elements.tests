@@ -38,3 +38,12 @@ test "a mistake in a list is refused with its line" {
   written = each("", "-", "kil*", "kil; cill")
   expect parse("church: kirk, {written}") fails ListError.bad_spelling(1, written)
 }
+
+test "a missing comma, or a hyphen inside quotes, is refused" {
+  written = each("kil- cill", "kil- -kirk", "cill -kirk", "'kil-'", "kil-.")
+  expect parse("church: temple-, {written}") fails ListError.bad_spelling(1, written)
+}
+
+test "an invisible character doesn't hide a spelling's hyphen" {
+  expect finds(each("kil-\u{200b}", "\u{200e}-more", "kil- \u{200e}"), "Kilmore")
+}
