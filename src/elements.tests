@@ -47,3 +47,30 @@ test "a missing comma, or a hyphen inside quotes, is refused" {
 test "an invisible character doesn't hide a spelling's hyphen" {
   expect finds(each("kil-\u{200b}", "\u{200e}-more", "kil- \u{200e}"), "Kilmore")
 }
+
+table Piece | text: Str {
+  letter    | "k"
+  hyphen    | "-"
+  space     | " "
+  period    | "."
+  quote     | "'"
+  invisible | "\u{200e}"
+}
+
+// A name is made from the spelling, with more letters wherever a hyphen doesn't join two words.
+test "a spelling is refused, or its words go on at every loose hyphen" (pieces: List<Piece>) {
+  written = pieces.map(piece => piece.text).join("")
+  parts = written.split('-').list()
+  var name = ""
+  for index, part in parts {
+    if index > 0 {
+      joins = parts[index - 1].cut_last(' ').1 else parts[index - 1]
+      name += if joins.contains("k") and part.cut(' ').0.contains("k") { "-" } else { "more" }
+    }
+
+    name += part
+  }
+
+  is_found = finds(written, name) catch _ { return }
+  expect is_found
+}
