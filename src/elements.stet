@@ -31,14 +31,18 @@ fn is_in_word(char: Char) -> Bool {
   not char.is_space() and not unicode.is_punctuation_or_symbol(char)
 }
 
-fn lower_case_words(text: Str) -> Text {
-  // A soft hyphen or a joiner is invisible, so it mustn't keep a spelling from matching.
+// A soft hyphen or a joiner is invisible, so it mustn't keep a spelling from matching.
+fn without_invisibles(text: Str) -> Text {
   var visible = ""
   for char in text.chars {
     if not unicode.is_default_ignorable(char) { visible.push_char(char) }
   }
 
-  lower_case = unicode.name_key(visible)
+  visible
+}
+
+fn lower_case_words(text: Str) -> Text {
+  lower_case = unicode.name_key(without_invisibles(text))
   unicode
     .split_where(lower_case, char => not is_in_word(char))
     .filter(word => not word.is_empty())
@@ -50,16 +54,26 @@ pub fn SearchKey.new(name: Str) -> SearchKey {
   SearchKey { with_accents, without_accents: text_search.fold(with_accents) }
 }
 
-// Refuses other punctuation, since kil* or kil;cill would quietly find the wrong names.
+// A hyphen in the middle of a spelling has to join two words, as in st.-jean.
+fn has_loose_hyphen(middle: Str) -> Bool {
+  unicode.words(middle).any(
+    word => word.contains("-") and word.split('-').any(part => lower_case_words(part).is_empty())
+  )
+}
+
+// Refuses other punctuation and loose hyphens, since kil*, kil;cill or kil- cill would quietly find
+// the wrong names.
 fn Spelling.parse(written: Str) -> Spelling? {
   for char in written.chars {
     if not (is_in_word(char) or char.is_space() or char is '-' | '.' | '\'' | '’') { return none }
   }
 
-  words = lower_case_words(written)
-  if words.is_empty() { return none }
-  start = if written.starts_with("-") { "" } else { " " }
-  end = if written.ends_with("-") { "" } else { " " }
+  untrimmed = without_invisibles(written)
+  visible = unicode.trim(untrimmed)
+  words = lower_case_words(visible)
+  if words.is_empty() or has_loose_hyphen(visible.trim_prefix("-").trim_suffix("-")) { return none }
+  start = if visible.starts_with("-") { "" } else { " " }
+  end = if visible.ends_with("-") { "" } else { " " }
   Spelling { written, pattern: "{start}{words}{end}" }
 }
 

@@ -44,6 +44,11 @@ test "a missing comma, or a hyphen inside quotes, is refused" {
   expect parse("church: temple-, {written}") fails ListError.bad_spelling(1, written)
 }
 
+test "a hyphen may join a spelling's words" {
+  expect finds(each("st.-jean", "st-je-", "-jean-sur-", "jean-sur mer"), "St-Jean-sur-Mer")
+  expect finds("'s-hertogen-", "'s-Hertogenbosch")
+}
+
 test "an invisible character doesn't hide a spelling's hyphen" {
   expect finds(each("kil-\u{200b}", "\u{200e}-more", "kil- \u{200e}"), "Kilmore")
 }
