@@ -79,3 +79,8 @@ test "a spelling is refused, or its words go on at every loose hyphen" (pieces: 
   is_found = finds(written, name) catch _ { return }
   expect is_found
 }
+
+test "case is ignored in Turkish, where the capital of ı is I and that of i is İ" {
+  expect finds("ırmak", each("Irmak", "IRMAK"))
+  expect finds("iç-", "İçel")
+}
