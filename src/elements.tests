@@ -84,3 +84,17 @@ test "case is ignored in Turkish, where the capital of ı is I and that of i is 
   expect finds("ırmak", each("Irmak", "IRMAK"))
   expect finds("iç-", "İçel")
 }
+
+// The ö keeps the spelling from being matched without its accents.
+test "every letter finds itself in any case" {
+  for code in 0..0x2_0000 {
+    char = Char.of(u32(code)) else continue
+    letter = "{char}"
+    if not unicode.is_letter(char) { continue }
+    for other in [unicode.upper(letter), unicode.lower(letter), unicode.lower_simple(letter)] {
+      if other != letter {
+        expect finds("{letter}ö", "{other}ö") and finds("{other}ö", "{letter}ö")
+      }
+    }
+  }
+}
