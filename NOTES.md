@@ -39,6 +39,7 @@ The spec is a short brief. These are the readings that were chosen, for the owne
   than five times as far from the middle as nine in ten are. The picture is still drawn.
 - A spelling may have several words, but no punctuation besides hyphens, periods and apostrophes. A
   hyphen has to be at one of its ends or join two words, so `kil- cill` is refused.
+- The Turkish ı and İ count as i, in names and in spellings.
 - A name may count for several elements. An element can't be listed twice.
 - The most thickly surveyed tenth of the hexagons are all drawn at full size, as the key says.
 - A hexagon with no names isn't drawn, and doesn't connect the hexagons beside it.

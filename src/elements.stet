@@ -42,7 +42,8 @@ fn without_invisibles(text: Str) -> Text {
 }
 
 fn lower_case_words(text: Str) -> Text {
-  lower_case = unicode.name_key(without_invisibles(text))
+  // Turkish pairs ı with I and i with İ, so in order to ignore case, all four are one letter.
+  lower_case = unicode.name_key(without_invisibles(text)).replace("i\u{307}", "i").replace("ı", "i")
   unicode
     .split_where(lower_case, char => not is_in_word(char))
     .filter(word => not word.is_empty())
