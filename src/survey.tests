@@ -51,3 +51,14 @@ test "damaged input is read or refused" (position: u8, byte: u8) {
 
   expect not places.is_empty()
 }
+
+test "other columns are ignored, even if they share a heading" {
+  extra = each("note,Note", " , ", "easting,easting")
+  expect parse("name,lat,lon,{extra}\nA,1,2,x,y\n") == parse("name,lat,lon\nA,1,2\n")
+}
+
+test "a blank row is skipped, however many cells it has" {
+  expected = parse("name,lat,lon\nA,1,2\n")
+  expect parse("name,lat,lon\nA,1,2\n{each(" ", ",", ",,,,")}\n") == expected
+  expect parse(",,\nname,lat,lon\nA,1,2\n") == expected
+}
