@@ -62,3 +62,30 @@ test "a blank row is skipped, however many cells it has" {
   expect parse("name,lat,lon\nA,1,2\n{each(" ", ",", ",,,,")}\n") == expected
   expect parse(",,\nname,lat,lon\nA,1,2\n") == expected
 }
+
+type Line = Int where 0 <= it <= 3
+type Cells = Int where 1 <= it <= 8
+
+table Extra | heading: Str | cell: Str {
+  note      | "note"       | "x"
+  untitled  | " "          | ""
+  easting   | "Easting"    | "unknown"
+  listed    | "a|b|c|d|e"  | "1|2|3|4|5"
+}
+
+test "extra columns and blank rows make no difference" (
+  before: List<Extra>,
+  after: List<Extra>,
+  blank_rows: List<(Line, Cells)>,
+) {
+  separator = each(",", ";", "\t")
+  var lines = List<Text>()
+  for index, cells in [["name", "lat", "lon"], ["A", "53.5", "-8"], ["B", "54", "-7.25"]] {
+    left = before.map(extra => "{if index == 0 { extra.heading } else { extra.cell }}{separator}")
+    right = after.map(extra => "{separator}{if index == 0 { extra.heading } else { extra.cell }}")
+    lines.push(left.join("") + cells.join(separator) + right.join(""))
+  }
+
+  for (line, cells) in blank_rows { lines.insert(line, " " + separator.repeat(cells - 1)) }
+  expect parse(lines.join("\n")) == parse("name,lat,lon\nA,53.5,-8\nB,54,-7.25\n")
+}
