@@ -30,7 +30,8 @@ The spec is a short brief. These are the readings that were chosen, for the owne
 - The grid is centered on the survey's bounding box, so a new place at the edge can shift it.
 - Degrees are flattened by an equal-area projection, with north up at the middle of the survey.
 - Headings may be in any case or order. `lat`, `lon`, `long` and `lng` work too, and other columns
-  are ignored. If a survey has both kinds of coordinates, degrees are used.
+  are ignored. A column that's used can't be there twice. If a survey has both kinds of coordinates,
+  degrees are used.
 - A survey that's separated by semicolons may use decimal commas.
 - A row with a blank name or a bad coordinate stops the run, and a wholly blank row is skipped.
   Eastings and northings go up to 100,000 km either way.

@@ -45,12 +45,45 @@ fn standard_heading(heading: Str) -> Text {
   }
 }
 
-fn cell(row: csv.Reader, heading: Str) -> Str {
-  (row.get(heading) else panic("the header was checked")).trim()
+// Skips blank rows, since a spreadsheet may save its unused ones.
+fn next_row(edit reader: csv.Reader) -> Bool {
+  while reader.next() {
+    if not reader.row.all(each => each.is_blank()) { return true }
+  }
+
+  false
 }
 
-fn coordinate(row: csv.Reader, axis: Axis, has_decimal_commas: Bool) -> F64 {
-  written = cell(row, axis.name)
+fn read_headings(edit reader: csv.Reader) -> List<Text> {
+  if next_row(edit reader) { reader.row.map(heading => standard_heading(heading)) } else { [] }
+}
+
+// The headings of the columns that are used. Any others are ignored.
+fn needed_headings(headings: [Text]) -> List<Text>? {
+  choices: List<List<Text>> = [["name", "latitude", "longitude"], ["name", "easting", "northing"]]
+  choices.first_where(needed => needed.all(heading => headings.has(heading)))
+}
+
+// Goes by the header, since blank rows or other columns can mislead a guess. If no separator gives
+// it the columns, the guess only decides which mistake is reported.
+fn find_separator(text: Str) -> csv.Separator {
+  separators: List<csv.Separator> = [',', ';', '\t', '|']
+  for separator in separators {
+    var reader = csv.reader(text, separator)
+    headings = read_headings(edit reader) catch _ { continue }
+    if needed_headings(headings) is not none { return separator }
+  }
+
+  csv.guess_separator(text)
+}
+
+fn cell(reader: csv.Reader, headings: [Text], heading: Str) -> Str {
+  column = headings.find_where(each => each == heading) else panic("the header was checked")
+  reader.row[column].trim()
+}
+
+fn coordinate(reader: csv.Reader, headings: [Text], axis: Axis, has_decimal_commas: Bool) -> F64 {
+  written = cell(reader, headings, axis.name)
   number = if has_decimal_commas {
     written.replace(",", ".").to_float()
   } else {
@@ -58,37 +91,39 @@ fn coordinate(row: csv.Reader, axis: Axis, has_decimal_commas: Bool) -> F64 {
   }
 
   if number is some(value) and value.abs() <= F64(axis.limit) { return value }
-  fail SurveyError.bad_coordinate(row.line, axis, written)
+  fail SurveyError.bad_coordinate(reader.line, axis, written)
 }
 
 // Returns the names, and where each is on a flat map.
 fn read_rows(text: Str) -> (List<Text>, List<Meters>) {
-  separator = csv.guess_separator(text)
-  var row = csv.named_reader(text, separator)
-  row.rename_columns(standard_heading)
-  is_in_degrees = row.names.has("latitude") and row.names.has("longitude")
-  is_in_meters = row.names.has("easting") and row.names.has("northing")
-  if not (row.names.has("name") and (is_in_degrees or is_in_meters)) {
-    fail SurveyError.missing_columns
+  separator = find_separator(text)
+  var reader = csv.reader(text, separator)
+  headings = read_headings(edit reader)
+  needed = needed_headings(headings) else fail SurveyError.missing_columns
+  if headings.count(heading => needed.has(heading)) > needed.size {
+    fail csv.ParseError { line: reader.line, kind: :duplicate_column }
   }
 
+  is_in_degrees = needed.has("latitude")
   has_decimal_commas = separator == ';'
   var names = List<Text>(), degrees = List<Degrees>(), meters = List<Meters>()
-  while row.next() {
-    // A spreadsheet may save its unused rows.
-    if row.row.all(each => each.is_blank()) { continue }
-    name = cell(row, "name")
-    if name.is_empty() { fail SurveyError.no_name(row.line) }
+  while next_row(edit reader) {
+    if reader.row.size != headings.size {
+      fail csv.ParseError { line: reader.line, kind: :wrong_cell_count }
+    }
+
+    name = cell(reader, headings, "name")
+    if name.is_empty() { fail SurveyError.no_name(reader.line) }
     names.push(name)
     if is_in_degrees {
       degrees.push(Degrees {
-        latitude: coordinate(row, :latitude, has_decimal_commas),
-        longitude: coordinate(row, :longitude, has_decimal_commas),
+        latitude: coordinate(reader, headings, :latitude, has_decimal_commas),
+        longitude: coordinate(reader, headings, :longitude, has_decimal_commas),
       })
     } else {
       meters.push(Meters {
-        east: coordinate(row, :easting, has_decimal_commas),
-        north: coordinate(row, :northing, has_decimal_commas),
+        east: coordinate(reader, headings, :easting, has_decimal_commas),
+        north: coordinate(reader, headings, :northing, has_decimal_commas),
       })
     }
   }

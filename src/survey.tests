@@ -10,6 +10,8 @@ test "columns are found by their headings, whatever the separator" {
   expect expected[1].point.east > 0 and expected[1].point.north > 0
   expect parse("\u{feff}Lng, Lat ,County,NAME\r\n-8, 53.5,,A\r\n-7.25,54,Cavan,B\r\n") == expected
   expect parse("name\tlat\tlon\nA\t53.5\t-8\nB\t54\t-7.25\n") == expected
+  expect parse("name|lat|lon\nA|53.5|-8\nB|54|-7.25\n") == expected
+  expect parse("\"name\";\"lat\";\"lon\"\nA;53.5;-8\nB;54;-7.25\n") == expected
   expect parse("name;lat;long\nA;53,5;-8\nB;54;-7,25\n") == expected
 }
 
@@ -55,6 +57,15 @@ test "damaged input is read or refused" (position: u8, byte: u8) {
 test "other columns are ignored, even if they share a heading" {
   extra = each("note,Note", " , ", "easting,easting")
   expect parse("name,lat,lon,{extra}\nA,1,2,x,y\n") == parse("name,lat,lon\nA,1,2\n")
+}
+
+test "a column that's used can't be there twice, and a row needs one cell for each heading" {
+  expect parse(
+    "name,lat,lon,{each("Name", "latitude", "lng")}\nA,1,2,3\n"
+  ) fails SurveyError.malformed(csv.ParseError { line: 1, kind: :duplicate_column })
+  expect parse("name,lat,lon\n \n{each("A,1", "A,1,5,2")}\n") fails SurveyError.malformed(
+    csv.ParseError { line: 3, kind: :wrong_cell_count }
+  )
 }
 
 test "a blank row is skipped, however many cells it has" {
