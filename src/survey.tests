@@ -32,7 +32,7 @@ test "a place that can't be mapped is refused, and not skipped" {
     :latitude,
     written,
   )
-  expect parse("name,lat,lon\n ,1,1\n") fails SurveyError.no_name(2)
+  expect parse("name,lat,lon\n{each(" ", "\u{a0}", "\u{200b}")},1,1\n") fails SurveyError.no_name(2)
   expect parse("name,lat,lon\nA,1\n") fails SurveyError.malformed(_)
 }
 
