@@ -113,7 +113,7 @@ fn read_rows(text: Str) -> (List<Text>, List<Meters>) {
     }
 
     name = cell(reader, headings, "name")
-    if name.is_empty() { fail SurveyError.no_name(reader.line) }
+    if name.is_blank() { fail SurveyError.no_name(reader.line) }
     names.push(name)
     if is_in_degrees {
       degrees.push(Degrees {
