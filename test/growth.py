@@ -1,0 +1,35 @@
+#!/usr/bin/env python3
+"""Checks that the time that $PROGRAM takes grows in step with the survey."""
+import os
+import resource
+import subprocess
+
+
+def village(number, name):
+    """A row for one of the villages, which are a kilometer apart, 100 to a row."""
+    return f"{name},{number % 100 * 1000},{number // 100 * 1000}\n"
+
+
+def many_concentrations(index):
+    return village(index // 40, "Kilmore" if index // 40 % 4 == 0 else "Rath")
+
+
+def seconds(row_at, names, width):
+    """Processor time, which a busy machine hardly changes."""
+    with open("survey.csv", "w") as survey:
+        survey.write("name,easting,northing\n")
+        survey.writelines(map(row_at, range(names)))
+    command = [os.environ["PROGRAM"], "survey.csv", "elements.txt", "--width", str(width)]
+    before = resource.getrusage(resource.RUSAGE_CHILDREN)
+    subprocess.run(command, stdout=subprocess.DEVNULL, check=True)
+    after = resource.getrusage(resource.RUSAGE_CHILDREN)
+    return after.ru_utime + after.ru_stime - before.ru_utime - before.ru_stime
+
+
+with open("elements.txt", "w") as elements:
+    elements.write("church: kil-\n")
+
+# For 16 times the names, time that grew with their square would be 256 times as long.
+for row_at, width in [(many_concentrations, 300)]:
+    small, large = seconds(row_at, 40_000, width), seconds(row_at, 640_000, width)
+    assert large < 64 * small, f"{row_at.__name__}: {small:.2f} s grew to {large:.2f} s"
