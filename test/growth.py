@@ -14,6 +14,14 @@ def many_concentrations(index):
     return village(index // 40, "Kilmore" if index // 40 % 4 == 0 else "Rath")
 
 
+def one_wide_concentration(index):
+    return village(index // 40, "Kilmore" if index // 40 % 100 < 25 else "Rath")
+
+
+def many_names_in_one_hexagon(index):
+    return village(index % 2, f"Kil{index}" if index % 2 == 0 else "Rath")
+
+
 def seconds(row_at, names, width):
     """Processor time, which a busy machine hardly changes."""
     with open("survey.csv", "w") as survey:
@@ -30,6 +38,10 @@ with open("elements.txt", "w") as elements:
     elements.write("church: kil-\n")
 
 # For 16 times the names, time that grew with their square would be 256 times as long.
-for row_at, width in [(many_concentrations, 300)]:
+for row_at, width in [
+    (one_wide_concentration, 1200),
+    (many_names_in_one_hexagon, 300),
+    (many_concentrations, 300),
+]:
     small, large = seconds(row_at, 40_000, width), seconds(row_at, 640_000, width)
     assert large < 64 * small, f"{row_at.__name__}: {small:.2f} s grew to {large:.2f} s"
