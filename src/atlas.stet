@@ -24,13 +24,24 @@ pub data ElementMap {
 
 pub data Atlas { width: Width, evidence: Evidence, cells: List<Cell>, maps: List<ElementMap> }
 
-fn commonest_names(places: [Place], area: [Hexagon], width: Width, element: Element) -> List<Text> {
-  inside = Set.of(area)
-  var counts = Map<Text, Int>()
+// The names in each hexagon that have the element.
+fn matching_names(places: [Place], width: Width, element: Element) -> Map<Hexagon, List<Text>> {
+  var names = Map<Hexagon, List<Text>>()
   for place in places {
-    if inside.has(hexagons.containing(place.point, width)) and element.is_in(place.key) {
-      counts.increment(place.name)
+    if element.is_in(place.key) {
+      names.get_or_insert(hexagons.containing(place.point, width), []).push(place.name)
     }
+  }
+
+  names
+}
+
+fn commonest_names(area: [Hexagon], names: Map<Hexagon, List<Text>>) -> List<Text> {
+  var counts = Map<Text, Int>()
+  for hexagon in area {
+    // A sparse hexagon may be in a concentration with no match of its own.
+    here = names.get(hexagon) else continue
+    for name in here { counts.increment(name) }
   }
 
   ranked = counts.entry_list().sorted_by(entry => (-entry.value, entry.key[..]))
@@ -152,6 +163,7 @@ fn map_element(
 
   shown = shares.estimate_all(tallies, neighbors, evidence)
   groups = concentrations.find(tallies, neighbors, evidence)
+  names = matching_names(places, width, element)
   var findings = List<Finding>()
   for done, found in groups {
     invariant every position, cell in cells {
@@ -162,7 +174,7 @@ fn map_element(
     area = hexagons_at(cells, found.cells)
     proof patch_of_hexagons(area, found.cells, cells, neighbors, shown, census.overall())
     proof tallies_add_up(census, cells, tallies, found.cells, hexagon => area.has(hexagon))
-    examples = commonest_names(places, area, width, element)
+    examples = commonest_names(area, names)
     findings.push(Finding { hexagons: area, tally: found.tally, examples })
   }
 
