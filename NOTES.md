@@ -6,13 +6,30 @@ The spec is a short brief. These are the readings that were chosen, for the owne
   hexagons that hold any.
 - **Where is a sparse hexagon pulled when its neighbors are short of names too?** It takes all of
   theirs, and the rest at the whole survey's share. That can move it away from its neighbors' share:
-  1 of 2 names, beside 5 of 5, is shown as 28% where the survey has 10%. Pulling it toward them
-  alone would let one name color six hexagons.
+  1 of 2 names, beside 5 of 5, is shown as 28% where the survey has 10%. The alternative is to pull
+  it toward them alone, however few their names.
+- **Should one name be able to color seven hexagons?** It can now, for a rare element. Where the
+  survey has 0.5%, one match among seven sparse hexagons shows them all at about 3.7%, in the darkest
+  red, though they get no outline. The alternative is to ask more evidence of a rarer element.
 - **Is pulling sparse cells enough to stop one name from making a concentration?** Not for a rare
   element, where one name in 30 is still many times the usual share. So a concentration also needs
   three names with the element, and has to be unlikely by chance.
 - **Are two rows with the same name and coordinates one place?** They count as two, since fields
-  often share a name and are given their townland's coordinates.
+  often share a name and are given their townland's coordinates. This weakens rules 5 and 6. One
+  name that's listed three times can be outlined. With every row listed twice, about three maps in
+  four of an element with no pattern get an outline. The alternative is to count such rows once.
+- **May sparse neighbors cancel a concentration?** They can now. Where the survey has 30%, a hexagon
+  with 36 of 40 names lends its share to three neighbors with 0 of 14, and they join its group. The
+  group's own share is then 44%, which isn't high, so nothing is outlined. The alternative is to
+  outline that hexagon alone, so that an outline may leave out high hexagons that touch it.
+- **Should an outline take in every high hexagon that touches it?** It does now. For a rare element
+  one match makes a hexagon high, so a spot with 24 matches in 40 names can be outlined with a chain
+  of chance neighbors, and captioned as 41 of 503. The alternative is to outline just the core.
+- **May size and color stop at a limit?** The most thickly surveyed tenth of the hexagons are all
+  drawn at full size, as the key says, and 5 times the survey's share looks the same as 40 times. The
+  alternative is to scale to the largest, which lets one town shrink or fade the rest.
+- **Should a place at 0, 0 be refused as "unknown"?** It's mapped now. A few get a warning, but if
+  over a tenth of the rows are there, the survey shrinks to a few hexagons with no warning.
 
 ## Rules that must always hold
 1. Every place is counted in exactly one hexagon, the one that it lies in, even on a border.
@@ -42,7 +59,6 @@ The spec is a short brief. These are the readings that were chosen, for the owne
   hyphen has to be at one of its ends or join two words, so `kil- cill` is refused.
 - The Turkish ı and İ count as i, in names and in spellings.
 - A name may count for several elements. An element can't be listed twice.
-- The most thickly surveyed tenth of the hexagons are all drawn at full size, as the key says.
 - A hexagon with no names isn't drawn, and doesn't connect the hexagons beside it.
 - A sparse hexagon can be inside an outline on its neighbors' evidence, with no match of its own.
 - The same places give the same picture, in whatever order they're listed.

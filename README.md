@@ -44,8 +44,8 @@ column, and either `latitude` and `longitude` in degrees, or `easting` and `nort
 | `-kirk` | the end of a word | Falkirk |
 | `-kil-` | any part of a word | Ballykilmore |
 
-Case and punctuation are ignored. So are accents, unless the spelling has some: `dun` finds Dún, but
-`-ö` doesn't find Örebro.
+Case is ignored. So are accents, unless the spelling has some: `dun` finds Dún, but `-ö` doesn't find
+Örebro. Punctuation separates words as a space does, so `wood` finds Wood's End, and `woods` doesn't.
 
 ## How it decides
 - **Size.** It takes the narrowest round width that leaves two thirds of the occupied hexagons with
@@ -58,6 +58,8 @@ Case and punctuation are ignored. So are accents, unless the spelling has some: 
   among the names 199 times, and the group must be stronger than the best group of 191 deals, or have
   a stronger core than any deal has. A core is one of its hexagons, alone or with those in the group
   that touch it. So an element with no pattern is outlined on at most about one map in 20.
+  That takes each row as a separate name. If a survey repeats its rows, chance is outlined far more
+  often.
 
 ## What's proved
 The proofs start from the places on the flat map, and end at the numbers and groups of hexagons that
@@ -92,9 +94,11 @@ most 100%, are checked at run time wherever the compiler can't prove them.
 - Reading the files, flattening the globe and matching spellings.
 - That a width is found, and is the narrowest. That the command uses it, and prints its warnings.
 - That real concentrations are found, and come strongest first, since finding none would keep every
-  proof true. That the deals are fair, that a group has to beat them, and how often chance makes
-  one.
+  proof true. The tests plant spots that are far beyond chance, and a fainter one may be missed.
+- That the deals are fair, that a group or its core has to beat them, and how often chance makes one.
+- The names that a caption gives as examples.
 - All of the drawing, including the tracing of outlines. Tests run the command on generated surveys,
   read the SVG back, and compare each hexagon's position, area and color, and each outline and
   caption, with a slow model (src/model.tests). The keys and the layout are tested on examples.
-- That the order of the places makes no difference, and that `--out` is replaced all at once.
+- That the order of the places makes no difference, that `--out` is replaced all at once, and that
+  time grows in step with the survey.

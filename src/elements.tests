@@ -15,6 +15,7 @@ test "any spelling will do" {
 
 test "punctuation and any kind of space separate words" {
   expect finds("wood", each("Green-Wood", "(Wood)", "Wood's End", "Old\u{a0}Wood", "Old\nWood"))
+  expect not finds("woods", "Wood's End")
   expect finds("st. mary's", each("St Mary’s Well", "ST.  MARY'S"))
   expect finds("-wood", "Greenwo\u{ad}od")
 }
