@@ -9,7 +9,7 @@ The spec is a short brief. These are the readings that were chosen, for the owne
   1 of 2 names, beside 5 of 5, is shown as 28% where the survey has 10%. The alternative is to pull
   it toward them alone, however few their names.
 - **Should one name be able to color seven hexagons?** It can now, for a rare element. Where the
-  survey has 0.5%, one match among seven sparse hexagons shows them all at about 3.7%, in the darkest
+  survey has 0.5%, one match among seven sparse hexagons shows them all at nearly 4%, in the darkest
   red, though they get no outline. The alternative is to ask more evidence of a rarer element.
 - **Is pulling sparse cells enough to stop one name from making a concentration?** Not for a rare
   element, where one name in 30 is still many times the usual share. So a concentration also needs
@@ -23,7 +23,7 @@ The spec is a short brief. These are the readings that were chosen, for the owne
   group's own share is then 44%, which isn't high, so nothing is outlined. The alternative is to
   outline that hexagon alone, so that an outline may leave out high hexagons that touch it.
 - **Should an outline take in every high hexagon that touches it?** It does now. For a rare element
-  one match makes a hexagon high, so a spot with 24 matches in 40 names can be outlined with a chain
+  one match makes a hexagon high, so a spot with 29 matches in 44 names can be outlined with a chain
   of chance neighbors, and captioned as 41 of 503. The alternative is to outline just the core.
 - **May size and color stop at a limit?** The most thickly surveyed tenth of the hexagons are all
   drawn at full size, as the key says, and 5 times the survey's share looks the same as 40 times. The
