@@ -7,16 +7,16 @@ import ./reader {
   DrawnMap, DrawnOutline, Pixel, across, all_text, is_about, is_hexagon, middle, read_maps,
 }
 
-const header = "name,easting,northing\n"
-
 // Two villages, 2 km apart. Only the western one has churches.
 fn villages() -> Text {
-  header + "Kilmore,0,0\n".repeat(30) + "Rathmore,0,0\n".repeat(10) + "Rathbeg,2000,0\n".repeat(40)
+  "Kilmore,0,0\n".repeat(30) + "Rathmore,0,0\n".repeat(10) + "Rathbeg,2000,0\n".repeat(40)
 }
+
+fn write_places(lines: Str) { write_file("survey", model.separate_places(lines)) }
 
 fn with_tool(scene: fn()) {
   scenarios.run(main, autostart: false, files: [("elements", "church: kil-, -kirk\n")], () => {
-    write_file("survey", villages())
+    write_places(villages())
     scene()
   })
 }
@@ -51,7 +51,7 @@ test "each element gets its own map, however many rows they take" with scenarios
   numbers = List.filled_by(each(1, 3, 4, 7), index => index + 1)
   with_tool(() => {
     rows = numbers.map(number => "Name{number},0,0\n".repeat(number)).join("")
-    write_file("survey", header + rows + "Rath,0,0\n".repeat(100 - numbers.sum()))
+    write_places(rows + "Rath,0,0\n".repeat(100 - numbers.sum()))
     write_file("elements", numbers.map(number => "e{number}: name{number}\n").join(""))
     maps = read_maps(run_command("survey elements").stdout)
     expect maps.size == numbers.size
@@ -69,7 +69,7 @@ test "each element gets its own map, however many rows they take" with scenarios
 
 test "the keys to size and distance agree with the map" with scenarios {
   with_tool(() => {
-    write_file("survey", villages() + "Rath,4000,0\n".repeat(20))
+    write_places(villages() + "Rath,4000,0\n".repeat(20))
     picture = run_command("survey elements --width 2000").stdout
     [west, full, half] = read_maps(picture)[0].hexagons else panic("there are three villages")
     expect all_text(picture).contains("2 names 20 names 40 or more 2 km")
@@ -105,7 +105,7 @@ test "a stray place, or too narrow a width, gets a warning and a picture" with s
       0,
       "warning: over a third of the hexagons have fewer than 50 names. Try a larger --width",
     )
-    write_file("survey", villages() + "Typo,502000,0\n")
+    write_places(villages() + "Typo,502000,0\n")
     expect run_command("survey elements -o map.svg") == complaint(
       0,
       "warning: Typo is 500 km from the middle of the survey, which stretches the map. Check its coordinates",
@@ -116,12 +116,12 @@ test "a stray place, or too narrow a width, gets a warning and a picture" with s
 test "a third of the hexagons may be sparse, and any more get a warning" with scenarios {
   with_tool(() => {
     one_of_three = villages() + "Kilbeg,1000,0\n".repeat(29)
-    write_file("survey", one_of_three)
+    write_places(one_of_three)
     expect run_command("survey elements -o map.svg --width 100") == CommandResult {}
     expect all_text(read_file("map.svg") else "")
       .contains("109 names in 3 hexagons, 100 m wide (1 with fewer than 30 names)")
 
-    write_file("survey", one_of_three + "Rath,500,0\n".repeat(30) + "Rath,1500,0\n")
+    write_places(one_of_three + "Rath,500,0\n".repeat(30) + "Rath,1500,0\n")
     expect run_command("survey elements -o map.svg --width 100") == complaint(
       0,
       "warning: over a third of the hexagons have fewer than 30 names. Try a larger --width",
@@ -133,12 +133,12 @@ test "a third of the hexagons may be sparse, and any more get a warning" with sc
 
 test "a place is stray from five times as far out as the rest, in any direction" with scenarios {
   (near, far) = each(("4990,0", "5010,0"), ("0,-4990", "0,-5010"))
-  rows = header + ["-1000,0", "0,0", "1000,0"].map(point => "Rath,{point}\n".repeat(30)).join("")
+  rows = ["-1000,0", "0,0", "1000,0"].map(point => "Rath,{point}\n".repeat(30)).join("")
   with_tool(() => {
-    write_file("survey", rows + "Typo,{near}\n")
+    write_places(rows + "Typo,{near}\n")
     expect run_command("survey elements -o map.svg") == CommandResult {}
 
-    write_file("survey", rows + "Typo,{far}\n")
+    write_places(rows + "Typo,{far}\n")
     expect run_command("survey elements -o map.svg --width 100 --evidence 31").stderr.lines() == [
       "hexnames: warning: Typo is 5 km from the middle of the survey, which stretches the map. Check its coordinates",
       "hexnames: warning: over a third of the hexagons have fewer than 31 names. Try a larger --width",
@@ -167,7 +167,7 @@ test "wrong files and options are refused" with scenarios {
     expect run_command("x elements") == complaint(2, "\"x\": no such file or folder")
     expect run_command("survey elements -o ./survey") == complaint(2, "--out is one of the inputs")
     expect run_command("survey elements -o elements") == complaint(2, "--out is one of the inputs")
-    expect read_file("survey") == villages()
+    expect read_file("survey") == model.separate_places(villages())
     expect run_command("survey elements --width 0").exit_code == 2
     expect run_command("survey elements --evidence 1").exit_code == 2
     expect run_command("survey elements -o missing/map.svg").exit_code == 3
@@ -283,7 +283,7 @@ test "the chosen width is the narrowest that leaves most hexagons enough names" 
 test "a lone name of a rare element is drawn small, and in its neighbors' color" with scenarios {
   with_tool(() => {
     thick = "Kilmore,0,0\n".repeat(10) + "Rath,0,0\n".repeat(90)
-    write_file("survey", header + thick + "Kilbeg,1000,0\n" + "Rath,-1000,0\n".repeat(25))
+    write_places(thick + "Kilbeg,1000,0\n" + "Rath,-1000,0\n".repeat(25))
     [west, town, lone] = read_maps(run_command("survey elements --width 1000").stdout)[0].hexagons
       else panic("there are three hexagons")
     expect lone.tip == "1 of 1 name (100%), sparse and shown as 13%"

@@ -63,9 +63,18 @@ pub fn invent(seed: u32, evidence: Int) -> List<Row> {
   rows
 }
 
+// Takes lines such as "Kilmore,500,866". Each is moved by its own tiny fraction of a millimeter, so
+// that equal lines are different places, and yet are mapped at the same point.
+pub fn separate_places(lines: Str) -> Text {
+  var file = "name,easting,northing\n"
+  for index, line in lines.lines() { file.add("{line}.{(index + 1).zero_pad(9)}\n") }
+  file
+}
+
 pub fn survey_file(rows: [Row]) -> Text {
-  "name,easting,northing\n"
-    + rows.map(row => "{row.name},{500 * row.site.column},{866 * row.site.row}\n").join("")
+  separate_places(
+    rows.map(row => "{row.name},{500 * row.site.column},{866 * row.site.row}\n").join("")
+  )
 }
 
 pub fn elements_file() -> Text {

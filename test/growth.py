@@ -7,19 +7,19 @@ import subprocess
 
 def village(number, name):
     """A row for one of the villages, which are a kilometer apart, 100 to a row."""
-    return f"{name},{number % 100 * 1000},{number // 100 * 1000}\n"
+    return f"{name},{number % 100 * 1000},{number // 100 * 1000 + 1}\n"
 
 
 def many_concentrations(index):
-    return village(index // 40, "Kilmore" if index // 40 % 4 == 0 else "Rath")
+    return village(index // 40, f"Kil{index % 40}" if index // 40 % 4 == 0 else f"Rath{index % 40}")
 
 
 def one_wide_concentration(index):
-    return village(index // 40, "Kilmore" if index // 40 % 100 < 25 else "Rath")
+    return village(index // 40, f"Kil{index % 40}" if index // 40 % 100 < 25 else f"Rath{index % 40}")
 
 
 def many_names_in_one_hexagon(index):
-    return village(index % 2, f"Kil{index}" if index % 2 == 0 else "Rath")
+    return village(index % 2, f"Kil{index}" if index % 2 == 0 else f"Rath{index}")
 
 
 def seconds(row_at, names, width):
