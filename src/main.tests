@@ -189,6 +189,54 @@ test "a reader that goes away ends the tool with 141" with scenarios {
   })
 }
 
+const header = "name,easting,northing\n"
+
+// Rows for different names at one position, of which the first few are churches.
+fn village(churches: Int, names: Int, east: Int, north: Int = 10_000) -> Text {
+  List
+    .filled_by(
+      names,
+      index => "{if index < churches { "Kil" } else { "Bal" }}{index},{east},{north}\n",
+    )
+    .join("")
+}
+
+// Villages of 30 names, a kilometer apart from west to east.
+fn street(churches: [Int], west: Int) -> Text {
+  List.filled_by(churches.size, index => village(churches[index], 30, west + 1000 * index)).join("")
+}
+
+fn saved_map() -> DrawnMap {
+  read_maps(read_file("map.svg") else panic("it wasn't saved"))[0]
+}
+
+test "one name that's listed three times counts once, and isn't outlined" with scenarios {
+  with_tool(() => {
+    repeats = "Kilbride,20000,10000\nKilbride,20000,10000\nKILBRIDE,20000.0,10000\n"
+    write_file("survey", header + street([0; 13], 14_000) + repeats)
+    result = run_command("survey elements --width 1000 -o map.svg")
+    expect saved_map().texts[0] == "1 of 391 names (0.26%)" and saved_map().outlines.is_empty()
+    expect result == complaint(0, "warning: 2 repeated rows were left out")
+  })
+}
+
+test "case and punctuation don't make another place, but accents, words and positions do"
+    with scenarios {
+  with_tool(() => {
+    same = "Dún Mór,100,200\nDÚN-MÓR,100.0,200\ndún  mór,100,200\n"
+    write_file(
+      "survey",
+      header + same + "Dun Mor,100,200\nDún Mór,101,200\nDún Mór Upper,100,200\n",
+    )
+    result = run_command("survey elements")
+    expect result.exit_code == 1 and result.stdout == ""
+    expect result.stderr.lines() == [
+      "hexnames: warning: 2 repeated rows were left out",
+      "hexnames: the survey has 4 names, and a hexagon needs 30. Lower --evidence, or give a --width",
+    ]
+  })
+}
+
 type SmallEvidence = Int where 2 <= it <= 12
 
 // Runs the command on an invented survey, and returns its maps.
