@@ -1,4 +1,5 @@
 // These tests run the real main on a simulated machine.
+import random
 import server/scenarios {
   CommandResult, check_all_or_nothing, read_file, run_command, start_command, write_file,
 }
@@ -234,6 +235,57 @@ test "case and punctuation don't make another place, but accents, words and posi
       "hexnames: warning: 2 repeated rows were left out",
       "hexnames: the survey has 4 names, and a hexagon needs 30. Lower --evidence, or give a --width",
     ]
+  })
+}
+
+// Each list has ways to write one name, in the order of their code points.
+const name_forms: List<List<Text>> = [
+  ["KIL-MÓR", "Kil  Mo\u{301}r", "Kil Mór", "kil mór.", "«Kil Mór»"],
+  ["KIL MOR", "Kil (Mor)"],
+  ["Kilmor", "Kil\u{ad}mor", "kilmor"],
+  ["Mor Kil"],
+  ["Rath's End", "Rath’s End"],
+  ["Raths End", "raths end"],
+]
+
+// Each list has ways to write one number.
+const east_forms: List<List<Text>> = [["0", "-0", "0.0"], ["1", "+1", "1e0"], ["1.000000001"]]
+const north_forms: List<List<Text>> = [["2", "2.00"], ["-50", "-5e1"]]
+
+test "a place counts once, however often and in whatever form or order it's listed" (seed: u32)
+    with scenarios {
+  headings = each("name,easting,northing\n", "name,longitude,latitude\n")
+  var rng = random.new(seed), once = List<Text>(), merged = List<Text>()
+  for forms in name_forms {
+    for easts in east_forms {
+      for norths in north_forms {
+        // The churches are mostly in the north, so that there's often a caption to name them.
+        is_usual = (norths[0] == "2") == forms[0].lower_ascii().contains("kil")
+        if not once.is_empty() and not rng.chance(if is_usual { 0.9 } else { 0.1 }) { continue }
+        listed = List.filled_by(1 + rng.below(3), _ => rng.below(forms.size))
+        once.push("{forms[listed.sorted()[0]]},{easts[0]},{norths[0]}\n")
+        for form in listed {
+          (east, north) = (easts[rng.below(easts.size)], norths[rng.below(norths.size)])
+          merged.push("{forms[form]},{east},{north}\n")
+        }
+      }
+    }
+  }
+
+  rng.shuffle(edit merged)
+  width = if headings.contains("easting") { 20 } else { 1_000_000 }
+  with_tool(() => {
+    write_file("survey", headings + once.join(""))
+    plain = run_command("survey elements --width {width} --evidence 2")
+    expect plain.stdout.contains(">{once.size.with_noun("name", "names")} in ")
+    expect not plain.stderr.contains("repeated")
+
+    write_file("survey", headings + merged.join(""))
+    repeated = run_command("survey elements --width {width} --evidence 2")
+    expect repeated.stdout == plain.stdout
+
+    left_out = (merged.size - once.size).with_noun("repeated row was", "repeated rows were")
+    expect repeated.stderr.contains("warning: {left_out} left out\n") == (merged.size > once.size)
   })
 }
 

@@ -30,3 +30,8 @@ done
 # The order of the rows makes no difference.
 (head -n 1 survey.csv; tail -n +2 survey.csv | sort) > sorted.csv
 "$PROGRAM" sorted.csv "$examples/elements.txt" | cmp - map.svg
+
+# Nor does listing them all again.
+(cat sorted.csv; tail -n +2 survey.csv) > doubled.csv
+"$PROGRAM" doubled.csv "$examples/elements.txt" 2> warnings | cmp - map.svg
+grep -qx 'hexnames: warning: 200,000 repeated rows were left out' warnings
