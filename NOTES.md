@@ -14,10 +14,6 @@ The spec is a short brief. These are the readings that were chosen, for the owne
 - **Is pulling sparse cells enough to stop one name from making a concentration?** Not for a rare
   element, where one name in 30 is still many times the usual share. So a concentration also needs
   three names with the element, and has to be unlikely by chance.
-- **Are two rows with the same name and coordinates one place?** They count as two, since fields
-  often share a name and are given their townland's coordinates. This weakens rules 5 and 6. One
-  name that's listed three times can be outlined. With every row listed twice, about three maps in
-  four of an element with no pattern get an outline. The alternative is to count such rows once.
 - **May sparse neighbors cancel a concentration?** They can now. Where the survey has 30%, a hexagon
   with 36 of 40 names lends its share to three neighbors with 0 of 14, and they join its group. The
   group's own share is then 44%, which isn't high, so nothing is outlined. The alternative is to
@@ -40,6 +36,7 @@ The spec is a short brief. These are the readings that were chosen, for the owne
 5. One name alone never makes a concentration.
 6. A district is never outlined just because it was surveyed thickly.
 7. An outline goes around one connected group of hexagons, and nothing else.
+8. Listing a row again never changes the picture, and nor does the order of the rows.
 
 ## Other rules that a user would notice
 - A place on a border goes to the hexagon on its east. Positions are first rounded to about a
@@ -58,8 +55,9 @@ The spec is a short brief. These are the readings that were chosen, for the owne
 - A spelling may have several words, but no punctuation besides hyphens, periods and apostrophes. A
   hyphen has to be at one of its ends or join two words, so `kil- cill` is refused.
 - The Turkish ı and İ count as i, in names and in spellings.
+- Repeated rows have the same words as a spelling sees them. So Wood's End isn't Woods End, and Kır
+  is Kir. They're warned of even if the survey is then refused for having too few names.
 - A name may count for several elements. An element can't be listed twice.
 - A hexagon with no names isn't drawn, and doesn't connect the hexagons beside it.
 - A sparse hexagon can be inside an outline on its neighbors' evidence, with no match of its own.
-- The same places give the same picture, in whatever order they're listed.
 - `--out` can't be one of the inputs, and is replaced all at once or not at all.

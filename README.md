@@ -24,7 +24,7 @@ This builds the command, and maps a survey of an invented island:
 | `--width METERS` | Sets the distance between a hexagon's flat sides, in place of having it chosen. |
 
 It exits with 1 for a mistake in the input, 2 for a wrong option or a file that can't be read, and 3
-if the picture can't be written. Two million names take about 6 seconds and 450 MB.
+if the picture can't be written. Two million names take about 6 seconds and 550 MB.
 
 ## The input
 **The survey** is a UTF-8 CSV file, separated by commas, semicolons, tabs or bars. It needs a `name`
@@ -32,6 +32,13 @@ column, and either `latitude` and `longitude` in degrees, or `easting` and `nort
 
     name,latitude,longitude
     Kilmore,53.99,-7.41
+
+Rows are one place if their coordinates are equal as numbers and their names have the same words,
+ignoring case and punctuation but not accents. It counts once, under the form of its name that's
+first by Unicode code point, and a warning says how many rows were left out. Different names at one
+position still count separately, and so do equal names at different positions, however close. So if
+merged surveys spell a place differently, or give it other coordinates, it counts twice, and chance
+is outlined more often.
 
 **The elements** have a line each, and `#` starts a comment.
 
@@ -58,8 +65,6 @@ Case is ignored. So are accents, unless the spelling has some: `dun` finds Dún,
   among the names 199 times, and the group must be stronger than the best group of 191 deals, or have
   a stronger core than any deal has. A core is one of its hexagons, alone or with those in the group
   that touch it. So an element with no pattern is outlined on at most about one map in 20.
-  That takes each row as a separate name. If a survey repeats its rows, chance is outlined far more
-  often.
 
 ## What's proved
 The proofs start from the places on the flat map, and end at the numbers and groups of hexagons that
@@ -91,7 +96,7 @@ failed check. Arithmetic, positions in lists and the ranges of types, such as th
 most 100%, are checked at run time wherever the compiler can't prove them.
 
 ## What's only tested
-- Reading the files, flattening the globe and matching spellings.
+- Reading the files, counting repeated rows once, flattening the globe and matching spellings.
 - That a width is found, and is the narrowest. That the command uses it, and prints its warnings.
 - That real concentrations are found, and come strongest first, since finding none would keep every
   proof true. The tests plant spots that are far beyond chance, and a fainter one may be missed.

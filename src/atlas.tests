@@ -2,7 +2,7 @@ import ./model
 
 test "each element gets its own map of the same hexagons" {
   rows = "Kilmore,0,0\n".repeat(30) + "Rathmore,0,0\n".repeat(10) + "Rathbeg,2000,0\n".repeat(40)
-  places = survey.parse(model.separate_places(rows))
+  places = survey.parse(model.separate_places(rows)).places
   whole = build(places, elements.parse("church: kil-\nfort: rath-"), 1000, 30)
   expect whole.summary() == "80 names in 2 hexagons, 1 km wide (0 with fewer than 30 names)"
   expect whole.cells.map(cell => cell.names) == [40, 40]
@@ -18,6 +18,11 @@ test "a concentration's examples are its own commonest matches" {
   rows = west.map(name => "{name},0,0\n").join("").repeat(5)
     + "Kilbane,9000,0\n".repeat(20)
     + "Rath,9000,0\n".repeat(200)
-  whole = build(survey.parse(model.separate_places(rows)), elements.parse("church: kil-"), 1000, 30)
+  whole = build(
+    survey.parse(model.separate_places(rows)).places,
+    elements.parse("church: kil-"),
+    1000,
+    30,
+  )
   expect whole.maps[0].findings.map(found => found.examples) == [["Kilmore", "Kilbeg", "Kilduff"]]
 }

@@ -58,20 +58,26 @@ fn hexagon_width(places: [Place], options: Options) -> Width {
   }
 }
 
+fn warn(messages: [Text]) {
+  for message in messages {
+    Log.line("hexnames: warning: {system.unquoted_line(message)}")
+  }
+}
+
 fn run(options: Options) {
   protect_inputs(options)
   wanted = elements.parse(read_text(options.elements)) catch elements.ListError(e) {
     fail Failure.bad_input("{options.elements.text()}: {e.message()}")
   }
 
-  places = survey.parse(read_text(options.survey)) catch survey.SurveyError(e) {
+  surveyed = survey.parse(read_text(options.survey)) catch survey.SurveyError(e) {
     fail Failure.bad_input("{options.survey.text()}: {e.message()}")
   }
 
+  warn(warnings.about_rows(surveyed))
+  places = surveyed.places
   whole = atlas.build(places, wanted, hexagon_width(places, options), options.evidence)
-  for warning in warnings.list(places, whole) {
-    Log.line("hexnames: warning: {system.unquoted_line(warning)}")
-  }
+  warn(warnings.list(places, whole))
 
   picture = page.draw(whole, options.title)
   io.save_or_print(options.out?.path(), add => add(picture)) catch e {

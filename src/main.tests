@@ -221,6 +221,14 @@ test "one name that's listed three times counts once, and isn't outlined" with s
   })
 }
 
+test "a single repeated row gets its warning too" with scenarios {
+  with_tool(() => {
+    write_file("survey", header + village(1, 30, 0) + "Bal1,0,10000\n")
+    expect run_command("survey elements -o map.svg")
+      == complaint(0, "warning: 1 repeated row was left out")
+  })
+}
+
 test "case and punctuation don't make another place, but accents, words and positions do"
     with scenarios {
   with_tool(() => {

@@ -7,6 +7,29 @@ import ./projection { Degrees, Meters }
 // `point` is measured from the middle of the survey.
 pub data Place { name: Text, key: SearchKey, point: Point }
 
+// `repeated_rows` were left out, because another row is the same place.
+pub data Survey { places: List<Place>, repeated_rows: Size }
+
+// Rows are one place if they have the same words at the same coordinates. Those are as the file has
+// them, in degrees or meters, and are kept as bits because a float can't be part of a Map's key.
+data Identity { key: SearchKey, east_bits: u64, north_bits: u64 }
+
+// Adding 0 turns -0 into 0, which is the same number with other bits.
+fn Identity.new(name: Str, east: F64, north: F64) -> Identity {
+  Identity {
+    key: SearchKey(name),
+    east_bits: (east + 0.0).bits(),
+    north_bits: (north + 0.0).bits(),
+  }
+}
+
+fn Identity.east(self) -> F64 { F64.from_bits(@east_bits) }
+fn Identity.north(self) -> F64 { F64.from_bits(@north_bits) }
+
+// `names` has the form of each place's name that's first by code point, so that the order of the
+// rows can't choose it.
+data Rows { names: Map<Identity, Text>, count: Size, is_in_degrees: Bool }
+
 // A column of coordinates. `limit` is the furthest that one may be from 0.
 pub table Axis | limit: Int  | unit: Str {
   latitude     | 90          | "degrees"
@@ -94,8 +117,7 @@ fn coordinate(reader: csv.Reader, headings: [Text], axis: Axis, has_decimal_comm
   fail SurveyError.bad_coordinate(reader.line, axis, written)
 }
 
-// Returns the names, and where each is on a flat map.
-fn read_rows(text: Str) -> (List<Text>, List<Meters>) {
+fn read_rows(text: Str) -> Rows {
   separator = find_separator(text)
   var reader = csv.reader(text, separator)
   headings = read_headings(edit reader)
@@ -106,7 +128,7 @@ fn read_rows(text: Str) -> (List<Text>, List<Meters>) {
 
   is_in_degrees = needed.has("latitude")
   has_decimal_commas = separator == ';'
-  var names = List<Text>(), degrees = List<Degrees>(), meters = List<Meters>()
+  var names = Map<Identity, Text>(), count = 0
   while next_row(edit reader) {
     if reader.row.size != headings.size {
       fail csv.ParseError { line: reader.line, kind: :wrong_cell_count }
@@ -114,21 +136,34 @@ fn read_rows(text: Str) -> (List<Text>, List<Meters>) {
 
     name = cell(reader, headings, "name")
     if name.is_blank() { fail SurveyError.no_name(reader.line) }
-    names.push(name)
-    if is_in_degrees {
-      degrees.push(Degrees {
-        latitude: coordinate(reader, headings, :latitude, has_decimal_commas),
-        longitude: coordinate(reader, headings, :longitude, has_decimal_commas),
-      })
+    identity = if is_in_degrees {
+      latitude = coordinate(reader, headings, :latitude, has_decimal_commas)
+      longitude = coordinate(reader, headings, :longitude, has_decimal_commas)
+      Identity(name, longitude, latitude)
     } else {
-      meters.push(Meters {
-        east: coordinate(reader, headings, :easting, has_decimal_commas),
-        north: coordinate(reader, headings, :northing, has_decimal_commas),
-      })
+      easting = coordinate(reader, headings, :easting, has_decimal_commas)
+      northing = coordinate(reader, headings, :northing, has_decimal_commas)
+      Identity(name, easting, northing)
     }
+
+    edit shown = names.get_or_insert(identity, name)
+    if name < shown { shown = name }
+    count += 1
   }
 
-  (names, if is_in_degrees { projection.flatten(degrees) } else { meters })
+  Rows { names, count, is_in_degrees }
+}
+
+// Where each place is on a flat map.
+fn Rows.positions(self) -> List<Meters> {
+  if @is_in_degrees {
+    projection.flatten(@names.map((place, _) => Degrees {
+      latitude: place.north(),
+      longitude: place.east(),
+    }))
+  } else {
+    @names.map((place, _) => Meters { east: place.east(), north: place.north() })
+  }
 }
 
 fn midpoint(values: [F64]) -> F64 {
@@ -137,21 +172,21 @@ fn midpoint(values: [F64]) -> F64 {
   (low + high) / 2.0
 }
 
-pub fn parse(text: Str) -> List<Place> {
-  (names, positions) = read_rows(text) catch csv.ParseError(error) {
-    fail SurveyError.malformed(error)
-  }
+pub fn parse(text: Str) -> Survey {
+  rows = read_rows(text) catch csv.ParseError(error) { fail SurveyError.malformed(error) }
+  if rows.names.is_empty() { fail SurveyError.empty }
 
-  if names.is_empty() { fail SurveyError.empty }
-
+  repeated_rows = rows.count - rows.names.size
+  positions = rows.positions()
   east = midpoint(positions.map(position => position.east))
   north = midpoint(positions.map(position => position.north))
   var places = List<Place>()
-  for index, name in names {
-    point = Point.from_meters(positions[index].east - east, positions[index].north - north)
+  for identity, name in take rows.names {
+    position = positions[places.size]
+    point = Point.from_meters(position.east - east, position.north - north)
       else panic("coordinates are within their limits")
-    places.push(Place { name, key: SearchKey(name), point })
+    places.push(Place { name, key: take identity.key, point })
   }
 
-  places
+  Survey { places, repeated_rows }
 }

@@ -1,5 +1,6 @@
 test "eastings and northings are measured from the middle" {
-  places = parse("name,easting,northing\nKilmore,1000,5000\n\"Wood, The\",1004,5003.464\n,,\n")
+  places =
+    parse("name,easting,northing\nKilmore,1000,5000\n\"Wood, The\",1004,5003.464\n,,\n").places
   expect places.map(place => place.name) == ["Kilmore", "Wood, The"]
   expect places[0].point == Point { east: -2000, north: -1000 }
   expect places[1].point == Point { east: 2000, north: 1000 }
@@ -7,7 +8,7 @@ test "eastings and northings are measured from the middle" {
 
 test "columns are found by their headings, whatever the separator" {
   expected = parse("name,latitude,longitude\nA,53.5,-8\nB,54,-7.25\n")
-  expect expected[1].point.east > 0 and expected[1].point.north > 0
+  expect expected.places[1].point.east > 0 and expected.places[1].point.north > 0
   expect parse("\u{feff}Lng, Lat ,County,NAME\r\n-8, 53.5,,A\r\n-7.25,54,Cavan,B\r\n") == expected
   expect parse("name\tlat\tlon\nA\t53.5\t-8\nB\t54\t-7.25\n") == expected
   expect parse("name|lat|lon\nA|53.5|-8\nB|54|-7.25\n") == expected
@@ -21,8 +22,8 @@ test "degrees are used if a survey has meters too" {
 }
 
 test "the extreme coordinates are accepted" {
-  expect parse("name,lat,lon\nA,90,180\nB,-90,-180\n").size == 2
-  expect parse("name,easting,northing\nA,1e8,1e8\nB,-1e8,-1e8\n").size == 2
+  expect parse("name,lat,lon\nA,90,180\nB,-90,-180\n").places.size == 2
+  expect parse("name,easting,northing\nA,1e8,1e8\nB,-1e8,-1e8\n").places.size == 2
 }
 
 test "a place that can't be mapped is refused, and not skipped" {
@@ -46,12 +47,12 @@ test "a survey needs its columns and a place" {
 test "damaged input is read or refused" (position: u8, byte: u8) {
   var bytes = copy "name,lat,lon\n\"Dún, An\",53.5,-8\nB,54,-7.25\n".bytes
   bytes[Int(position) % bytes.size] = byte
-  places = parse(bytes.utf8_lossy()) catch e {
+  surveyed = parse(bytes.utf8_lossy()) catch e {
     expect not e.message().is_empty()
     return
   }
 
-  expect not places.is_empty()
+  expect not surveyed.places.is_empty()
 }
 
 test "other columns are ignored, even if they share a heading" {

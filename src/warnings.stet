@@ -1,8 +1,19 @@
 // What's worth telling the user, though a picture can still be drawn.
 import ./atlas { Atlas }
 import ./sizing { Evidence }
-import ./survey { Place }
+import ./survey { Place, Survey }
 import ./wording
+
+// These are known before there's a map, and may explain why a survey has too few names for one.
+pub fn about_rows(surveyed: Survey) -> List<Text> {
+  var warnings = List<Text>()
+  if surveyed.repeated_rows > 0 {
+    verb = if surveyed.repeated_rows == 1 { "was" } else { "were" }
+    warnings.push("{wording.counted(surveyed.repeated_rows, "repeated row")} {verb} left out")
+  }
+
+  warnings
+}
 
 // The value that this fraction of the values are below.
 fn quantile(values: [F64], fraction: F64) -> F64 {

@@ -22,6 +22,10 @@ def many_names_in_one_hexagon(index):
     return village(index % 2, f"Kil{index}" if index % 2 == 0 else f"Rath{index}")
 
 
+def many_repeats(index):
+    return village(index % 2, "Kilmore" if index % 2 == 0 else "Rath")
+
+
 def seconds(row_at, names, width):
     """Processor time, which a busy machine hardly changes."""
     with open("survey.csv", "w") as survey:
@@ -42,6 +46,7 @@ for row_at, width in [
     (one_wide_concentration, 1200),
     (many_names_in_one_hexagon, 300),
     (many_concentrations, 300),
+    (many_repeats, 300),
 ]:
     small, large = seconds(row_at, 40_000, width), seconds(row_at, 640_000, width)
     assert large < 64 * small, f"{row_at.__name__}: {small:.2f} s grew to {large:.2f} s"
