@@ -297,6 +297,56 @@ test "a place counts once, however often and in whatever form or order it's list
   })
 }
 
+// Maps the rows, and returns the number of hexagons in each outline, with its caption's counts.
+fn outlined_in(rows: Str, overall: Str) -> List<(Int, Text)> {
+  write_file("survey", header + rows)
+  expect run_command("survey elements --width 1000 -o map.svg") == CommandResult {}
+  map = saved_map()
+  expect map.texts[0].starts_with(overall)
+
+  captions = map.texts.filter(text => text.ends_with("the overall share"))
+  expect captions.size == map.outlines.size
+  List.filled_by(
+    captions.size,
+    index => (
+      map.hexagons.count(drawn => map.outlines[index].encloses(middle(drawn.ground))),
+      "{captions[index].cut_text(" names").0}",
+    ),
+  )
+}
+
+test "sparse neighbors don't cancel a concentration" with scenarios {
+  sparse = [(21_000, 10_000), (19_500, 10_866), (19_500, 9134)]
+  usual = [
+    (23_000, 10_000),
+    (17_000, 10_000),
+    (21_500, 12_598),
+    (18_500, 12_598),
+    (21_500, 7402),
+    (18_500, 7402),
+  ]
+  rows = village(36, 40, 20_000)
+    + sparse.map(((east, north)) => village(0, 14, east, north)).join("")
+    + usual.map(((east, north)) => village(14, 53, east, north)).join("")
+  with_tool(() => {
+    expect outlined_in(rows, "120 of 400 names") == [(1, "36 of 40")]
+  })
+}
+
+test "chance neighbors don't swell a concentration" with scenarios {
+  churches = List.filled(12, 1) + [20, 4, 4, 4, 4] + List.filled(8, 1)
+  with_tool(() => {
+    expect outlined_in(street(churches, 8000), "56 of 750 names") == [(1, "20 of 30")]
+  })
+}
+
+test "a broad concentration is outlined whole" with scenarios {
+  churches = List.filled(10, 1) + List.filled(5, 12) + List.filled(10, 1)
+  with_tool(() => {
+    expect outlined_in(street(churches, 8000), "80 of 750 names") == [(5, "60 of 150")]
+  })
+}
+
 type SmallEvidence = Int where 2 <= it <= 12
 
 // Runs the command on an invented survey, and returns its maps.
