@@ -96,6 +96,30 @@ test "a spot that chance can't explain is found, whatever the survey's size and 
   expect find(tallies, neighbors, 30).any(found => spot.all(cell => found.cells.has(cell)))
 }
 
+test "a plain spot is outlined at no less than its own strength, whatever is around it" (
+  seed: u32,
+) {
+  set_time_limit(120s)
+  var rng = random.new(seed)
+  neighbors = grid()
+  share = 0.005 * 60.0.pow(rng.float())  // From 0.5% to 30%.
+  var tallies = neighbors.map(_ => scattered(rng.between(1, 65), share, edit rng))
+  center = rng.below(tallies.size)
+  for cell in neighbors[center] {
+    if rng.chance(0.5) { tallies[cell] = tally(0, rng.between(1, 29)) }
+  }
+
+  var matches = 1
+  while not is_beyond_chance(matches, share * 100.0) { matches += 1 }
+  tallies[center] = tally(matches, 100)
+
+  survey = counting.total(tallies)
+  expect find(tallies, neighbors, 30).any(
+    found => found.cells.has(center)
+      and strength(found.tally, survey) >= strength(tallies[center], survey)
+  )
+}
+
 test "an element that's scattered by chance is outlined on about one map in 20" {
   set_time_limit(120s)
   neighbors = grid()

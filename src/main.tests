@@ -506,7 +506,7 @@ fn DrawnMap.captioned_groups(
   groups
 }
 
-test "each outline goes around a whole group, and its caption counts what's inside" (
+test "each outline goes around a whole group or its best cores, and its caption counts what's inside" (
   seed: u32,
   evidence: SmallEvidence,
 ) with scenarios {
@@ -516,26 +516,18 @@ test "each outline goes around a whole group, and its caption counts what's insi
       element = model.wanted()[index]
       counts = Counts(rows, element, evidence)
       outlined = map.captioned_groups(rows, element, counts)
-      candidates = counts.candidates()
-      expect outlined.all(group => candidates.has(group))
-      expect Set.of(outlined).size == outlined.size
 
-      // The strongest come first, and none is passed over for one that's weaker both as a whole
-      // and at its core. Chance reaches a strength of 15 on far fewer than one map in 20.
-      var bar = F64.infinity()
-      for group in outlined {
-        expect counts.strength(group) <= bar + 1e-9
-        bar = counts.strength(group)
-      }
-
-      for group in candidates {
-        if outlined.has(group) { continue }
-        expect counts.strength(group) <= 15.0
-        expect outlined.all(
-          other => counts.strength(group) <= counts.strength(other) + 1e-9
-            or counts.core_strength(group) <= counts.core_strength(other) + 1e-9
-        )
-      }
+      // The model has no deals, so it tries every bar that they could set. Chance reaches 15 on far
+      // fewer than one map in 20, and 20 in hardly any deal.
+      groups = counts.groups()
+      wholes = groups.filter_map(group => group.whole?.strength) + [0.0]
+      cores = groups.flat_map(group => group.cores.map(core => core.strength)) + [0.0]
+      expect wholes.any(
+        whole_bar => whole_bar <= 15.0
+          and cores.any(
+            core_bar => core_bar <= 20.0 and model.outlines(groups, whole_bar, core_bar) == outlined
+          )
+      )
     }
   })
 }

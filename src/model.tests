@@ -167,8 +167,19 @@ fn Counts.is_high(self, share: Count) -> Bool {
       <= (survey.names - survey.matches) * share.names
 }
 
-// The groups that are outlined if they beat chance, each in the order of `sites`.
-pub fn Counts.candidates(self) -> List<List<Site>> {
+// `sites` are in reading order. `strength` is rounded, so that equal ones tie.
+pub data Area { sites: List<Site>, strength: F64 }
+
+// The whole and the cores are only here if they have three matches and a high share of their own.
+pub data Group { whole: Area?, cores: List<Area> }
+
+fn Counts.judged(self, area: [Site]) -> Area? {
+  own = @within(site => area.has(site))
+  if own.matches < 3 or not @is_high(own) { return none }
+  Area { sites: area, strength: @strength(area).round_to(9) }
+}
+
+pub fn Counts.groups(self) -> List<Group> {
   high = @by_site.keys().filter(site => @is_high(@share(site)))
   var groups = List<List<Site>>()
   for start in high {
@@ -181,28 +192,44 @@ pub fn Counts.candidates(self) -> List<List<Site>> {
     groups.push(group)
   }
 
-  groups.filter(group => {
-    own = @within(site => group.has(site))
-    own.matches >= 3 and @is_high(own)
+  groups.map(group => {
+    alone = group.filter_map(center => @judged([center]))
+    with_neighbors = group.filter_map(
+      center => @judged(group.filter(site => site == center or site.touches(center)))
+    )
+    Group { whole: @judged(group), cores: alone + with_neighbors }
   })
 }
 
-// The strength of the best part of the group that reaches no further than a site's neighbors.
-pub fn Counts.core_strength(self, group: [Site]) -> F64 {
-  var best = 0.0
-  for center in group {
-    for reach in [0, 1] {
-      core = group.filter(site => site == center or (reach == 1 and site.touches(center)))
-      own = @within(site => core.has(site))
-      if own.matches >= 3 and @is_high(own) { best = max(best, @strength(core)) }
+fn Area.meets(self, other: Area) -> Bool {
+  @sites.any(site => other.sites.any(each => each == site or each.touches(site)))
+}
+
+// What's outlined, strongest first, if chance reaches these strengths for a whole and for a core.
+pub fn outlines(groups: [Group], whole_bar: F64, core_bar: F64) -> List<List<Site>> {
+  var outlined = List<Area>()
+  for group in groups {
+    var cores = group.cores.filter(core => core.strength > core_bar)
+    if group.whole is some(whole)
+        and whole.strength > whole_bar
+        and not cores.any(core => core.strength > whole.strength) {
+      outlined.push(whole)
+      continue
+    }
+
+    while cores.min_by(
+      core => (-core.strength, core.sites.size, core.sites.map(site => (-site.row, site.column)))
+    ) is some(best) {
+      outlined.push(best)
+      cores = cores.filter(core => not core.meets(best))
     }
   }
 
-  best
+  outlined.sorted_by(area => -area.strength).map(area => area.sites)
 }
 
 // Half of the G statistic, for names inside or outside the group, with or without the element.
-pub fn Counts.strength(self, group: [Site]) -> F64 {
+fn Counts.strength(self, group: [Site]) -> F64 {
   survey = @within(_ => true)
   var sum = 0.0
   for part in [@within(site => group.has(site)), @within(site => not group.has(site))] {
