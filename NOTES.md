@@ -14,13 +14,6 @@ The spec is a short brief. These are the readings that were chosen, for the owne
 - **Is pulling sparse cells enough to stop one name from making a concentration?** Not for a rare
   element, where one name in 30 is still many times the usual share. So a concentration also needs
   three names with the element, and has to be unlikely by chance.
-- **May sparse neighbors cancel a concentration?** They can now. Where the survey has 30%, a hexagon
-  with 36 of 40 names lends its share to three neighbors with 0 of 14, and they join its group. The
-  group's own share is then 44%, which isn't high, so nothing is outlined. The alternative is to
-  outline that hexagon alone, so that an outline may leave out high hexagons that touch it.
-- **Should an outline take in every high hexagon that touches it?** It does now. For a rare element
-  one match makes a hexagon high, so a spot with 29 matches in 44 names can be outlined with a chain
-  of chance neighbors, and captioned as 41 of 503. The alternative is to outline just the core.
 - **May size and color stop at a limit?** The most thickly surveyed tenth of the hexagons are all
   drawn at full size, as the key says, and 5 times the survey's share looks the same as 40 times. The
   alternative is to scale to the largest, which lets one town shrink or fade the rest.
@@ -35,8 +28,11 @@ The spec is a short brief. These are the readings that were chosen, for the owne
    too few names to lend, the whole survey's share makes up the rest.
 5. One name alone never makes a concentration.
 6. A district is never outlined just because it was surveyed thickly.
-7. An outline goes around one connected group of hexagons, and nothing else.
+7. An outline goes around connected hexagons that all show a high share, and nothing else. They have
+   at least three matches and a high share of their own. No two outlines on a map overlap or touch,
+   and only a core may leave out a high hexagon that touches it.
 8. Listing a row again never changes the picture, and nor does the order of the rows.
+9. An element with no pattern is outlined on at most about one map in 20.
 
 ## Other rules that a user would notice
 - A place on a border goes to the hexagon on its east. Positions are first rounded to about a
@@ -60,4 +56,6 @@ The spec is a short brief. These are the readings that were chosen, for the owne
 - A name may count for several elements. An element can't be listed twice.
 - A hexagon with no names isn't drawn, and doesn't connect the hexagons beside it.
 - A sparse hexagon can be inside an outline on its neighbors' evidence, with no match of its own.
+- Outlines are numbered from the strongest. Equally strong ones in different groups go by their
+  groups' first hexagons, reading north to south and west to east.
 - `--out` can't be one of the inputs, and is replaced all at once or not at all.

@@ -60,11 +60,18 @@ Case is ignored. So are accents, unless the spelling has some: `dun` finds Dún,
 - **Sparse hexagons.** One that's short of names borrows the rest at its six neighbors' combined
   share. If they have too few as well, the remainder comes at the whole survey's share.
 - **Concentrations.** Touching hexagons form a group if each has at least 1.5 times the survey's
-  share, or is halfway from it to 100%. A group is outlined if its own names reach that share too,
-  at least three have the element, and it beats chance. For that, the element is dealt out at random
-  among the names 199 times, and the group must be stronger than the best group of 191 deals, or have
-  a stronger core than any deal has. A core is one of its hexagons, alone or with those in the group
-  that touch it. So an element with no pattern is outlined on at most about one map in 20.
+  share, or is halfway from it to 100%. A core is one of a group's hexagons, alone or with those in
+  the group that touch it.
+  - A whole group or a core passes if its own names reach that share too, at least three have the
+    element, and it beats chance. For that, the element is dealt out at random among the names 199
+    times. A whole group must be stronger than the best group of 191 deals, and a core stronger than
+    any deal's core. So an element with no pattern is outlined on at most about one map in 20.
+  - A group is outlined whole if it passes, and no core that passes is stronger. Otherwise its
+    passing cores are, strongest first, skipping any that overlaps or touches one already outlined.
+    A tie goes to the one with fewer hexagons, and then to the one whose hexagons come first, reading
+    north to south and west to east. Each has its own number and caption.
+  - An outline's edge is approximate. It can take in neighbors that are high by chance, and a core's
+    can leave out part of the real concentration.
 
 ## What's proved
 The proofs start from the places on the flat map, and end at the numbers and groups of hexagons that
@@ -83,9 +90,9 @@ are handed to the drawing code (`atlas.build`). They take as given which names h
   - Either way, more matches among its neighbors' names give it a greater share, other counts being
     equal. A lone match in it and them lifts it no more than one name in 30 (the evidence) above the
     survey's share.
-- **Concentrations.** Each is a connected group of occupied hexagons that all show a high share, and
-  it leaves out no high hexagon that touches it. No hexagon is listed twice, or is in two
-  concentrations on one map.
+- **Concentrations.** Each is a connected area of occupied hexagons that all show a high share. It's
+  either a core, or a whole group that leaves out no high hexagon that touches it. No hexagon is
+  listed twice, and no two concentrations on one map overlap or touch.
   - The counts for its caption are of the places in those hexagons, and no others.
   - At least three of those places have the element. Their share is high too, without any borrowed
     names, and is greater than the whole survey's.
@@ -100,6 +107,7 @@ most 100%, are checked at run time wherever the compiler can't prove them.
 - That a width is found, and is the narrowest. That the command uses it, and prints its warnings.
 - That real concentrations are found, and come strongest first, since finding none would keep every
   proof true. The tests plant spots that are far beyond chance, and a fainter one may be missed.
+- The choice between a whole group and its cores, and among the cores.
 - That the deals are fair, that a group or its core has to beat them, and how often chance makes one.
 - The names that a caption gives as examples.
 - All of the drawing, including the tracing of outlines. Tests run the command on generated surveys,

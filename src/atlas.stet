@@ -1,7 +1,9 @@
 // Works out all that the picture shows: one grid of hexagons, and a map of it for each element.
 import ./census { Census, all_tallies_add_up, is_gathered, places_are_tallied, tallies_add_up }
-import ./concentrations { is_high, is_patch, stands_out, which_are_high }
-import ./counting { Cell, Count, Tally, count_all, count_at, is_mutual, lists_neighbors }
+import ./concentrations { are_apart, is_core, is_high, is_patch, stands_out, which_are_high }
+import ./counting {
+  Cell, Count, Tally, count_all, count_at, is_mutual, lists_neighbors, lists_others_once,
+}
 import ./elements { Element }
 import ./hexagons { Hexagon, Width, are_connected, touches }
 import ./shares { Share, is_topped_up }
@@ -62,49 +64,77 @@ pub spec fn has_true_shares(map: ElementMap, cells: [Cell], census: Census, evid
     }
 }
 
-// The area is a connected group of the hexagons that show a high share, and no other one touches
-// it.
-pub spec fn is_whole_patch(area: [Hexagon], cells: [Cell], shown: [Share], survey: Count) -> Bool {
-  opaque
-
+// The area is connected, and all of its hexagons show a high share.
+pub spec fn is_high_area(area: [Hexagon], cells: [Cell], shows_high: [Bool]) -> Bool {
   area.size > 0
     and area.all_distinct(hexagon => hexagon)
     and are_connected(area)
     and (every hexagon in area {
       any cell in cells { cell.hexagon == hexagon }
     })
-    and shown.size == cells.size
+    and shows_high.size == cells.size
     and every index, cell in cells {
-      shows_high = is_high(shown[index].part, shown[index].whole, survey)
-      if area.has(cell.hexagon) {
-        shows_high
-      } else {
-        not shows_high or every hexagon in area { not touches(hexagon, cell.hexagon) }
+      if area.has(cell.hexagon) { shows_high[index] }
+    }
+}
+
+// No other high hexagon touches the area.
+pub spec fn is_whole_patch(area: [Hexagon], cells: [Cell], shows_high: [Bool]) -> Bool {
+  opaque
+
+  is_high_area(area, cells, shows_high) and every index, cell in cells {
+    if shows_high[index] and not area.has(cell.hexagon) {
+      every hexagon in area { not touches(hexagon, cell.hexagon) }
+    }
+  }
+}
+
+// The area is its first hexagon, alone or with all the high ones that touch it.
+pub spec fn is_hexagon_core(area: [Hexagon], cells: [Cell], shows_high: [Bool]) -> Bool {
+  opaque
+
+  is_high_area(area, cells, shows_high)
+    and (area.size == 1 or every index, cell in cells {
+      area.has(cell.hexagon)
+        == (cell.hexagon == area[0] or (shows_high[index] and touches(area[0], cell.hexagon)))
+    })
+}
+
+pub spec fn never_meet(area: [Hexagon], other: [Hexagon]) -> Bool {
+  opaque
+
+  every hexagon in area {
+    every each in other { hexagon != each and not touches(hexagon, each) }
+  }
+}
+
+// Each finding is a whole patch or a core. Its tally counts the places in it, and those alone make
+// it stand out. No two findings overlap or touch.
+pub spec fn has_true_findings(map: ElementMap, cells: [Cell], census: Census) -> Bool {
+  opaque
+
+  shows_high = which_are_high(map.shares, census.overall())
+  (every found in map.findings {
+    (is_whole_patch(found.hexagons, cells, shows_high)
+        or is_hexagon_core(found.hexagons, cells, shows_high))
+      and found.tally.count() == census.within(hexagon => found.hexagons.has(hexagon))
+      and stands_out(found.tally.count(), census.overall())
+  })
+    and every later in 0..map.findings.size {
+      every earlier in 0..later {
+        never_meet(map.findings[earlier].hexagons, map.findings[later].hexagons)
       }
     }
 }
 
-// Each finding is a whole patch. Its tally counts the places in it, and those alone make it stand
-// out. No hexagon is in two findings.
-pub spec fn has_true_findings(map: ElementMap, cells: [Cell], census: Census) -> Bool {
-  opaque
-
-  (every found in map.findings {
-    is_whole_patch(found.hexagons, cells, map.shares, census.overall())
-      and found.tally.count() == census.within(hexagon => found.hexagons.has(hexagon))
-      and stands_out(found.tally.count(), census.overall())
-  })
-    and every cell in cells {
-      map.findings.count(found => found.hexagons.has(cell.hexagon)) <= 1
-    }
+spec fn is_at(area: [Hexagon], positions: [Size], cells: [Cell]) -> Bool {
+  area.size == positions.size and every index, position in positions {
+    position < cells.size and area[index] == cells[position].hexagon
+  }
 }
 
 fn hexagons_at(cells: [Cell], positions: [Size]) -> List<Hexagon> {
-  claim result.size == positions.size
-  claim every index, position in positions {
-    position < cells.size and result[index] == cells[position].hexagon
-  }
-
+  claim is_at(result, positions, cells)
   claim if cells.all_distinct(cell => cell.hexagon) {
     every position, cell in cells { result.has(cell.hexagon) == positions.has(position) }
   }
@@ -112,25 +142,39 @@ fn hexagons_at(cells: [Cell], positions: [Size]) -> List<Hexagon> {
   positions.map(position => cells[position].hexagon)
 }
 
-// A patch of positions in the lists of neighbors is a patch of hexagons on the map.
-proof fn patch_of_hexagons(
+// A patch or a core of positions in the lists of neighbors is one of hexagons on the map.
+proof fn shape_on_map(
   area: [Hexagon],
   group: [Size],
   cells: [Cell],
   neighbors: [List<Size>],
-  shown: [Share],
-  survey: Count,
+  shows_high: [Bool],
 ) {
   require cells.all_distinct(cell => cell.hexagon)
-  require neighbors.size == cells.size and shown.size == cells.size
+  require neighbors.size == cells.size and shows_high.size == cells.size
   require every index, cell in cells { lists_neighbors(neighbors[index], cell.hexagon, cells) }
-  require is_patch(group, which_are_high(shown, survey), neighbors)
-  require area.size == group.size
-  require every index, position in group { area[index] == cells[position].hexagon }
+  require is_at(area, group, cells)
 
-  claim is_whole_patch(area, cells, shown, survey)
+  claim if is_patch(group, shows_high, neighbors) { is_whole_patch(area, cells, shows_high) }
+  claim if is_core(group, shows_high, neighbors) { is_hexagon_core(area, cells, shows_high) }
 
   prove every position, cell in cells { area.has(cell.hexagon) == group.has(position) }
+}
+
+proof fn apart_on_map(
+  first_area: [Hexagon],
+  second_area: [Hexagon],
+  first: [Size],
+  second: [Size],
+  cells: [Cell],
+  neighbors: [List<Size>],
+) {
+  require cells.all_distinct(cell => cell.hexagon) and neighbors.size == cells.size
+  require every index, cell in cells { lists_neighbors(neighbors[index], cell.hexagon, cells) }
+  require is_at(first_area, first, cells) and is_at(second_area, second, cells)
+  require are_apart(first, second, neighbors)
+
+  claim never_meet(first_area, second_area)
 }
 
 fn map_element(
@@ -142,7 +186,9 @@ fn map_element(
   evidence: Evidence,
 ) -> ElementMap {
   proved require is_gathered(cells, places, width)
-  proved require neighbors.size == cells.size and is_mutual(neighbors)
+  proved require neighbors.size == cells.size
+    and is_mutual(neighbors)
+    and lists_others_once(neighbors)
   proved require every index, cell in cells {
     lists_neighbors(neighbors[index], cell.hexagon, cells)
   }
@@ -166,16 +212,29 @@ fn map_element(
   names = matching_names(places, width, element)
   var findings = List<Finding>()
   for done, found in groups {
-    invariant every position, cell in cells {
-      findings.count(each => each.hexagons.has(cell.hexagon))
-        == groups[..done].count(group => group.cells.has(position))
-    }
+    invariant findings.size == done
+    invariant every index, each in findings { is_at(each.hexagons, groups[index].cells, cells) }
 
     area = hexagons_at(cells, found.cells)
-    proof patch_of_hexagons(area, found.cells, cells, neighbors, shown, census.overall())
+    proof shape_on_map(area, found.cells, cells, neighbors, which_are_high(shown, census.overall()))
     proof tallies_add_up(census, cells, tallies, found.cells, hexagon => area.has(hexagon))
     examples = commonest_names(area, names)
     findings.push(Finding { hexagons: area, tally: found.tally, examples })
+  }
+
+  prove every later in 0..findings.size {
+    every earlier in 0..later {
+      never_meet(findings[earlier].hexagons, findings[later].hexagons)
+    }
+  } by {
+    apart_on_map(
+      findings[earlier].hexagons,
+      findings[later].hexagons,
+      groups[earlier].cells,
+      groups[later].cells,
+      cells,
+      neighbors,
+    )
   }
 
   ElementMap { element, overall: counting.total(tallies), tallies, shares: shown, findings }

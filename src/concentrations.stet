@@ -6,9 +6,10 @@
 // thickly it was surveyed.
 //
 // Luck also joins high hexagons into long chains, which as a whole can be stronger than a small
-// spot that luck could never make. So a group can beat the deals by its core, too.
+// spot that luck could never make, and a spot's neighbors can dilute it. So a group's cores are
+// judged too, and are outlined in its place unless the whole passes and is as strong as they are.
 import random
-import ./counting { Count, Tally, count_all, count_at, is_mutual }
+import ./counting { Count, Tally, count_all, count_at, is_mutual, lists_others_once }
 import ./shares { Share }
 import ./sizing { Evidence }
 
@@ -96,19 +97,40 @@ fn take_group(start: Size, edit is_waiting: [Bool], neighbors: [List<Size>]) -> 
   group
 }
 
-// The group is one whole connected patch of the wanted cells, and lists each of its cells once.
-pub spec fn is_patch(group: [Size], is_wanted: [Bool], neighbors: [List<Size>]) -> Bool {
-  group.size > 0
-    and group.all_distinct(cell => cell)
-    and is_connected(group, neighbors)
-    and every cell in group {
-      cell < is_wanted.size
-        and cell < neighbors.size
-        and is_wanted[cell]
-        and every neighbor in neighbors[cell] {
-          neighbor < is_wanted.size and group.has(neighbor) == is_wanted[neighbor]
-        }
+// The area is connected, has only wanted cells, and lists each of them once.
+pub spec fn is_area(area: [Size], is_wanted: [Bool], neighbors: [List<Size>]) -> Bool {
+  area.size > 0
+    and area.all_distinct(cell => cell)
+    and is_connected(area, neighbors)
+    and every cell in area {
+      cell < is_wanted.size and cell < neighbors.size and is_wanted[cell]
     }
+}
+
+// The group is one whole connected patch of the wanted cells.
+pub spec fn is_patch(group: [Size], is_wanted: [Bool], neighbors: [List<Size>]) -> Bool {
+  is_area(group, is_wanted, neighbors) and every cell in group {
+    every neighbor in neighbors[cell] {
+      neighbor < is_wanted.size and group.has(neighbor) == is_wanted[neighbor]
+    }
+  }
+}
+
+// A core is one wanted cell, which comes first, alone or with all of its wanted neighbors.
+pub spec fn is_core(core: [Size], is_wanted: [Bool], neighbors: [List<Size>]) -> Bool {
+  is_area(core, is_wanted, neighbors)
+    and (core.size == 1 or every cell, wanted in is_wanted {
+      core.has(cell) == (cell == core[0] or (wanted and neighbors[core[0]].has(cell)))
+    })
+}
+
+fn core_around(center: Size, is_wanted: [Bool], neighbors: [List<Size>]) -> List<Size> {
+  proved require center < is_wanted.size and center < neighbors.size and is_wanted[center]
+  proved require is_mutual(neighbors) and lists_others_once(neighbors)
+
+  claim is_core(result, is_wanted, neighbors)
+
+  [center] + neighbors[center].filter(other => is_wanted[other])
 }
 
 fn connected_groups(is_wanted: [Bool], neighbors: [List<Size>]) -> List<List<Size>> {
@@ -161,32 +183,75 @@ fn has_enough_matches(group: Tally, survey: Tally) -> Bool {
     and Share.of(group).is_at_least(high_share(survey))
 }
 
-fn candidates(
+// A concentration is a whole patch or a core of the cells that show a high share. Its tally is of
+// the names that are really in it, and those alone make it one.
+pub spec fn is_sound(
+  found: Concentration,
   tallies: [Tally],
+  is_wanted: [Bool],
   neighbors: [List<Size>],
-  evidence: Evidence,
-) -> List<Concentration> {
-  proved require is_mutual(neighbors)
+) -> Bool {
+  opaque
 
-  claim if shares.estimate_all(tallies, neighbors, evidence) returns shown {
-    every found in result {
-      is_patch(found.cells, which_are_high(shown, count_all(tallies)), neighbors)
-    }
+  (is_patch(found.cells, is_wanted, neighbors) or is_core(found.cells, is_wanted, neighbors))
+    and found.tally.count() == count_at(tallies, found.cells)
+    and stands_out(found.tally.count(), count_all(tallies))
+}
+
+fn candidate(take cells: List<Size>, tallies: [Tally], survey: Tally) -> Concentration? {
+  tally = counting.total_at(tallies, cells)
+  if has_enough_matches(tally, survey) { Concentration { cells, tally } } else { none }
+}
+
+// The ways to outline one patch. It has only those with enough matches of their own.
+data Group { whole: Concentration?, cores: List<Concentration> }
+
+spec fn Group.is_sound(self, tallies: [Tally], is_wanted: [Bool], neighbors: [List<Size>]) -> Bool {
+  (if @whole is some(whole) { is_sound(whole, tallies, is_wanted, neighbors) })
+    and every core in @cores { is_sound(core, tallies, is_wanted, neighbors) }
+}
+
+fn Group.new(
+  patch: [Size],
+  tallies: [Tally],
+  is_wanted: [Bool],
+  neighbors: [List<Size>],
+  survey: Tally,
+) -> Group {
+  proved require is_patch(patch, is_wanted, neighbors)
+  proved require is_mutual(neighbors) and lists_others_once(neighbors)
+  proved require survey.count() == count_all(tallies)
+
+  claim result.is_sound(tallies, is_wanted, neighbors)
+
+  var cores = List<Concentration>()
+  for cell in patch {
+    invariant every core in cores { is_sound(core, tallies, is_wanted, neighbors) }
+
+    if candidate([cell], tallies, survey) is some(core) { cores.push(core) }
+    around = core_around(cell, is_wanted, neighbors)
+    if candidate(around, tallies, survey) is some(core) { cores.push(core) }
   }
 
-  claim every cell in 0..tallies.size { result.count(found => found.cells.has(cell)) <= 1 }
-  claim every found in result { found.tally.count() == count_at(tallies, found.cells) }
-  claim every found in result { stands_out(found.tally.count(), count_all(tallies)) }
+  Group { whole: candidate(patch, tallies, survey), cores }
+}
+
+fn candidates(tallies: [Tally], neighbors: [List<Size>], evidence: Evidence) -> List<Group> {
+  proved require is_mutual(neighbors) and lists_others_once(neighbors)
+
+  claim if shares.estimate_all(tallies, neighbors, evidence) returns shown {
+    every group in result {
+      group.is_sound(tallies, which_are_high(shown, count_all(tallies)), neighbors)
+    }
+  }
 
   survey = counting.total(tallies)
   threshold = high_share(survey)
   shown = shares.estimate_all(tallies, neighbors, evidence)
   is_wanted = shown.map(share => share.is_at_least(threshold))
   prove is_wanted == which_are_high(shown, count_all(tallies))
-  groups = connected_groups(is_wanted, neighbors)
-    .map(cells => Concentration { cells, tally: counting.total_at(tallies, cells) })
-  prove every cell in 0..tallies.size { groups.count(found => found.cells.has(cell)) <= 1 }
-  groups.filter(group => has_enough_matches(group.tally, survey))
+  connected_groups(is_wanted, neighbors)
+    .map(patch => Group(patch, tallies, is_wanted, neighbors, survey))
 }
 
 // The logarithm of the probability of these matches, given their own share.
@@ -205,21 +270,6 @@ fn strength(group: Tally, survey: Tally) -> F64 {
   log_likelihood(group.matches, group.names)
     + log_likelihood(survey.matches - group.matches, survey.names - group.names)
     - log_likelihood(survey.matches, survey.names)
-}
-
-// A core is one of the group's hexagons, alone or with those in the group that touch it. This is
-// the strength of the best one that has enough matches by itself, or else 0.
-fn core_strength(group: [Size], tallies: [Tally], neighbors: [List<Size>], survey: Tally) -> F64 {
-  members = Set.of(group)
-  var best = 0.0
-  for cell in group {
-    around = neighbors[cell].filter(other => members.has(other)) + [cell]
-    for core in [tallies[cell], counting.total_at(tallies, around)] {
-      if has_enough_matches(core, survey) { best = max(best, strength(core, survey)) }
-    }
-  }
-
-  best
 }
 
 // `homes` has the position of each name's cell, in any order.
@@ -246,12 +296,12 @@ fn deal(tallies: [Tally], edit homes: [Size], edit rng: random.Rng) -> List<Tall
   dealt
 }
 
-// A group has to exceed one of these strengths.
+// The strengths that a whole group and a core have to exceed.
 data Bar { whole: F64, core: F64 }
 
 // The seed is fixed, so a survey always gets the same map.
 fn strength_of_chance(tallies: [Tally], neighbors: [List<Size>], evidence: Evidence) -> Bar {
-  proved require is_mutual(neighbors)
+  proved require is_mutual(neighbors) and lists_others_once(neighbors)
 
   survey = counting.total(tallies)
   var homes = List<Size>(), rng = random.new(1), strongest = List<F64>(), best_core = 0.0
@@ -267,8 +317,8 @@ fn strength_of_chance(tallies: [Tally], neighbors: [List<Size>], evidence: Evide
     var best = 0.0
     dealt = deal(tallies, edit homes, edit rng)
     for group in candidates(dealt, neighbors, evidence) {
-      best = max(best, strength(group.tally, survey))
-      best_core = max(best_core, core_strength(group.cells, dealt, neighbors, survey))
+      if group.whole is some(whole) { best = max(best, strength(whole.tally, survey)) }
+      for core in group.cores { best_core = max(best_core, strength(core.tally, survey)) }
     }
 
     strongest.push(best)
@@ -278,34 +328,80 @@ fn strength_of_chance(tallies: [Tally], neighbors: [List<Size>], evidence: Evide
   Bar { whole: strongest[max_better_deals], core: best_core }
 }
 
+// The whole group if it beats chance and no core that does is stronger. Otherwise the cores that
+// do, best first, which may overlap.
+fn Group.passing(self, bar: Bar, survey: Tally) -> List<Concentration> {
+  claim every found in result { @whole == found or @cores.has(found) }
+
+  var cores = @cores.filter(core => strength(core.tally, survey) > bar.core)
+  if @whole is some(whole) {
+    own = strength(whole.tally, survey)
+    if own > bar.whole and cores.all(core => strength(core.tally, survey) <= own) { return [whole] }
+  }
+
+  // Cells are listed from north to south and west to east, so their positions settle a last tie.
+  cores.sort_by(core => (-strength(core.tally, survey), core.cells.size, core.cells.sorted()))
+  cores
+}
+
+// The later area neither overlaps nor touches the earlier.
+pub spec fn are_apart(earlier: [Size], later: [Size], neighbors: [List<Size>]) -> Bool {
+  every cell in later {
+    cell < neighbors.size
+      and not earlier.has(cell)
+      and every other in neighbors[cell] { not earlier.has(other) }
+  }
+}
+
+pub spec fn all_apart(found: [Concentration], neighbors: [List<Size>]) -> Bool {
+  every later in 0..found.size {
+    every earlier in 0..later {
+      are_apart(found[earlier].cells, found[later].cells, neighbors)
+    }
+  }
+}
+
+// Skips each one that overlaps or touches one that was kept before it.
+fn keep_apart(ranked: [Concentration], neighbors: [List<Size>]) -> List<Concentration> {
+  claim every found in result { ranked.has(found) }
+  claim all_apart(result, neighbors)
+
+  var kept = List<Concentration>(), taken = Set<Size>()
+  for found in ranked {
+    invariant all_apart(kept, neighbors)
+    invariant every each in kept {
+      every cell in each.cells { taken.has(cell) }
+    }
+
+    if found.cells.any(cell => taken.has(cell) or neighbors[cell].any(other => taken.has(other))) {
+      continue
+    }
+
+    taken.extend(found.cells)
+    kept.push(found)
+  }
+
+  kept
+}
+
 // Returns the strongest first.
 pub fn find(tallies: [Tally], neighbors: [List<Size>], evidence: Evidence) -> List<Concentration> {
-  proved require is_mutual(neighbors)
+  proved require is_mutual(neighbors) and lists_others_once(neighbors)
 
-  // A concentration is one whole connected patch of the cells that show a high share, and it lists
-  // none of them twice.
   claim if shares.estimate_all(tallies, neighbors, evidence) returns shown {
     every found in result {
-      is_patch(found.cells, which_are_high(shown, count_all(tallies)), neighbors)
+      is_sound(found, tallies, which_are_high(shown, count_all(tallies)), neighbors)
     }
   }
 
-  // No cell is in two concentrations.
-  claim every cell in 0..tallies.size { result.count(found => found.cells.has(cell)) <= 1 }
+  claim all_apart(result, neighbors)
 
-  // A concentration's tally is of the names that are really in it, and those alone make it one.
-  claim every found in result { found.tally.count() == count_at(tallies, found.cells) }
-  claim every found in result { stands_out(found.tally.count(), count_all(tallies)) }
-
-  var groups = candidates(tallies, neighbors, evidence)
-  if groups.is_empty() { return groups }
+  groups = candidates(tallies, neighbors, evidence)
+  if groups.all(group => group.whole is none and group.cores.is_empty()) { return [] }
 
   survey = counting.total(tallies)
   bar = strength_of_chance(tallies, neighbors, evidence)
-  groups.retain(
-    group => strength(group.tally, survey) > bar.whole
-      or core_strength(group.cells, tallies, neighbors, survey) > bar.core
-  )
-  groups.sort_by(group => -strength(group.tally, survey))
-  groups
+  var passing = groups.flat_map(group => group.passing(bar, survey))
+  passing.sort_by(found => -strength(found.tally, survey))
+  keep_apart(passing, neighbors)
 }

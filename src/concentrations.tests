@@ -35,6 +35,23 @@ test "a few names of a rare element are a concentration if they're together" {
   expect found_in(tally(0, 40), [(44, tally(3, 40))]) == [[44]]
 }
 
+test "two spots in one group are outlined apart, unless they touch" {
+  (usual, link, weaker, strong) = (tally(2, 40), tally(36, 300), tally(35, 40), tally(40, 40))
+  expect found_in(usual, [(42, weaker), (43, link), (44, link), (45, strong)]) == [[45], [42]]
+  expect found_in(usual, [(43, link), (44, weaker), (45, strong), (46, link)]) == [[45]]
+}
+
+test "a tie goes to the core with fewer hexagons, and then to the one that's read first" {
+  // The hexagon with no matches is high by what it borrows, and spoils any core that has it.
+  (spoiler, elsewhere) = (tally(0, 300), tally(100, 10_000))
+  (half, full) = (tally(10, 10), tally(20, 20))
+  by_size = find([half, half, full, spoiler, elsewhere], [[1], [0, 2, 3], [1, 3], [1, 2], []], 1000)
+  expect by_size.map(found => found.cells) == [[2], [0]]
+
+  by_order = find([full, spoiler, full, elsewhere], [[2, 1], [2, 0], [1, 0], []], 1000)
+  expect by_order.map(found => found.cells) == [[0]]
+}
+
 test "a thickly surveyed district with the usual share isn't a concentration" {
   expect found_in(tally(4, 40), [(44, tally(400, 4000)), (45, tally(500, 5000))]).is_empty()
 }
@@ -70,6 +87,21 @@ test "one hexagon with 40 times a rare element's share is found in a large surve
   var tallies = List.filled_by(36 * 36, _ => scattered(46, 0.011, edit rng))
   tallies[666] = tally(24, 52)
   expect find(tallies, grid(36), 30).any(found => found.cells.has(666))
+}
+
+test "a spot of three hexagons isn't buried in such a chain" {
+  set_time_limit(120s)
+  neighbors = grid(36)
+  spot: List<Size> = [666, 667, 702]
+  var rng = random.new(1)
+  for _ in 0..20 {
+    tallies = List.filled_by(
+      36 * 36,
+      cell => scattered(46, if spot.has(cell) { 0.4 } else { 0.01 }, edit rng),
+    )
+    strongest = find(tallies, neighbors, 30)[0].cells
+    expect spot.all(cell => strongest.has(cell)) and strongest.size <= 7
+  }
 }
 
 // By Chernoff's bound, chance gives so many matches, where `usual` are expected, less than once in
@@ -192,8 +224,8 @@ test "the bar is the least that beats 191 of 199 deals, or for a core all of the
   for _ in 0..199 {
     dealt = deal(tallies, edit homes, edit dealer)
     groups = candidates(dealt, in_a_row, evidence)
-    cores.append(groups.map(group => core_strength(group.cells, dealt, in_a_row, survey)))
-    strengths = groups.map(group => strength(group.tally, survey))
+    cores.append(groups.flat_map(group => group.cores.map(core => strength(core.tally, survey))))
+    strengths = groups.filter_map(group => group.whole.map(whole => strength(whole.tally, survey)))
     best.push(strengths.max_by(each => each) else 0.0)
   }
 
@@ -214,6 +246,13 @@ test "a group's strength is its log likelihood ratio" {
   expect strength(tally(20, 40), tally(50, 1000)).to_fixed(3) == "37.291"
   expect strength(tally(5, 5), tally(5, 10)).to_fixed(3) == "6.931"
   expect strength(tally(40, 800), tally(50, 1000)).abs() < 1e-9
+}
+
+// The strength of the group's best core, or else 0.
+fn core_strength(group: [Size], tallies: [Tally], neighbors: [List<Size>], survey: Tally) -> F64 {
+  is_wanted = List.filled_by(tallies.size, cell => group.has(cell))
+  cores = Group(group, tallies, is_wanted, neighbors, survey).cores
+  cores.map(core => strength(core.tally, survey)).max_by(each => each) else 0.0
 }
 
 test "a core is a hexagon or its part of the group, and needs enough matches of its own" {

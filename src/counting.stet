@@ -91,13 +91,18 @@ pub spec fn is_mutual(neighbors: [List<Size>]) -> Bool {
   }
 }
 
+// No cell is its own neighbor, or is another's twice.
+pub spec fn lists_others_once(neighbors: [List<Size>]) -> Bool {
+  every cell, beside in neighbors { beside.all_distinct(other => other) and not beside.has(cell) }
+}
+
 // Returns, for each cell, the positions of the cells that share a side with it.
 pub fn find_neighbors(cells: [Cell]) -> List<List<Size>> {
   proved require cells.all_distinct(cell => cell.hexagon)
 
   claim result.size == cells.size
   claim every index, cell in cells { lists_neighbors(result[index], cell.hexagon, cells) }
-  claim is_mutual(result)
+  claim is_mutual(result) and lists_others_once(result)
 
   var positions = Map<Hexagon, Size>()
   for index, cell in cells {
