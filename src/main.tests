@@ -347,6 +347,33 @@ test "a broad concentration is outlined whole" with scenarios {
   })
 }
 
+test "0, 0 in degrees is refused" with scenarios {
+  with_tool(() => {
+    write_file(
+      "survey",
+      "name,latitude,longitude\nKilmore,53.99,-7.41\nGreenwich,51.48,0\nBallybeg,0.0,0\n",
+    )
+    expect run_command("survey elements --evidence 2")
+      == complaint(1, "survey: line 4: the place is at 0, 0, which usually means unknown")
+  })
+}
+
+test "0, 0 in meters is mapped, with a warning if several places are there" with scenarios {
+  with_tool(() => {
+    write_file(
+      "survey",
+      header + "Kilmore,0,0\nBallybeg,0,0\nKilmore,0,0\nLisduff,400,300\nDrumard,400,0\n",
+    )
+    result = run_command("survey elements --width 1000 --evidence 2 -o map.svg")
+    expect saved_map().texts[0] == "1 of 4 names (25%)" and saved_map().outlines.is_empty()
+    expect result.exit_code == 0 and result.stdout == ""
+    expect result.stderr.lines() == [
+      "hexnames: warning: 1 repeated row was left out",
+      "hexnames: warning: 2 places are at 0, 0, which may mean unknown",
+    ]
+  })
+}
+
 type SmallEvidence = Int where 2 <= it <= 12
 
 // Runs the command on an invented survey, and returns its maps.
