@@ -374,6 +374,50 @@ test "0, 0 in meters is mapped, with a warning if several places are there" with
   })
 }
 
+table Coordinate | text: Str   | is_zero: Bool {
+  zero           | "0"         | true
+  negative_zero  | "-0.00"     | true
+  exponent       | "0e5"       | true
+  tiny           | "0.0000001" | false
+  ordinary       | "-7.5"      | false
+}
+
+test "however many places are at 0, 0, the user is told, and of no others" (
+  first: (Coordinate, Coordinate),
+  rest: List<(Coordinate, Coordinate)>,
+) with scenarios {
+  places = [first] + rest
+  rows = List
+    .filled_by(places.size, index => "Bal{index},{places[index].0.text},{places[index].1.text}\n")
+    .join("")
+  is_unknown = places.map(((one, other)) => one.is_zero and other.is_zero)
+  with_tool(() => {
+    write_file("survey", "name,lat,lon\n" + rows)
+    in_degrees = run_command("survey elements --width 1000")
+    if is_unknown.find(true) is some(index) {
+      expect in_degrees == complaint(
+        1,
+        "survey: line {index + 2}: the place is at 0, 0, which usually means unknown",
+      )
+    } else {
+      expect in_degrees.exit_code == 0 and not in_degrees.stderr.contains("0, 0")
+    }
+
+    // Listing the rows twice adds no places.
+    write_file("survey", header + rows + rows)
+    in_meters = run_command("survey elements --width 1000")
+    expect in_meters.stdout.contains(">{places.size.with_noun("name", "names")} in ")
+    unknown = is_unknown.count(each => each)
+    if unknown >= 2 {
+      expect in_meters.stderr.contains(
+        "warning: {unknown} places are at 0, 0, which may mean unknown\n"
+      )
+    } else {
+      expect not in_meters.stderr.contains("0, 0")
+    }
+  })
+}
+
 type SmallEvidence = Int where 2 <= it <= 12
 
 // Runs the command on an invented survey, and returns its maps.
