@@ -17,8 +17,6 @@ The spec is a short brief. These are the readings that were chosen, for the owne
 - **May size and color stop at a limit?** The most thickly surveyed tenth of the hexagons are all
   drawn at full size, as the key says, and 5 times the survey's share looks the same as 40 times. The
   alternative is to scale to the largest, which lets one town shrink or fade the rest.
-- **Should a place at 0, 0 be refused as "unknown"?** It's mapped now. A few get a warning, but if
-  over a tenth of the rows are there, the survey shrinks to a few hexagons with no warning.
 
 ## Rules that must always hold
 1. Every place is counted in exactly one hexagon, the one that it lies in, even on a border.

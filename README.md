@@ -33,6 +33,9 @@ column, and either `latitude` and `longitude` in degrees, or `easting` and `nort
     name,latitude,longitude
     Kilmore,53.99,-7.41
 
+In degrees, a row at 0, 0 is refused, since that usually means unknown. In meters it may be a real
+origin, so it's mapped, with a warning if two or more places are exactly there.
+
 Rows are one place if their coordinates are equal as numbers and their names have the same words,
 ignoring case and punctuation but not accents. It counts once, under the form of its name that's
 first by Unicode code point, and a warning says how many rows were left out. Different names at one
@@ -103,7 +106,7 @@ failed check. Arithmetic, positions in lists and the ranges of types, such as th
 most 100%, are checked at run time wherever the compiler can't prove them.
 
 ## What's only tested
-- Reading the files, counting repeated rows once, flattening the globe and matching spellings.
+- Reading the files, counting repeated rows once, noticing places at 0, 0, flattening the globe and matching spellings.
 - That a width is found, and is the narrowest. That the command uses it, and prints its warnings.
 - That real concentrations are found, and come strongest first, since finding none would keep every
   proof true. The tests plant spots that are far beyond chance, and a fainter one may be missed.

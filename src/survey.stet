@@ -7,8 +7,9 @@ import ./projection { Degrees, Meters }
 // `point` is measured from the middle of the survey.
 pub data Place { name: Text, key: SearchKey, point: Point }
 
-// `repeated_rows` were left out, because another row is the same place.
-pub data Survey { places: List<Place>, repeated_rows: Size }
+// `repeated_rows` were left out, because another row is the same place. `at_origin` counts the
+// places that the file has at exactly 0, 0.
+pub data Survey { places: List<Place>, repeated_rows: Size, at_origin: Size }
 
 // Rows are one place if they have the same words at the same coordinates. Those are as the file has
 // them, in degrees or meters, and are kept as bits because a float can't be part of a Map's key.
@@ -25,6 +26,7 @@ fn Identity.new(name: Str, east: F64, north: F64) -> Identity {
 
 fn Identity.east(self) -> F64 { F64.from_bits(@east_bits) }
 fn Identity.north(self) -> F64 { F64.from_bits(@north_bits) }
+fn Identity.is_at_origin(self) -> Bool { @east() == 0.0 and @north() == 0.0 }
 
 // `names` has the form of each place's name that's first by code point, so that the order of the
 // rows can't choose it.
@@ -44,6 +46,7 @@ pub type SurveyError =
   | empty
   | no_name(line: Int)
   | bad_coordinate(line: Int, axis: Axis, written: Text)
+  | unknown_position(line: Int)
 
 pub fn SurveyError.message(self) -> Text {
   match self {
@@ -56,6 +59,7 @@ pub fn SurveyError.message(self) -> Text {
       range = "-{axis.limit.with_commas()} to {axis.limit.with_commas()} {axis.unit}"
       "line {line}: the {axis.name} \"{written}\" isn't a number from {range}"
     }
+    :unknown_position(line) => "line {line}: the place is at 0, 0, which usually means unknown"
   }
 }
 
@@ -146,6 +150,9 @@ fn read_rows(text: Str) -> Rows {
       Identity(name, easting, northing)
     }
 
+    // A grid in meters may have its origin on land, but in degrees it's in the open sea.
+    if is_in_degrees and identity.is_at_origin() { fail SurveyError.unknown_position(reader.line) }
+
     edit shown = names.get_or_insert(identity, name)
     if name < shown { shown = name }
     count += 1
@@ -177,6 +184,7 @@ pub fn parse(text: Str) -> Survey {
   if rows.names.is_empty() { fail SurveyError.empty }
 
   repeated_rows = rows.count - rows.names.size
+  at_origin = rows.names.count((place, _) => place.is_at_origin())
   positions = rows.positions()
   east = midpoint(positions.map(position => position.east))
   north = midpoint(positions.map(position => position.north))
@@ -188,5 +196,5 @@ pub fn parse(text: Str) -> Survey {
     places.push(Place { name, key: take identity.key, point })
   }
 
-  Survey { places, repeated_rows }
+  Survey { places, repeated_rows, at_origin }
 }

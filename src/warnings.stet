@@ -12,6 +12,10 @@ pub fn about_rows(surveyed: Survey) -> List<Text> {
     warnings.push("{wording.counted(surveyed.repeated_rows, "repeated row")} {verb} left out")
   }
 
+  if surveyed.at_origin >= 2 {
+    warnings.push("{surveyed.at_origin.with_commas()} places are at 0, 0, which may mean unknown")
+  }
+
   warnings
 }
 
