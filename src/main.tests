@@ -418,6 +418,26 @@ test "however many places are at 0, 0, the user is told, and of no others" (
   })
 }
 
+// Maps 20 names at one position and Farside at this easting, and returns what the command says.
+fn with_farside_at(east: Str) -> CommandResult {
+  write_file("survey", header + village(0, 20, 500, 500) + "Farside,{east},500\n")
+  run_command("survey elements --width 100000 --evidence 2 -o map.svg")
+}
+
+fn farside_warning(distance: Str) -> CommandResult {
+  complaint(
+    0,
+    "warning: Farside is {distance} from the middle of the survey, which stretches the map. Check its coordinates",
+  )
+}
+
+test "a stray place that's near is given in meters" with scenarios {
+  with_tool(() => {
+    expect with_farside_at("540") == farside_warning("40 m")
+    expect saved_map().texts[0] == "0 of 21 names (0%)" and saved_map().outlines.is_empty()
+  })
+}
+
 type SmallEvidence = Int where 2 <= it <= 12
 
 // Runs the command on an invented survey, and returns its maps.
