@@ -438,6 +438,28 @@ test "a stray place that's near is given in meters" with scenarios {
   })
 }
 
+type Decimeters = Int where 0 <= it <= 1_000_000
+
+test "a stray place's distance is right to a meter, or from 1 km to a tenth of that" (
+  drawn: Decimeters,
+) with scenarios {
+  with_tool(() => {
+    for decimeters in [drawn, drawn % 10_000, 4, 5, 9994, 9995, 10_496] {
+      said = with_farside_at("{500 + decimeters / 10}.{decimeters % 10}")
+      meters = (decimeters + 5) / 10
+      if meters == 0 {
+        expect said == CommandResult {}
+      } else if meters < 1000 {
+        expect said == farside_warning("{meters} m")
+      } else {
+        // A distance that's exactly halfway may go either way.
+        nearest = [decimeters + 499, decimeters + 500].map(each => F64(each / 1000) / 10.0)
+        expect nearest.any(kilometers => said == farside_warning("{kilometers} km"))
+      }
+    }
+  })
+}
+
 type SmallEvidence = Int where 2 <= it <= 12
 
 // Runs the command on an invented survey, and returns its maps.
