@@ -45,7 +45,9 @@ The spec is a short brief. These are the readings that were chosen, for the owne
   Eastings and northings go up to 100,000 km either way.
 - A survey with fewer names than `--evidence` is refused, unless `--width` is given.
 - There's a warning if `--width` leaves over a third of the hexagons sparse, or if a place is more
-  than five times as far from the middle as nine in ten are. The picture is still drawn.
+  than five times as far from the middle as nine in ten are. The picture is still drawn. That
+  distance is in whole meters if those are under 1,000, and otherwise in tenths of a kilometer. If it
+  rounds to 0 m, there's no warning.
 - A spelling may have several words, but no punctuation besides hyphens, periods and apostrophes. A
   hyphen has to be at one of its ends or join two words, so `kil- cill` is refused.
 - The Turkish ı and İ count as i, in names and in spellings.

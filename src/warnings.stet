@@ -34,9 +34,13 @@ fn stray_place(places: [Place]) -> Text? {
   furthest = try distances.find_max_by(distance => distance)
   if distances[furthest] <= 5.0 * quantile(distances, 0.9) { return none }
 
+  meters = distances[furthest].round()
+  if meters == 0.0 { return none }
+
   name = places[furthest].name
   kilometers = (distances[furthest] / 1000.0).round_to(1)
-  "{name} is {kilometers} km from the middle of the survey, which stretches the map. Check its coordinates"
+  distance = if meters < 1000.0 { "{meters} m" } else { "{kilometers} km" }
+  "{name} is {distance} from the middle of the survey, which stretches the map. Check its coordinates"
 }
 
 fn sparse_hexagons(evidence: Evidence) -> Text {
