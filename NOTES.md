@@ -1,22 +1,10 @@
 # Notes
 
 ## Open questions
-The spec is a short brief. These are the readings that were chosen, for the owner to confirm.
-- **How much is "enough evidence", and how many are "most cells"?** 30 names, in two thirds of the
-  hexagons that hold any.
-- **Where is a sparse hexagon pulled when its neighbors are short of names too?** It takes all of
-  theirs, and the rest at the whole survey's share. That can move it away from its neighbors' share:
-  1 of 2 names, beside 5 of 5, is shown as 28% where the survey has 10%. The alternative is to pull
-  it toward them alone, however few their names.
-- **Should one name be able to color seven hexagons?** It can now, for a rare element. Where the
-  survey has 0.5%, one match among seven sparse hexagons shows them all at nearly 4%, in the darkest
-  red, though they get no outline. The alternative is to ask more evidence of a rarer element.
-- **Is pulling sparse cells enough to stop one name from making a concentration?** Not for a rare
-  element, where one name in 30 is still many times the usual share. So a concentration also needs
-  three names with the element, and has to be unlikely by chance.
-- **May size and color stop at a limit?** The most thickly surveyed tenth of the hexagons are all
-  drawn at full size, as the key says, and 5 times the survey's share looks the same as 40 times. The
-  alternative is to scale to the largest, which lets one town shrink or fade the rest.
+- **Should a long chain of chance neighbors still be able to bury a faint spot?** It can, when the
+  chain passes as a whole and is stronger than the spot's core. With 60,000 names at 1%, three
+  hexagons at 15% were outlined with 1,400 names or more on 2 of 20 maps, and at 40% on none. The
+  alternative is to ask more of a whole group the more hexagons it has.
 
 ## Rules that must always hold
 1. Every place is counted in exactly one hexagon, the one that it lies in, even on a border.
@@ -54,6 +42,8 @@ The spec is a short brief. These are the readings that were chosen, for the owne
 - Repeated rows have the same words as a spelling sees them. So Wood's End isn't Woods End, and Kır
   is Kir. They're warned of even if the survey is then refused for having too few names.
 - A name may count for several elements. An element can't be listed twice.
+- The most thickly surveyed tenth of the hexagons are all drawn at full size, and color stops
+  darkening at 5 times the survey's share.
 - A hexagon with no names isn't drawn, and doesn't connect the hexagons beside it.
 - A sparse hexagon can be inside an outline on its neighbors' evidence, with no match of its own.
 - Outlines are numbered from the strongest. Equally strong ones in different groups go by their

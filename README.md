@@ -9,6 +9,9 @@ surveyed. It makes an SVG picture with one map of hexagons for each element, suc
 - **Outlines** mark connected concentrations. Each has a caption with its commonest names, so you
   can see whether the spellings found what you meant.
 
+Only an outline is evidence. One name of a rare element can color hexagons dark red, and a higher
+`--evidence` calms such a map.
+
 ## Try it
 This builds the command, and maps a survey of an invented island:
 
@@ -106,7 +109,8 @@ failed check. Arithmetic, positions in lists and the ranges of types, such as th
 most 100%, are checked at run time wherever the compiler can't prove them.
 
 ## What's only tested
-- Reading the files, counting repeated rows once, noticing places at 0, 0, flattening the globe and matching spellings.
+- Reading the files, counting repeated rows once, noticing places at 0, 0, flattening the globe and
+  matching spellings.
 - That a width is found, and is the narrowest. That the command uses it, and prints its warnings.
 - That real concentrations are found, and come strongest first, since finding none would keep every
   proof true. The tests plant spots that are far beyond chance, and a fainter one may be missed.
