@@ -421,7 +421,7 @@ test "however many places are at 0, 0, the user is told, and of no others" (
 // Maps 20 names at one position and Farside at this easting, and returns what the command says.
 fn with_farside_at(east: Str) -> CommandResult {
   write_file("survey", header + village(0, 20, 500, 500) + "Farside,{east},500\n")
-  run_command("survey elements --width 100000 --evidence 2 -o map.svg")
+  run_command("survey elements --width 1000000 --evidence 2 -o map.svg")
 }
 
 fn farside_warning(distance: Str) -> CommandResult {
