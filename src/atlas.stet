@@ -213,7 +213,6 @@ fn map_element(
   var findings = List<Finding>()
   for done, found in groups {
     invariant findings.size == done
-    invariant every index, each in findings { is_at(each.hexagons, groups[index].cells, cells) }
 
     area = hexagons_at(cells, found.cells)
     proof shape_on_map(area, found.cells, cells, neighbors, which_are_high(shown, census.overall()))

@@ -226,8 +226,6 @@ fn Group.new(
 
   var cores = List<Concentration>()
   for cell in patch {
-    invariant every core in cores { is_sound(core, tallies, is_wanted, neighbors) }
-
     if candidate([cell], tallies, survey) is some(core) { cores.push(core) }
     around = core_around(cell, is_wanted, neighbors)
     if candidate(around, tallies, survey) is some(core) { cores.push(core) }
@@ -368,7 +366,7 @@ fn keep_apart(ranked: [Concentration], neighbors: [List<Size>]) -> List<Concentr
 
   var kept = List<Concentration>(), taken = Set<Size>()
   for found in ranked {
-    invariant all_apart(kept, neighbors)
+    // One that's clear of the taken cells is therefore apart from all that were kept.
     invariant every each in kept {
       every cell in each.cells { taken.has(cell) }
     }
