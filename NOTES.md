@@ -1,10 +1,7 @@
 # Notes
 
 ## Open questions
-- **Should a long chain of chance neighbors still be able to bury a faint spot?** It can, when the
-  chain passes as a whole and is stronger than the spot's core. With 60,000 names at 1%, three
-  hexagons at 15% were outlined with 1,400 names or more on 2 of 20 maps, and at 40% on none. The
-  alternative is to ask more of a whole group the more hexagons it has.
+None.
 
 ## Rules that must always hold
 1. Every place is counted in exactly one hexagon, the one that it lies in, even on a border.
@@ -16,9 +13,15 @@
 6. A district is never outlined just because it was surveyed thickly.
 7. An outline goes around connected hexagons that all show a high share, and nothing else. They have
    at least three matches and a high share of their own. No two outlines on a map overlap or touch,
-   and only a core may leave out a high hexagon that touches it.
+   and only a core may leave out a high hexagon that touches it. With `--kind`, a share is high for
+   the kinds of the names that it's a share of, and may be below the survey's.
 8. Listing a row again never changes the picture, and nor does the order of the rows.
-9. An element with no pattern is outlined on at most about one map in 20.
+9. An element with no pattern is outlined on at most about one map in 20. With `--kind`, that's one
+   with no pattern within any kind, however unevenly the kinds were collected.
+10. `--kind` never changes the hexagons, their counts or their sizes. With only one kind, it doesn't
+    change the colors or the outlines either.
+11. A share that's exactly on a threshold reaches it, though an expected share may be rounded by up
+    to a billionth.
 
 ## Other rules that a user would notice
 - A place on a border goes to the hexagon on its east. Positions are first rounded to about a
@@ -43,9 +46,20 @@
   is Kir. They're warned of even if the survey is then refused for having too few names.
 - A name may count for several elements. An element can't be listed twice.
 - The most thickly surveyed tenth of the hexagons are all drawn at full size, and color stops
-  darkening at 5 times the survey's share.
+  darkening at 5 times the survey's share, or with `--kind` the expected one.
 - A hexagon with no names isn't drawn, and doesn't connect the hexagons beside it.
 - A sparse hexagon can be inside an outline on its neighbors' evidence, with no match of its own.
 - Outlines are numbered from the strongest. Equally strong ones in different groups go by their
   groups' first hexagons, reading north to south and west to east.
+- A long chain of chance neighbors can bury a faint spot, if it passes whole and is stronger than the
+  spot's core.
+- `--kind` can't be any of the headings for names or coordinates, such as `lng`, even one that the
+  survey doesn't use. The page names the column as the survey writes it.
+- Kinds are ordered by their lower-case words, by code point, with (blank) last. That settles which
+  kind a repeated place takes, and ties in the list of the five largest.
+- A kind is shown in the form that's first by code point, once trimmed, of all rows, even repeated
+  ones. A kind that's left with no place isn't listed or counted.
+- With `--kind`, the color key has all seven colors and no percentages. An element that no name has
+  gets no key, with or without it.
+- The warning of small kinds isn't given if the survey is refused for having too few names.
 - `--out` can't be one of the inputs, and is replaced all at once or not at all.
