@@ -41,11 +41,14 @@ fn without_invisibles(text: Str) -> Text {
   visible
 }
 
-fn lower_case_words(text: Str) -> Text {
-  // Turkish pairs ı with I and i with İ, so in order to ignore case, all four are one letter.
-  lower_case = unicode.name_key(without_invisibles(text)).replace("i\u{307}", "i").replace("ı", "i")
+// Turkish pairs ı with I and i with İ, so in order to ignore case, all four are one letter.
+pub fn lower_case(text: Str) -> Text {
+  unicode.name_key(without_invisibles(text)).replace("i\u{307}", "i").replace("ı", "i")
+}
+
+pub fn lower_case_words(text: Str) -> Text {
   unicode
-    .split_where(lower_case, char => not is_in_word(char))
+    .split_where(lower_case(text), char => not is_in_word(char))
     .filter(word => not word.is_empty())
     .join(" ")
 }

@@ -2,14 +2,16 @@
 import csv
 import ./elements { SearchKey }
 import ./hexagons { Point }
+import ./kinds { Kinds, Register }
 import ./projection { Degrees, Meters }
 
-// `point` is measured from the middle of the survey.
-pub data Place { name: Text, key: SearchKey, point: Point }
+// `point` is measured from the middle of the survey. `kind` is a position in the survey's kinds,
+// and is 0 for every place if no kinds were read.
+pub data Place { name: Text, key: SearchKey, point: Point, kind: Size = 0 }
 
 // `repeated_rows` were left out, because another row is the same place. `at_origin` counts the
 // places that the file has at exactly 0, 0.
-pub data Survey { places: List<Place>, repeated_rows: Size, at_origin: Size }
+pub data Survey { places: List<Place>, kinds: Kinds?, repeated_rows: Size, at_origin: Size }
 
 // Rows are one place if they have the same words at the same coordinates. Those are as the file has
 // them, in degrees or meters, and are kept as bits because a float can't be part of a Map's key.
@@ -28,9 +30,19 @@ fn Identity.east(self) -> F64 { F64.from_bits(@east_bits) }
 fn Identity.north(self) -> F64 { F64.from_bits(@north_bits) }
 fn Identity.is_at_origin(self) -> Bool { @east() == 0.0 and @north() == 0.0 }
 
-// `names` has the form of each place's name that's first by code point, so that the order of the
-// rows can't choose it.
-data Rows { names: Map<Identity, Text>, count: Size, is_in_degrees: Bool }
+// Of all a place's rows, it has the form of the name that's first by code point, and the first
+// kind, so that the order of the rows can't choose them. `kind` is a number in the register.
+data Entry { name: Text, kind: Size }
+
+data KindColumn { position: Size, heading: Text }
+
+data Rows {
+  entries: Map<Identity, Entry>,
+  count: Size,
+  is_in_degrees: Bool,
+  kind_column: KindColumn?,
+  register: Register,
+}
 
 // A column of coordinates. `limit` is the furthest that one may be from 0.
 pub table Axis | limit: Int  | unit: Str {
@@ -43,6 +55,8 @@ pub table Axis | limit: Int  | unit: Str {
 pub type SurveyError =
   | malformed(csv.ParseError)
   | missing_columns
+  | missing_kind_column(heading: Text)
+  | repeated_kind_column(heading: Text)
   | empty
   | no_name(line: Int)
   | bad_coordinate(line: Int, axis: Axis, written: Text)
@@ -53,6 +67,8 @@ pub fn SurveyError.message(self) -> Text {
     :malformed(error) => "{error}"
     :missing_columns =>
       "the header needs name, and either latitude and longitude or easting and northing"
+    :missing_kind_column(heading) => "the header has no column \"{heading}\""
+    :repeated_kind_column(heading) => "the header has more than one column \"{heading}\""
     :empty => "there are no places"
     :no_name(line) => "line {line}: the name is blank"
     :bad_coordinate(line, axis, written) => {
@@ -104,6 +120,14 @@ fn find_separator(text: Str) -> csv.Separator {
   csv.guess_separator(text)
 }
 
+fn find_kind_column(header: [Text], heading: Str) -> KindColumn {
+  wanted = elements.lower_case(heading)
+  headings = header.map(each => elements.lower_case(each))
+  position = headings.find(wanted) else fail SurveyError.missing_kind_column(heading)
+  if headings.count(each => each == wanted) > 1 { fail SurveyError.repeated_kind_column(heading) }
+  KindColumn { position, heading: header[position].trim() }
+}
+
 fn cell(reader: csv.Reader, headings: [Text], heading: Str) -> Str {
   column = headings.find_where(each => each == heading) else panic("the header was checked")
   reader.row[column].trim()
@@ -121,7 +145,7 @@ fn coordinate(reader: csv.Reader, headings: [Text], axis: Axis, has_decimal_comm
   fail SurveyError.bad_coordinate(reader.line, axis, written)
 }
 
-fn read_rows(text: Str) -> Rows {
+fn read_rows(text: Str, kind_heading: Text?) -> Rows {
   separator = find_separator(text)
   var reader = csv.reader(text, separator)
   headings = read_headings(edit reader)
@@ -130,9 +154,10 @@ fn read_rows(text: Str) -> Rows {
     fail csv.ParseError { line: reader.line, kind: :duplicate_column }
   }
 
+  kind_column = kind_heading.map(heading => find_kind_column(reader.row, heading))
   is_in_degrees = needed.has("latitude")
   has_decimal_commas = separator == ';'
-  var names = Map<Identity, Text>(), count = 0
+  var entries = Map<Identity, Entry>(), register = Register(), count = 0
   while next_row(edit reader) {
     if reader.row.size != headings.size {
       fail csv.ParseError { line: reader.line, kind: :wrong_cell_count }
@@ -153,23 +178,25 @@ fn read_rows(text: Str) -> Rows {
     // A grid in meters may have its origin on land, but in degrees it's in the open sea.
     if is_in_degrees and identity.is_at_origin() { fail SurveyError.unknown_position(reader.line) }
 
-    edit shown = names.get_or_insert(identity, name)
-    if name < shown { shown = name }
+    kind = if kind_column is some(column) { register.add(reader.row[column.position]) } else { 0 }
+    edit entry = entries.get_or_insert(identity, Entry { name, kind })
+    if name < entry.name { entry.name = name }
+    if kind != entry.kind and register.is_before(kind, entry.kind) { entry.kind = kind }
     count += 1
   }
 
-  Rows { names, count, is_in_degrees }
+  Rows { entries, count, is_in_degrees, kind_column, register }
 }
 
 // Where each place is on a flat map.
 fn Rows.positions(self) -> List<Meters> {
   if @is_in_degrees {
-    projection.flatten(@names.map((place, _) => Degrees {
+    projection.flatten(@entries.map((place, _) => Degrees {
       latitude: place.north(),
       longitude: place.east(),
     }))
   } else {
-    @names.map((place, _) => Meters { east: place.east(), north: place.north() })
+    @entries.map((place, _) => Meters { east: place.east(), north: place.north() })
   }
 }
 
@@ -179,22 +206,38 @@ fn midpoint(values: [F64]) -> F64 {
   (low + high) / 2.0
 }
 
-pub fn parse(text: Str) -> Survey {
-  rows = read_rows(text) catch csv.ParseError(error) { fail SurveyError.malformed(error) }
-  if rows.names.is_empty() { fail SurveyError.empty }
+// Changes each place's kind from its number in the register to its position in the labels.
+fn sort_kinds(edit places: [Place], register: Register, column: KindColumn) -> Kinds {
+  var positions = Map<Size, Size>()
+  for place in places { positions[place.kind] = 0 }
 
-  repeated_rows = rows.count - rows.names.size
-  at_origin = rows.names.count((place, _) => place.is_at_origin())
+  var numbers = positions.keys()
+  numbers.sort_with((one, other) => register.is_before(one, other))
+  for position, number in numbers { positions[number] = position }
+  for edit place in places { place.kind = positions[place.kind] }
+  Kinds { column: column.heading, labels: numbers.map(number => register.label(number)) }
+}
+
+pub fn parse(text: Str, kind_heading: Text? = none) -> Survey {
+  rows = read_rows(text, kind_heading) catch csv.ParseError(error) {
+    fail SurveyError.malformed(error)
+  }
+
+  if rows.entries.is_empty() { fail SurveyError.empty }
+
+  repeated_rows = rows.count - rows.entries.size
+  at_origin = rows.entries.count((place, _) => place.is_at_origin())
   positions = rows.positions()
   east = midpoint(positions.map(position => position.east))
   north = midpoint(positions.map(position => position.north))
   var places = List<Place>()
-  for identity, name in take rows.names {
+  for identity, entry in take rows.entries {
     position = positions[places.size]
     point = Point.from_meters(position.east - east, position.north - north)
       else panic("coordinates are within their limits")
-    places.push(Place { name, key: take identity.key, point })
+    places.push(Place { name: take entry.name, key: take identity.key, point, kind: entry.kind })
   }
 
-  Survey { places, repeated_rows, at_origin }
+  found = rows.kind_column.map(column => sort_kinds(edit places, rows.register, column))
+  Survey { places, kinds: found, repeated_rows, at_origin }
 }

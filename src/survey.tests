@@ -1,3 +1,5 @@
+import random
+
 test "eastings and northings are measured from the middle" {
   places =
     parse("name,easting,northing\nKilmore,1000,5000\n\"Wood, The\",1004,5003.464\n,,\n").places
@@ -100,4 +102,46 @@ test "extra columns and blank rows make no difference" (
 
   for (line, cells) in blank_rows { lines.insert(line, " " + separator.repeat(cells - 1)) }
   expect parse(lines.join("\n")) == parse("name,lat,lon\nA,53.5,-8\nB,54,-7.25\n")
+}
+
+// Reads a place of each of these kinds, and returns the labels, and each place's.
+fn kinds_of(written: [Str]) -> (List<Text>, List<Text>) {
+  rows = List.filled_by(written.size, index => "Bal{index},1,2,{written[index]}\n")
+  surveyed = parse("name,lat,lon,type\n" + rows.join(""), "type")
+  found = surveyed.kinds else panic("they were asked for")
+  (found.labels, surveyed.places.map(place => found.labels[place.kind]))
+}
+
+test "kinds with the same words are one, in the form that's first by code point" {
+  expect kinds_of(["holy-well", "\u{a0}Holy Well ", " holy  WELL", "Holywell", "Hóly Well"]).1
+    == ["Holy Well", "Holy Well", "Holy Well", "Holywell", "Hóly Well"]
+  expect kinds_of(["", " ", "?", "--", "blank"]).1
+    == ["(blank)", "(blank)", "(blank)", "(blank)", "blank"]
+}
+
+test "kinds are ordered by their lower-case words, by code point, with the blank one last" {
+  expect kinds_of(["?", "E\u{301}isc", "Well", "bog", "(hill)", "bogs", "bog-hole", "2nd"]).0
+    == ["2nd", "bog", "bog-hole", "bogs", "(hill)", "Well", "E\u{301}isc", "(blank)"]
+}
+
+test "a repeated place takes the first of its kinds, and a kind with no place is dropped" (
+  seed: u32,
+) {
+  var rows = [
+    "A,1,2,Well", "a,1,2,hill", "A,1,2,", "B,1,2,", "B,1,2,lake", "C,1,2,HILL", "C,1,2,bog",
+  ]
+  var rng = random.new(seed)
+  rng.shuffle(edit rows)
+  surveyed = parse("name,lat,lon,type\n" + rows.join("\n"), "type")
+  expect surveyed.kinds == Kinds { column: "type", labels: ["bog", "HILL", "lake"] }
+  expect surveyed.places.map(place => (place.name, place.kind)).sorted()
+    == [("A", 1), ("B", 2), ("C", 0)]
+  expect surveyed.repeated_rows == 4
+}
+
+test "the kind's heading may be in any case, but has to be there once" {
+  expect parse("\u{feff} Cineál ;name;lat;lon\nbog;A;1;2\n", each("cineál", "CINEÁL")).kinds
+    == Kinds { column: "Cineál", labels: ["bog"] }
+  expect parse("name,lat,lon,type\n", "Class") fails SurveyError.missing_kind_column("Class")
+  expect parse("name,lat,lon,type,TYPE\n", "Type") fails SurveyError.repeated_kind_column("Type")
 }
