@@ -4,8 +4,10 @@ import ./concentrations { are_apart, is_core, is_high, is_patch, stands_out, whi
 import ./counting {
   Cell, Count, Tally, count_all, count_at, is_mutual, lists_neighbors, lists_others_once,
 }
+import ./decks { Deck }
 import ./elements { Element }
 import ./hexagons { Hexagon, Width, are_connected, touches }
+import ./kinds { Kinds }
 import ./shares { Share, is_topped_up }
 import ./sizing { Evidence }
 import ./survey { Place }
@@ -15,22 +17,30 @@ import ./wording
 // the spellings found what they were meant to.
 pub data Finding { hexagons: List<Hexagon>, tally: Tally, examples: List<Text> }
 
-// `tallies` and `shares` have an item for each of the atlas's cells.
+// `tallies` and `shares` have an item for each of the atlas's cells, and `by_kind` for each kind.
 pub data ElementMap {
   element: Element,
   overall: Tally,
+  by_kind: List<Tally>,
   tallies: List<Tally>,
   shares: List<Share>,
   findings: List<Finding>,
 }
 
-pub data Atlas { width: Width, evidence: Evidence, cells: List<Cell>, maps: List<ElementMap> }
+// With no `kinds`, all the names are of one kind, which the picture doesn't mention.
+pub data Atlas {
+  width: Width,
+  evidence: Evidence,
+  kinds: Kinds?,
+  cells: List<Cell>,
+  maps: List<ElementMap>,
+}
 
 // The names in each hexagon that have the element.
-fn matching_names(places: [Place], width: Width, element: Element) -> Map<Hexagon, List<Text>> {
+fn matching_names(places: [Place], width: Width, is_match: [Bool]) -> Map<Hexagon, List<Text>> {
   var names = Map<Hexagon, List<Text>>()
-  for place in places {
-    if element.is_in(place.key) {
+  for index, place in places {
+    if is_match[index] {
       names.get_or_insert(hexagons.containing(place.point, width), []).push(place.name)
     }
   }
@@ -182,6 +192,7 @@ fn map_element(
   element: Element,
   cells: [Cell],
   neighbors: [List<Size>],
+  unmatched: [Deck],
   width: Width,
   evidence: Evidence,
 ) -> ElementMap {
@@ -207,9 +218,12 @@ fn map_element(
     tallies_add_up(census, cells, tallies, neighbors[index], other => touches(cell.hexagon, other))
   }
 
+  is_match = places.map(place => element.is_in(place.key))
+  matched = decks.with_matches(unmatched, places, is_match)
+  by_kind = matched.map(deck => deck.tally())
   shown = shares.estimate_all(tallies, neighbors, evidence)
   groups = concentrations.find(tallies, neighbors, evidence)
-  names = matching_names(places, width, element)
+  names = matching_names(places, width, is_match)
   var findings = List<Finding>()
   for done, found in groups {
     invariant findings.size == done
@@ -236,10 +250,23 @@ fn map_element(
     )
   }
 
-  ElementMap { element, overall: counting.total(tallies), tallies, shares: shown, findings }
+  ElementMap {
+    element,
+    overall: counting.total(tallies),
+    by_kind,
+    tallies,
+    shares: shown,
+    findings,
+  }
 }
 
-pub fn build(places: [Place], wanted: [Element], width: Width, evidence: Evidence) -> Atlas {
+pub fn build(
+  places: [Place],
+  wanted: [Element],
+  width: Width,
+  evidence: Evidence,
+  kinds: Kinds? = none,
+) -> Atlas {
   require not places.is_empty()
 
   claim result.width == width and result.evidence == evidence
@@ -254,8 +281,11 @@ pub fn build(places: [Place], wanted: [Element], width: Width, evidence: Evidenc
 
   cells = counting.gather(places.map(place => place.point), width)
   neighbors = counting.find_neighbors(cells)
-  maps = wanted.map(element => map_element(places, element, cells, neighbors, width, evidence))
-  Atlas { width, evidence, cells, maps }
+  unmatched = decks.gather(places, cells, width)
+  maps = wanted.map(
+    element => map_element(places, element, cells, neighbors, unmatched, width, evidence)
+  )
+  Atlas { width, evidence, kinds, cells, maps }
 }
 
 pub fn Atlas.summary(self) -> Text {

@@ -96,13 +96,12 @@ pub spec fn lists_others_once(neighbors: [List<Size>]) -> Bool {
   every cell, beside in neighbors { beside.all_distinct(other => other) and not beside.has(cell) }
 }
 
-// Returns, for each cell, the positions of the cells that share a side with it.
-pub fn find_neighbors(cells: [Cell]) -> List<List<Size>> {
+// Returns the position of each hexagon's cell.
+pub fn find_positions(cells: [Cell]) -> Map<Hexagon, Size> {
   proved require cells.all_distinct(cell => cell.hexagon)
 
-  claim result.size == cells.size
-  claim every index, cell in cells { lists_neighbors(result[index], cell.hexagon, cells) }
-  claim is_mutual(result) and lists_others_once(result)
+  claim every hexagon, at in result { at < cells.size and cells[at].hexagon == hexagon }
+  claim every at, cell in cells { result.get(cell.hexagon) == at }
 
   var positions = Map<Hexagon, Size>()
   for index, cell in cells {
@@ -112,6 +111,18 @@ pub fn find_neighbors(cells: [Cell]) -> List<List<Size>> {
     positions[cell.hexagon] = index
   }
 
+  positions
+}
+
+// Returns, for each cell, the positions of the cells that share a side with it.
+pub fn find_neighbors(cells: [Cell]) -> List<List<Size>> {
+  proved require cells.all_distinct(cell => cell.hexagon)
+
+  claim result.size == cells.size
+  claim every index, cell in cells { lists_neighbors(result[index], cell.hexagon, cells) }
+  claim is_mutual(result) and lists_others_once(result)
+
+  positions = find_positions(cells)
   cells.map(cell => Side.all.filter_map(side => positions.get(cell.hexagon.neighbor(side))))
 }
 

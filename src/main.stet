@@ -11,6 +11,9 @@ import ./survey { Place }
 import ./warnings
 import ./wording
 
+type KindHeading = Text
+  where not survey.is_for_names_or_coordinates(it), "can't be a column of names or coordinates"
+
 // Maps where elements such as "church" are unusually common in place names, as an SVG picture.
 data Options {
   survey: cli.File,  // a CSV file with name, and latitude and longitude or easting and northing
@@ -19,6 +22,7 @@ data Options {
   title: Text = "Elements in place names",  // the heading of the page
   evidence: Evidence = 30,  // how many names a hexagon needs in order not to be sparse
   width: Width?,  // make the hexagons this wide, and don't choose a size
+  kind: KindHeading?,  // compare each name with its own kind, which this column of the survey gives
 }
 
 Options is cli.Cli {
@@ -27,7 +31,8 @@ Options is cli.Cli {
   out as "-o --out FILE",
   title as "--title TEXT",
   evidence as "--evidence NAMES",
-  width as "--width METERS"
+  width as "--width METERS",
+  kind as "--kind COLUMN"
 }
 
 // The ways that a run can fail. Each one holds the message for the user.
@@ -70,13 +75,14 @@ fn run(options: Options) {
     fail Failure.bad_input("{options.elements.text()}: {e.message()}")
   }
 
-  surveyed = survey.parse(read_text(options.survey)) catch survey.SurveyError(e) {
+  surveyed = survey.parse(read_text(options.survey), options.kind) catch survey.SurveyError(e) {
     fail Failure.bad_input("{options.survey.text()}: {e.message()}")
   }
 
   warn(warnings.about_rows(surveyed))
   places = surveyed.places
-  whole = atlas.build(places, wanted, hexagon_width(places, options), options.evidence)
+  width = hexagon_width(places, options)
+  whole = atlas.build(places, wanted, width, options.evidence, surveyed.kinds)
   warn(warnings.list(places, whole))
 
   picture = page.draw(whole, options.title)

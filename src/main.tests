@@ -669,3 +669,103 @@ test "an outline leaves out a hole, and stops at a hexagon that has no names" wi
     expect map.outlines.map(outline => outline.loops.size) == [2, 1, 1]
   })
 }
+
+// Rows for names of one kind at one position, of which the first few are churches.
+fn of_kind(kind: Str, churches: Int, names: Int, east: Int) -> Text {
+  List
+    .filled_by(
+      names,
+      index => "{if index < churches { "Kil" } else { "Bal" }}{kind}{index},{east},500,{kind}\n",
+    )
+    .join("")
+}
+
+// Maps rows whose last column is "type", and returns what the command says.
+fn map_by_kind(rows: Str, options: Str = "--kind type") -> CommandResult {
+  write_file("survey", "name,easting,northing,type\n" + rows)
+  run_command("survey elements --width 1000 -o map.svg {options}")
+}
+
+fn small_kinds_warning(evidence: Int) -> CommandResult {
+  complaint(0, "warning: over a third of the names are in kinds with fewer than {evidence} names")
+}
+
+test "a kind has one form, and a repeated place has one kind" with scenarios {
+  rows = """
+    Kilmore,-1000,500,townland
+    KILMORE,-1000,500,Holy Well
+    Kilbeg,-1000,500,
+    Kilbeg,-1000,500,Townland
+    Toberbride,-1000,500,holy-well
+    Ballybeg,1000,500, TOWNLAND\u{20}
+    Drumard,1000,500,townland
+    Kilroe,1000,500,?
+    Gortbane,1000,500,
+    """
+  with_tool(() => {
+    expect map_by_kind(rows, "--kind type --evidence 2")
+      == complaint(0, "warning: 2 repeated rows were left out")
+    map = saved_map()
+    expect map.texts[..5] == [
+      "3 of 7 names (43%)",
+      "TOWNLAND: 1 of 3 names (33%)",
+      "Holy Well: 1 of 2 names (50%)",
+      "(blank): 1 of 2 names (50%)",
+      "kil-, -kirk",
+    ]
+  })
+}
+
+test "the five largest kinds are listed, and the rest are counted" with scenarios {
+  six = of_kind("townland", 2, 10, -1000)
+    + of_kind("rock", 0, 1, -1000)
+    + of_kind("lake", 0, 2, -1000)
+    + of_kind("hill", 1, 2, 1000)
+    + of_kind("Well", 1, 2, 1000)
+    + of_kind("bog", 1, 1, 1000)
+  with_tool(() => {
+    expect map_by_kind(six + of_kind("ford", 0, 1, 1000), "--kind type --evidence 3")
+      == small_kinds_warning(3)
+    map = saved_map()
+    expect map.texts[1..7] == [
+      "townland: 2 of 10 names (20%)",
+      "hill: 1 of 2 names (50%)",
+      "lake: 0 of 2 names (0%)",
+      "Well: 1 of 2 names (50%)",
+      "bog: 1 of 1 name (100%)",
+      "and 2 more kinds",
+    ]
+
+    expect map_by_kind(six).exit_code == 0 and saved_map().texts[6] == "and 1 more kind"
+    expect map_by_kind(six.replace(",rock", ",bog")).exit_code == 0
+    expect saved_map().texts[6] == "kil-, -kirk"
+  })
+}
+
+test "a third of the names may be in small kinds, and any more get a warning" with scenarios {
+  with_tool(() => {
+    third = of_kind("townland", 3, 30, 0) + of_kind("hill", 1, 10, 0) + of_kind("bog", 1, 5, 0)
+    expect map_by_kind(third) == CommandResult {}
+    expect map_by_kind(third + of_kind("lake", 0, 1, 0)) == small_kinds_warning(30)
+    expect map_by_kind(third, "--kind type --evidence 31") == small_kinds_warning(31)
+    expect not map_by_kind(third, "--evidence 50").stderr.contains("kinds")
+  })
+}
+
+test "the kinds' column has to be there once, and can't be for names or coordinates"
+    with scenarios {
+  rows = of_kind("townland", 1, 2, -1000) + of_kind("field", 0, 2, 1000)
+  with_tool(() => {
+    expect map_by_kind(rows, "--kind class --evidence 2")
+      == complaint(1, "survey: the header has no column \"class\"")
+    for heading in ["Name", "easting", "NORTHING", "lat", "latitude", "lon", "Long", "lng"] {
+      refused = map_by_kind(rows, "--kind {heading} --evidence 2")
+      expect refused.exit_code == 2 and refused.stdout == "" and refused.stderr.contains("--kind")
+    }
+
+    write_file("survey", "name,lat,lon,type,Type\nKilmore,1,2,bog,bog\n")
+    expect run_command("survey elements --kind type")
+      == complaint(1, "survey: the header has more than one column \"type\"")
+    expect read_file("map.svg") is none
+  })
+}

@@ -2,6 +2,8 @@
 import markup
 import ./atlas { Atlas, ElementMap, Finding }
 import ./blocks { Block, paragraph, side_by_side, stacked }
+import ./counting { Tally }
+import ./kinds { Kinds }
 import ./legends
 import ./map_drawing { Frame, map_width }
 import ./shares { Share }
@@ -10,15 +12,26 @@ import ./wording
 const style: Html = embed "style.html"
 const margin = 40.0
 const column_step = map_width + margin
+const max_listed_kinds = 5
 
-fn heading(map: ElementMap) -> Block {
+// A line for each of the largest kinds. Equally large ones keep their order.
+fn kind_lines(found: Kinds, tallies: [Tally]) -> List<Text> {
+  ranked = List.filled_by(tallies.size, kind => kind).sorted_by(kind => -tallies[kind].names)
+  var lines = ranked.first_items(max_listed_kinds)
+    .map(kind => "{found.labels[kind]}: {wording.tally(tallies[kind])}")
+  rest = ranked.size - lines.size
+  if rest > 0 { lines.push("and {wording.counted(rest, "more kind")}") }
+  lines
+}
+
+fn heading(whole: Atlas, map: ElementMap) -> Block {
+  var counts: List<Text> = [wording.tally(map.overall)]
+  if whole.kinds is some(found) { counts.append(kind_lines(found, map.by_kind)) }
   spellings = map.element.spellings.map(spelling => spelling.written).join(", ")
   stacked(
-    [
-      paragraph(map.element.label, :heading, map_width),
-      paragraph(wording.tally(map.overall), :body, map_width),
-      paragraph(spellings, :note, map_width),
-    ],
+    [paragraph(map.element.label, :heading, map_width)]
+      + counts.map(line => paragraph(line, :body, map_width))
+      + [paragraph(spellings, :note, map_width)],
     0.0,
   )
 }
@@ -58,7 +71,7 @@ fn row_of_maps(whole: Atlas, maps: [ElementMap], frame: Frame) -> Block {
     maps.map(map => Block { height: frame.height, drawing: map_drawing.draw(whole, map, frame) })
   stacked(
     [
-      side_by_side(maps.map(map => heading(map)), column_step),
+      side_by_side(maps.map(map => heading(whole, map)), column_step),
       side_by_side(drawings, column_step),
       side_by_side(maps.map(map => legends.colors(map.overall)), column_step),
       side_by_side(maps.map(map => captions(map)), column_step),

@@ -88,6 +88,11 @@ fn standard_heading(heading: Str) -> Text {
   }
 }
 
+pub fn is_for_names_or_coordinates(heading: Str) -> Bool {
+  standard = standard_heading(elements.lower_case(heading))
+  standard == "name" or Axis.from_name(standard) is not none
+}
+
 // Skips blank rows, since a spreadsheet may save its unused ones.
 fn next_row(edit reader: csv.Reader) -> Bool {
   while reader.next() {

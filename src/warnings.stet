@@ -47,6 +47,14 @@ fn sparse_hexagons(evidence: Evidence) -> Text {
   "over a third of the hexagons have fewer than {wording.counted(evidence, "name")}. Try a larger --width"
 }
 
+// A kind is only compared with itself, so a tiny one can show next to nothing.
+fn small_kinds(places: [Place], evidence: Evidence) -> Text? {
+  var sizes = Map<Size, Int>()
+  for place in places { sizes.increment(place.kind) }
+  if 3 * places.count(place => sizes[place.kind] < evidence) <= places.size { return none }
+  "over a third of the names are in kinds with fewer than {wording.counted(evidence, "name")}"
+}
+
 pub fn list(places: [Place], whole: Atlas) -> List<Text> {
   claim if whole.cells.count(cell => cell.names < whole.evidence) * 3 > whole.cells.size {
     result.has(sparse_hexagons(whole.evidence))
@@ -56,6 +64,10 @@ pub fn list(places: [Place], whole: Atlas) -> List<Text> {
   if stray_place(places) is some(warning) { warnings.push(warning) }
   if not sizing.most_have_enough(whole.cells, whole.evidence) {
     warnings.push(sparse_hexagons(whole.evidence))
+  }
+
+  if whole.kinds is not none and small_kinds(places, whole.evidence) is some(warning) {
+    warnings.push(warning)
   }
 
   warnings
