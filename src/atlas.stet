@@ -6,6 +6,7 @@ import ./counting {
 }
 import ./decks { Deck }
 import ./elements { Element }
+import ./expectation { Expectation }
 import ./hexagons { Hexagon, Width, are_connected, touches }
 import ./kinds { Kinds }
 import ./shares { Share, is_topped_up }
@@ -17,13 +18,15 @@ import ./wording
 // the spellings found what they were meant to.
 pub data Finding { hexagons: List<Hexagon>, tally: Tally, examples: List<Text> }
 
-// `tallies` and `shares` have an item for each of the atlas's cells, and `by_kind` for each kind.
+// `tallies`, `shares` and `expected` have an item for each of the atlas's cells, and `by_kind` for
+// each kind.
 pub data ElementMap {
   element: Element,
   overall: Tally,
   by_kind: List<Tally>,
   tallies: List<Tally>,
   shares: List<Share>,
+  expected: List<Share>,
   findings: List<Finding>,
 }
 
@@ -222,6 +225,7 @@ fn map_element(
   matched = decks.with_matches(unmatched, places, is_match)
   by_kind = matched.map(deck => deck.tally())
   shown = shares.estimate_all(tallies, neighbors, evidence)
+  expected = Expectation(matched, tallies, neighbors, evidence)
   groups = concentrations.find(tallies, neighbors, evidence)
   names = matching_names(places, width, is_match)
   var findings = List<Finding>()
@@ -256,6 +260,7 @@ fn map_element(
     by_kind,
     tallies,
     shares: shown,
+    expected: expected.shares,
     findings,
   }
 }

@@ -11,12 +11,16 @@ fn label(text: Str, x: F64, y: F64) -> Html {
   "<text class='label' x='{x.round_to(2)}' y='{y.round_to(2)}'>{text}</text>\n"
 }
 
-// Each boundary between shades has its share above it, and its multiple of the survey's below.
-pub fn colors(overall: Tally) -> Block {
+// Each boundary between shades has its share above it, and its multiple of the survey's below. By
+// kind, each hexagon has its own expected share, so there are only multiples, and any may be
+// reached.
+pub fn colors(overall: Tally, is_by_kind: Bool = false) -> Block {
   if overall.matches == 0 { return Block { height: 0.0, drawing: "" } }
 
-  reachable = Shade.all.filter(shade => shade.halves * overall.matches <= 2 * overall.names)
+  reachable =
+    Shade.all.filter(shade => is_by_kind or shade.halves * overall.matches <= 2 * overall.names)
   step = map_width / F64(reachable.size)
+  usual = if is_by_kind { "expected" } else { "overall" }
   var parts = List<Html>()
   for index, shade in reachable {
     x = F64(index) * step
@@ -25,8 +29,11 @@ pub fn colors(overall: Tally) -> Block {
     )
     if index == 0 { continue }
     multiple = F64(shade.halves) / 2.0
-    parts.push(label(wording.percent(multiple * Share.of(overall).fraction()), x, 11.0))
-    parts.push(label(if shade.halves == 2 { "overall" } else { "{multiple}×" }, x, 39.0))
+    if not is_by_kind {
+      parts.push(label(wording.percent(multiple * Share.of(overall).fraction()), x, 11.0))
+    }
+
+    parts.push(label(if shade.halves == 2 { usual } else { "{multiple}×" }, x, 39.0))
   }
 
   Block { height: 42.0, drawing: "{parts}" }

@@ -24,6 +24,12 @@ test "the color key stops where a share would pass 100%" {
   expect labels(colors(Tally { names: 100, matches: 0 })).is_empty()
 }
 
+test "by kind, the color key has every multiple, and no percentages" {
+  key = colors(Tally { names: 100, matches: 40 }, is_by_kind: true)
+  expect labels(key) == ["0.5×", "expected", "1.5×", "2×", "3×", "5×"]
+  expect key.drawing.text().count("<rect") == 7
+}
+
 test "the size key has round samples, and the full size" {
   expect labels(sizes(frame)) == ["10 names", "50 names", "120 or more"]
   expect labels(sizes(Frame { ..frame, full_names: 1 })) == ["1 or more"]

@@ -686,6 +686,16 @@ fn map_by_kind(rows: Str, options: Str = "--kind type") -> CommandResult {
   run_command("survey elements --width 1000 -o map.svg {options}")
 }
 
+fn DrawnMap.colors(self) -> List<Text> { @hexagons.map(drawn => drawn.color) }
+
+// How each hexagon's tip ends.
+fn DrawnMap.expected_shares(self) -> List<Text> {
+  @hexagons.map(drawn => {
+    [.., share, "expected"] = drawn.tip.words().list() else panic("a tip ends another way")
+    "{share}"
+  })
+}
+
 fn small_kinds_warning(evidence: Int) -> CommandResult {
   complaint(0, "warning: over a third of the names are in kinds with fewer than {evidence} names")
 }
@@ -713,6 +723,10 @@ test "a kind has one form, and a repeated place has one kind" with scenarios {
       "(blank): 1 of 2 names (50%)",
       "kil-, -kirk",
     ]
+
+    // The first is at exactly 1.5 times 4/9.
+    expect map.expected_shares() == ["44%", "42%"] and map.colors() == ["#f3ad5f", "#c3d3d8"]
+    expect map.outlines.is_empty()
   })
 }
 
@@ -735,6 +749,8 @@ test "the five largest kinds are listed, and the rest are counted" with scenario
       "bog: 1 of 1 name (100%)",
       "and 2 more kinds",
     ]
+    expect map.expected_shares() == ["15%", "50%"] and map.colors() == ["#f3dda4", "#f3dda4"]
+    expect map.outlines.is_empty()
 
     expect map_by_kind(six).exit_code == 0 and saved_map().texts[6] == "and 1 more kind"
     expect map_by_kind(six.replace(",rock", ",bog")).exit_code == 0
@@ -767,5 +783,22 @@ test "the kinds' column has to be there once, and can't be for names or coordina
     expect run_command("survey elements --kind type")
       == complaint(1, "survey: the header has more than one column \"type\"")
     expect read_file("map.svg") is none
+  })
+}
+
+test "a sparse hexagon's expected share is topped up as its shown share is" with scenarios {
+  rows = of_kind("townland", 3, 4, -2000)
+    + of_kind("field", 1, 18, -1000)
+    + of_kind("field", 1, 2, 1000)
+    + of_kind("townland", 2, 6, 2000)
+  with_tool(() => {
+    expect map_by_kind(rows, "--kind type --evidence 10").exit_code == 0
+    map = saved_map()
+    expect map.texts[1..3] == ["field: 2 of 20 names (10%)", "townland: 5 of 10 names (50%)"]
+    expect map.hexagons[0].tip == "3 of 4 names (75%), sparse and shown as 33%, 26% expected"
+    expect map.expected_shares() == ["26%", "10%", "37%", "37%"]
+    expect map.colors() == ["#f3dda4", "#c3d3d8", "#c3d3d8", "#c3d3d8"]
+    expect map.key_colors == model.colors.map(color => color.1) and map.texts.has("expected")
+    expect map.outlines.is_empty()
   })
 }

@@ -1,7 +1,7 @@
 // Draws one element's hexagons and outlines.
 import markup
 import ./atlas { Atlas, ElementMap }
-import ./counting { Cell, Tally }
+import ./counting { Cell }
 import ./outlines { Spot }
 import ./shares { Share }
 import ./wording
@@ -62,7 +62,7 @@ pub fn hexagon_path(x: F64, y: F64, width: F64) -> Text {
   )
 }
 
-// Cool colors are below the survey's share, and warm ones above. Each starts at so many halves of
+// Cool colors are below the expected share, and warm ones above. Each starts at so many halves of
 // it.
 pub table Shade | halves: Int | color: Literal {
   rare          | 0           | "#8fb0c4"
@@ -74,11 +74,11 @@ pub table Shade | halves: Int | color: Literal {
   fivefold      | 10          | "#741a38"
 }
 
-fn shade_of(share: Share, overall: Tally) -> Shade {
+fn shade_of(share: Share, expected: Share) -> Shade {
   if share.part == 0 { return :rare }
   Shade.all.last_where(
-    shade => 2 * i128(share.part) * overall.names
-      >= i128(shade.halves) * overall.matches * share.whole
+    shade => 2 * i128(share.part) * expected.whole
+      >= i128(shade.halves) * expected.part * share.whole
   ) else panic("the first shade starts at 0")
 }
 
@@ -90,10 +90,13 @@ fn draw_cell(whole: Atlas, map: ElementMap, frame: Frame, index: Size) -> Html {
     tip += ", sparse and shown as {wording.percent(share.fraction())}"
   }
 
+  expected = map.expected[index]
+  if whole.kinds is not none { tip += ", {wording.percent(expected.fraction())} expected" }
+
   (x, y) = frame.pixel(outlines.center(cell.hexagon))
   ground = hexagon_path(x, y, frame.hexagon_width)
   mark = hexagon_path(x, y, frame.drawn_width(cell.names))
-  color = shade_of(share, map.overall).color
+  color = shade_of(share, expected).color
   "<g><title>{tip}</title><path class='ground' d='{ground}'/><path d='{mark}' fill='{color}'/></g>\n"
 }
 

@@ -35,10 +35,10 @@ test "every hexagon fits on the map" (steps: [(i8, i8); 3]) {
   }
 }
 
-test "a shade starts exactly at its multiple of the survey's share" {
-  overall = Tally { names: 1000, matches: 100 }
+test "a shade starts exactly at its multiple of the expected share" {
+  expected = Share { part: 100, whole: 1000 }
   shades = [0, 4, 5, 10, 14, 15, 20, 30, 49, 50, 100].map(
-    part => shade_of(Share { part, whole: 100 }, overall)
+    part => shade_of(Share { part, whole: 100 }, expected)
   )
   expect shades == [
     :rare,
@@ -53,5 +53,5 @@ test "a shade starts exactly at its multiple of the survey's share" {
     :fivefold,
     :fivefold,
   ]
-  expect shade_of(Share { part: 0, whole: 30 }, Tally { names: 30, matches: 0 }) == :rare
+  expect shade_of(Share { part: 0, whole: 30 }, Share { part: 0, whole: 30 }) == :rare
 }

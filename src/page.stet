@@ -73,7 +73,10 @@ fn row_of_maps(whole: Atlas, maps: [ElementMap], frame: Frame) -> Block {
     [
       side_by_side(maps.map(map => heading(whole, map)), column_step),
       side_by_side(drawings, column_step),
-      side_by_side(maps.map(map => legends.colors(map.overall)), column_step),
+      side_by_side(
+        maps.map(map => legends.colors(map.overall, whole.kinds is not none)),
+        column_step,
+      ),
       side_by_side(maps.map(map => captions(map)), column_step),
     ],
     16.0,
