@@ -16,7 +16,7 @@ import ./wording
 
 // `examples` are the commonest names there that have the element, so that a reader can see whether
 // the spellings found what they were meant to.
-pub data Finding { hexagons: List<Hexagon>, tally: Tally, examples: List<Text> }
+pub data Finding { hexagons: List<Hexagon>, tally: Tally, expected: Share, examples: List<Text> }
 
 // `tallies`, `shares` and `expected` have an item for each of the atlas's cells, and `by_kind` for
 // each kind.
@@ -126,12 +126,12 @@ pub spec fn never_meet(area: [Hexagon], other: [Hexagon]) -> Bool {
 pub spec fn has_true_findings(map: ElementMap, cells: [Cell], census: Census) -> Bool {
   opaque
 
-  shows_high = which_are_high(map.shares, census.overall())
+  shows_high = which_are_high(map.shares, map.expected)
   (every found in map.findings {
     (is_whole_patch(found.hexagons, cells, shows_high)
         or is_hexagon_core(found.hexagons, cells, shows_high))
       and found.tally.count() == census.within(hexagon => found.hexagons.has(hexagon))
-      and stands_out(found.tally.count(), census.overall())
+      and stands_out(found.tally.count(), found.expected)
   })
     and every later in 0..map.findings.size {
       every earlier in 0..later {
@@ -226,17 +226,22 @@ fn map_element(
   by_kind = matched.map(deck => deck.tally())
   shown = shares.estimate_all(tallies, neighbors, evidence)
   expected = Expectation(matched, tallies, neighbors, evidence)
-  groups = concentrations.find(tallies, neighbors, evidence)
+  groups = concentrations.find(tallies, matched, expected, neighbors, evidence)
   names = matching_names(places, width, is_match)
   var findings = List<Finding>()
   for done, found in groups {
     invariant findings.size == done
 
     area = hexagons_at(cells, found.cells)
-    proof shape_on_map(area, found.cells, cells, neighbors, which_are_high(shown, census.overall()))
+    proof shape_on_map(area, found.cells, cells, neighbors, which_are_high(shown, expected.shares))
     proof tallies_add_up(census, cells, tallies, found.cells, hexagon => area.has(hexagon))
     examples = commonest_names(area, names)
-    findings.push(Finding { hexagons: area, tally: found.tally, examples })
+    findings.push(Finding {
+      hexagons: area,
+      tally: found.tally,
+      expected: found.expected,
+      examples,
+    })
   }
 
   prove every later in 0..findings.size {

@@ -1,15 +1,17 @@
 // Finds the connected groups of hexagons where an element is unusually common.
 //
 // Among hundreds of hexagons, some always have a high share by luck. So the element is also dealt
-// out at random among the survey's names, many times over, and a group has to beat the best group
-// of nearly every deal. The deals keep each hexagon's number of names, which is what allows for how
-// thickly it was surveyed.
+// out at random among the names of each kind, many times over, and a group has to beat the best
+// group of nearly every deal. The deals keep each hexagon's number of names of each kind, which is
+// what allows for how thickly it was surveyed.
 //
 // Luck also joins high hexagons into long chains, which as a whole can be stronger than a small
 // spot that luck could never make, and a spot's neighbors can dilute it. So a group's cores are
 // judged too, and are outlined in its place unless the whole passes and is as strong as they are.
 import random
-import ./counting { Count, Tally, count_all, count_at, is_mutual, lists_others_once }
+import ./counting { Count, Tally, count_at, is_mutual, lists_others_once }
+import ./decks { Deck, adds_up_to }
+import ./expectation { Expectation, is_average, sum_at }
 import ./shares { Share }
 import ./sizing { Evidence }
 
@@ -20,25 +22,36 @@ const min_matches = 3
 const deals = 199
 const max_better_deals = 8
 
-// `cells` are positions in the list of cells.
-pub data Concentration { cells: List<Size>, tally: Tally }
+// `cells` are positions in the list of cells. `expected` is the share that's expected of their
+// names.
+pub data Concentration { cells: List<Size>, tally: Tally, expected: Share }
 
-// A share is high from one and a half times the survey's. A common element could never get there,
-// so halfway from the survey's share to all of the names is high too.
-pub fn high_share(survey: Tally) -> Share {
-  require survey.names > 0
+// A share is high from one and a half times the expected one. A common element could never get
+// there, so halfway from the expected share to all of the names is high too.
+fn is_high_share(share: Share, expected: Share) -> Bool {
+  claim result == is_high(share.part, share.whole, expected)
 
-  Share { part: min(3 * survey.matches, survey.matches + survey.names), whole: 2 * survey.names }
+  threshold = Share {
+    part: min(3 * expected.part, expected.part + expected.whole),
+    whole: 2 * expected.whole,
+  }
+
+  share.is_at_least(threshold) and not expected.is_at_least(share)
 }
 
 // The same rule for claims, about so many matches in so many names.
-pub spec fn is_high(matches: Int, names: Int, survey: Count) -> Bool {
-  2 * matches * survey.names >= 3 * survey.matches * names
-    or 2 * matches * survey.names >= (survey.matches + survey.names) * names
+pub spec fn is_high(matches: Int, names: Int, expected: Share) -> Bool {
+  matches * expected.whole > expected.part * names
+    and (2 * matches * expected.whole >= 3 * expected.part * names
+      or 2 * matches * expected.whole >= (expected.part + expected.whole) * names)
 }
 
-pub spec fn which_are_high(shown: [Share], survey: Count) -> [Bool] {
-  shown.map(share => is_high(share.part, share.whole, survey))
+pub spec fn which_are_high(shown: [Share], expected: [Share]) -> [Bool] {
+  range_list(0, shown.size).map(
+    cell => shown.get(cell) is some(share)
+      and expected.get(cell) is some(usual)
+      and is_high(share.part, share.whole, usual)
+  )
 }
 
 // Each cell after the first is a neighbor of an earlier one, so there's a path to it from the
@@ -163,24 +176,14 @@ fn connected_groups(is_wanted: [Bool], neighbors: [List<Size>]) -> List<List<Siz
   groups
 }
 
-pub spec fn stands_out(group: Count, survey: Count) -> Bool {
+pub spec fn stands_out(group: Count, expected: Share) -> Bool {
   opaque
 
   // One name can't make a concentration, and nor can two.
   group.matches >= 3
-    // Nor can a thick survey: the element has a greater share there than it has overall.
-    and group.matches * survey.names > survey.matches * group.names
-    and is_high(group.matches, group.names, survey)
-}
-
-// This judges a group by its own names, and not by any that its sparse hexagons borrowed.
-fn has_enough_matches(group: Tally, survey: Tally) -> Bool {
-  claim if result { stands_out(group.count(), survey.count()) }
-
-  group.matches >= min_matches
-    and survey.matches < survey.names
-    and survey.matches > 0
-    and Share.of(group).is_at_least(high_share(survey))
+    // Nor can a thick survey, of any kind: the element has a greater share there than is expected.
+    and group.matches * expected.whole > expected.part * group.names
+    and is_high(group.matches, group.names, expected)
 }
 
 // A concentration is a whole patch or a core of the cells that show a high share. Its tally is of
@@ -188,6 +191,7 @@ fn has_enough_matches(group: Tally, survey: Tally) -> Bool {
 pub spec fn is_sound(
   found: Concentration,
   tallies: [Tally],
+  expected: Expectation,
   is_wanted: [Bool],
   neighbors: [List<Size>],
 ) -> Bool {
@@ -195,61 +199,85 @@ pub spec fn is_sound(
 
   (is_patch(found.cells, is_wanted, neighbors) or is_core(found.cells, is_wanted, neighbors))
     and found.tally.count() == count_at(tallies, found.cells)
-    and stands_out(found.tally.count(), count_all(tallies))
+    and is_average(
+      found.expected,
+      sum_at(expected.sums, found.cells),
+      found.tally.names,
+      expected.units,
+    )
+    and stands_out(found.tally.count(), found.expected)
 }
 
-fn candidate(take cells: List<Size>, tallies: [Tally], survey: Tally) -> Concentration? {
+// This judges the cells by their own names, and not by any that sparse ones borrowed.
+fn candidate(take cells: List<Size>, tallies: [Tally], expected: Expectation) -> Concentration? {
+  claim if result is some(found) { stands_out(found.tally.count(), found.expected) }
+
   tally = counting.total_at(tallies, cells)
-  if has_enough_matches(tally, survey) { Concentration { cells, tally } } else { none }
+  if tally.matches < min_matches { return none }
+
+  usual = expected.share_at(tallies, cells)
+  if is_high_share(Share.of(tally), usual) {
+    Concentration { cells, tally, expected: usual }
+  } else {
+    none
+  }
 }
 
 // The ways to outline one patch. It has only those with enough matches of their own.
 data Group { whole: Concentration?, cores: List<Concentration> }
 
-spec fn Group.is_sound(self, tallies: [Tally], is_wanted: [Bool], neighbors: [List<Size>]) -> Bool {
-  (if @whole is some(whole) { is_sound(whole, tallies, is_wanted, neighbors) })
-    and every core in @cores { is_sound(core, tallies, is_wanted, neighbors) }
+spec fn Group.is_sound(
+  self,
+  tallies: [Tally],
+  expected: Expectation,
+  is_wanted: [Bool],
+  neighbors: [List<Size>],
+) -> Bool {
+  (if @whole is some(whole) { is_sound(whole, tallies, expected, is_wanted, neighbors) })
+    and every core in @cores { is_sound(core, tallies, expected, is_wanted, neighbors) }
 }
 
 fn Group.new(
   patch: [Size],
   tallies: [Tally],
+  expected: Expectation,
   is_wanted: [Bool],
   neighbors: [List<Size>],
-  survey: Tally,
 ) -> Group {
   proved require is_patch(patch, is_wanted, neighbors)
   proved require is_mutual(neighbors) and lists_others_once(neighbors)
-  proved require survey.count() == count_all(tallies)
 
-  claim result.is_sound(tallies, is_wanted, neighbors)
+  claim result.is_sound(tallies, expected, is_wanted, neighbors)
 
   var cores = List<Concentration>()
   for cell in patch {
-    if candidate([cell], tallies, survey) is some(core) { cores.push(core) }
+    if candidate([cell], tallies, expected) is some(core) { cores.push(core) }
     around = core_around(cell, is_wanted, neighbors)
-    if candidate(around, tallies, survey) is some(core) { cores.push(core) }
+    if candidate(around, tallies, expected) is some(core) { cores.push(core) }
   }
 
-  Group { whole: candidate(patch, tallies, survey), cores }
+  Group { whole: candidate(patch, tallies, expected), cores }
 }
 
-fn candidates(tallies: [Tally], neighbors: [List<Size>], evidence: Evidence) -> List<Group> {
+fn candidates(
+  tallies: [Tally],
+  expected: Expectation,
+  neighbors: [List<Size>],
+  evidence: Evidence,
+) -> List<Group> {
   proved require is_mutual(neighbors) and lists_others_once(neighbors)
 
   claim if shares.estimate_all(tallies, neighbors, evidence) returns shown {
     every group in result {
-      group.is_sound(tallies, which_are_high(shown, count_all(tallies)), neighbors)
+      group.is_sound(tallies, expected, which_are_high(shown, expected.shares), neighbors)
     }
   }
 
-  survey = counting.total(tallies)
-  threshold = high_share(survey)
   shown = shares.estimate_all(tallies, neighbors, evidence)
-  is_wanted = shown.map(share => share.is_at_least(threshold))
-  prove is_wanted == which_are_high(shown, count_all(tallies))
+  is_wanted = List.filled_by(shown.size, cell => is_high_share(shown[cell], expected.shares[cell]))
+  prove is_wanted == which_are_high(shown, expected.shares)
   connected_groups(is_wanted, neighbors)
-    .map(patch => Group(patch, tallies, is_wanted, neighbors, survey))
+    .map(patch => Group(patch, tallies, expected, is_wanted, neighbors))
 }
 
 // The logarithm of the probability of these matches, given their own share.
@@ -262,61 +290,57 @@ fn log_likelihood(matches: Int, names: Int) -> F64 {
   sum
 }
 
+// One count's part in a strength.
+fn surprise(count: Int, expected: F64) -> F64 {
+  if count == 0 { 0.0 } else { F64(count) * (F64(count) / expected).ln() }
+}
+
 // Kulldorff's scan statistic: how much better the names are explained by one share inside the group
-// and another outside it, than by one share for all.
-fn strength(group: Tally, survey: Tally) -> F64 {
-  log_likelihood(group.matches, group.names)
-    + log_likelihood(survey.matches - group.matches, survey.names - group.names)
-    - log_likelihood(survey.matches, survey.names)
-}
+// and another outside it, than by the expected shares.
+fn strength(group: Tally, expected: Share, survey: Tally) -> F64 {
+  matches_outside = survey.matches - group.matches
+  names_outside = survey.names - group.names
 
-// `homes` has the position of each name's cell, in any order.
-spec fn lists_every_name(homes: [Size], tallies: [Tally]) -> Bool {
-  every cell, tally in tallies { homes.count_of(cell) == tally.names }
-}
-
-fn deal(tallies: [Tally], edit homes: [Size], edit rng: random.Rng) -> List<Tally> {
-  proved require lists_every_name(homes, tallies)
-
-  claim is_permutation(homes, old homes)
-
-  // A deal is surveyed exactly as thickly as the real map, and has as many matches.
-  claim result.size == tallies.size
-  claim every cell, tally in tallies { result[cell].names == tally.names }
-  claim result.sum(tally => tally.matches) == tallies.sum(tally => tally.matches)
-
-  var dealt = tallies.map(tally => Tally { names: tally.names, matches: 0 })
-  for index in 0..counting.total(tallies).matches {
-    homes.swap(index, index + rng.below(homes.size - index))
-    dealt[homes[index]].matches += 1
+  // This is the same sum as below. Its rounding settles near ties on a map with only one kind.
+  overall = Share.of(survey)
+  if expected.is_at_least(overall) and overall.is_at_least(expected) {
+    return log_likelihood(group.matches, group.names)
+      + log_likelihood(matches_outside, names_outside)
+      - log_likelihood(survey.matches, survey.names)
   }
 
-  dealt
+  matches = F64(group.names) * expected.fraction()
+  others = F64(group.names) - matches
+  inside = surprise(group.matches, matches) + surprise(group.names - group.matches, others)
+  outside = surprise(matches_outside, F64(survey.matches) - matches)
+    + surprise(names_outside - matches_outside, F64(survey.names - survey.matches) - others)
+  inside + outside
 }
+
+fn Concentration.strength(self, survey: Tally) -> F64 { strength(@tally, @expected, survey) }
 
 // The strengths that a whole group and a core have to exceed.
 data Bar { whole: F64, core: F64 }
 
 // The seed is fixed, so a survey always gets the same map.
-fn strength_of_chance(tallies: [Tally], neighbors: [List<Size>], evidence: Evidence) -> Bar {
+fn strength_of_chance(
+  tallies: [Tally],
+  take by_kind: List<Deck>,
+  expected: Expectation,
+  neighbors: [List<Size>],
+  evidence: Evidence,
+) -> Bar {
   proved require is_mutual(neighbors) and lists_others_once(neighbors)
+  proved require adds_up_to(by_kind, tallies)
 
   survey = counting.total(tallies)
-  var homes = List<Size>(), rng = random.new(1), strongest = List<F64>(), best_core = 0.0
-  for index, tally in tallies {
-    invariant every cell, each in tallies {
-      homes.count_of(cell) == if cell < index { each.names } else { 0 }
-    }
-
-    homes.grow_by(tally.names, index)
-  }
-
+  var rng = random.new(1), strongest = List<F64>(), best_core = 0.0
   for _ in 0..deals {
     var best = 0.0
-    dealt = deal(tallies, edit homes, edit rng)
-    for group in candidates(dealt, neighbors, evidence) {
-      if group.whole is some(whole) { best = max(best, strength(whole.tally, survey)) }
-      for core in group.cores { best_core = max(best_core, strength(core.tally, survey)) }
+    dealt = decks.deal(tallies, edit by_kind, edit rng)
+    for group in candidates(dealt, expected, neighbors, evidence) {
+      if group.whole is some(whole) { best = max(best, whole.strength(survey)) }
+      for core in group.cores { best_core = max(best_core, core.strength(survey)) }
     }
 
     strongest.push(best)
@@ -331,14 +355,14 @@ fn strength_of_chance(tallies: [Tally], neighbors: [List<Size>], evidence: Evide
 fn Group.passing(self, bar: Bar, survey: Tally) -> List<Concentration> {
   claim every found in result { @whole == found or @cores.has(found) }
 
-  var cores = @cores.filter(core => strength(core.tally, survey) > bar.core)
+  var cores = @cores.filter(core => core.strength(survey) > bar.core)
   if @whole is some(whole) {
-    own = strength(whole.tally, survey)
-    if own > bar.whole and cores.all(core => strength(core.tally, survey) <= own) { return [whole] }
+    own = whole.strength(survey)
+    if own > bar.whole and cores.all(core => core.strength(survey) <= own) { return [whole] }
   }
 
   // Cells are listed from north to south and west to east, so their positions settle a last tie.
-  cores.sort_by(core => (-strength(core.tally, survey), core.cells.size, core.cells.sorted()))
+  cores.sort_by(core => (-core.strength(survey), core.cells.size, core.cells.sorted()))
   cores
 }
 
@@ -383,23 +407,30 @@ fn keep_apart(ranked: [Concentration], neighbors: [List<Size>]) -> List<Concentr
 }
 
 // Returns the strongest first.
-pub fn find(tallies: [Tally], neighbors: [List<Size>], evidence: Evidence) -> List<Concentration> {
+pub fn find(
+  tallies: [Tally],
+  take by_kind: List<Deck>,
+  expected: Expectation,
+  neighbors: [List<Size>],
+  evidence: Evidence,
+) -> List<Concentration> {
   proved require is_mutual(neighbors) and lists_others_once(neighbors)
+  proved require adds_up_to(by_kind, tallies)
 
   claim if shares.estimate_all(tallies, neighbors, evidence) returns shown {
     every found in result {
-      is_sound(found, tallies, which_are_high(shown, count_all(tallies)), neighbors)
+      is_sound(found, tallies, expected, which_are_high(shown, expected.shares), neighbors)
     }
   }
 
   claim all_apart(result, neighbors)
 
-  groups = candidates(tallies, neighbors, evidence)
+  groups = candidates(tallies, expected, neighbors, evidence)
   if groups.all(group => group.whole is none and group.cores.is_empty()) { return [] }
 
   survey = counting.total(tallies)
-  bar = strength_of_chance(tallies, neighbors, evidence)
+  bar = strength_of_chance(tallies, by_kind, expected, neighbors, evidence)
   var passing = groups.flat_map(group => group.passing(bar, survey))
-  passing.sort_by(found => -strength(found.tally, survey))
+  passing.sort_by(found => -found.strength(survey))
   keep_apart(passing, neighbors)
 }

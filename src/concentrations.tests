@@ -13,11 +13,29 @@ fn grid(across: Size = side) -> List<List<Size>> {
 
 fn tally(matches: Size, names: Size) -> Tally { Tally { names, matches } }
 
+// The names as a single kind.
+fn pooled(tallies: [Tally]) -> List<Deck> {
+  var homes = List<Size>()
+  for cell, each in tallies { homes.grow_by(each.names, cell) }
+  [Deck { homes, matches: counting.total(tallies).matches }]
+}
+
+fn find_pooled(
+  tallies: [Tally],
+  neighbors: [List<Size>],
+  evidence: Evidence,
+) -> List<Concentration> {
+  by_kind = pooled(tallies)
+  find(tallies, by_kind, Expectation(by_kind, tallies, neighbors, evidence), neighbors, evidence)
+}
+
+fn pooled_strength(group: Tally, survey: Tally) -> F64 { strength(group, Share.of(survey), survey) }
+
 // The cells of each concentration, in a grid that has `usual` everywhere but at these positions.
 fn found_in(usual: Tally, changes: [(Size, Tally)]) -> List<List<Size>> {
   var tallies = List.filled(side * side, usual)
   for (position, changed) in changes { tallies[position] = changed }
-  find(tallies, grid(), 30).map(found => found.cells.sorted())
+  find_pooled(tallies, grid(), 30).map(found => found.cells.sorted())
 }
 
 test "hexagons that touch are one concentration, and the strongest comes first" {
@@ -45,10 +63,11 @@ test "a tie goes to the core with fewer hexagons, and then to the one that's rea
   // The hexagon with no matches is high by what it borrows, and spoils any core that has it.
   (spoiler, elsewhere) = (tally(0, 300), tally(100, 10_000))
   (half, full) = (tally(10, 10), tally(20, 20))
-  by_size = find([half, half, full, spoiler, elsewhere], [[1], [0, 2, 3], [1, 3], [1, 2], []], 1000)
+  by_size =
+    find_pooled([half, half, full, spoiler, elsewhere], [[1], [0, 2, 3], [1, 3], [1, 2], []], 1000)
   expect by_size.map(found => found.cells) == [[2], [0]]
 
-  by_order = find([full, spoiler, full, elsewhere], [[2, 1], [2, 0], [1, 0], []], 1000)
+  by_order = find_pooled([full, spoiler, full, elsewhere], [[2, 1], [2, 0], [1, 0], []], 1000)
   expect by_order.map(found => found.cells) == [[0]]
 }
 
@@ -86,7 +105,7 @@ test "one hexagon with 40 times a rare element's share is found in a large surve
   var rng = random.new(1)
   var tallies = List.filled_by(36 * 36, _ => scattered(46, 0.011, edit rng))
   tallies[666] = tally(24, 52)
-  expect find(tallies, grid(36), 30).any(found => found.cells.has(666))
+  expect find_pooled(tallies, grid(36), 30).any(found => found.cells.has(666))
 }
 
 test "a spot of three hexagons isn't buried in such a chain" {
@@ -99,7 +118,7 @@ test "a spot of three hexagons isn't buried in such a chain" {
       36 * 36,
       cell => scattered(46, if spot.has(cell) { 0.4 } else { 0.01 }, edit rng),
     )
-    strongest = find(tallies, neighbors, 30)[0].cells
+    strongest = find_pooled(tallies, neighbors, 30)[0].cells
     expect spot.all(cell => strongest.has(cell)) and strongest.size <= 7
   }
 }
@@ -125,7 +144,7 @@ test "a spot that chance can't explain is found, whatever the survey's size and 
   while not is_beyond_chance(matches * spot.size, share * F64(40 * spot.size)) { matches += 1 }
   for cell in spot { tallies[cell] = tally(matches, 40) }
 
-  expect find(tallies, neighbors, 30).any(found => spot.all(cell => found.cells.has(cell)))
+  expect find_pooled(tallies, neighbors, 30).any(found => spot.all(cell => found.cells.has(cell)))
 }
 
 test "a plain spot is outlined at no less than its own strength, whatever is around it" (
@@ -146,9 +165,9 @@ test "a plain spot is outlined at no less than its own strength, whatever is aro
   tallies[center] = tally(matches, 100)
 
   survey = counting.total(tallies)
-  expect find(tallies, neighbors, 30).any(
+  expect find_pooled(tallies, neighbors, 30).any(
     found => found.cells.has(center)
-      and strength(found.tally, survey) >= strength(tallies[center], survey)
+      and found.strength(survey) >= pooled_strength(tallies[center], survey)
   )
 }
 
@@ -164,7 +183,7 @@ test "an element that's scattered by chance is outlined on about one map in 20" 
       tallies.push(scattered(names, share, edit rng))
     }
 
-    if not find(tallies, neighbors, 30).is_empty() { outlined += 1 }
+    if not find_pooled(tallies, neighbors, 30).is_empty() { outlined += 1 }
   }
 
   // 10 are expected, and this is within 2.5 standard deviations of that.
@@ -182,25 +201,19 @@ test "a town is outlined no more often than chance allows, however thickly it wa
       tallies.push(scattered(names, 0.003, edit rng))
     }
 
-    if not find(tallies, neighbors, 30).is_empty() { outlined += 1 }
+    if not find_pooled(tallies, neighbors, 30).is_empty() { outlined += 1 }
   }
 
   // At most 5 are expected, and this is within 2.5 standard deviations of that.
   expect outlined <= 10
 }
 
-fn homes_of(tallies: [Tally]) -> List<Size> {
-  var homes = List<Size>()
-  for cell, each in tallies { homes.grow_by(each.names, cell) }
-  homes
-}
-
 test "a deal gives every name the same chance, wherever the real matches are" {
   tallies = [tally(5, 5), tally(0, 45), tally(5, 950)]
   var rng = random.new(3), totals = [0, 0, 0]
   for _ in 0..2000 {
-    var homes = homes_of(tallies)
-    for cell, dealt in deal(tallies, edit homes, edit rng) { totals[cell] += dealt.matches }
+    var by_kind = pooled(tallies)
+    for cell, dealt in decks.deal(tallies, edit by_kind, edit rng) { totals[cell] += dealt.matches }
   }
 
   // Each name should get 20 matches, and this allows 3 standard deviations.
@@ -216,20 +229,21 @@ test "the bar is the least that beats 191 of 199 deals, or for a core all of the
   })
 
   in_a_row: List<List<Size>> = [[1], [0, 2], [1, 3], [2, 4], [3, 5], [4]]
-  var homes = homes_of(tallies)
+  var by_kind = pooled(tallies)
+  expected = Expectation(by_kind, tallies, in_a_row, evidence)
   var dealer = random.new(1)
   var best = List<F64>()
   var cores: List<F64> = [0.0]
   survey = counting.total(tallies)
   for _ in 0..199 {
-    dealt = deal(tallies, edit homes, edit dealer)
-    groups = candidates(dealt, in_a_row, evidence)
-    cores.append(groups.flat_map(group => group.cores.map(core => strength(core.tally, survey))))
-    strengths = groups.filter_map(group => group.whole.map(whole => strength(whole.tally, survey)))
+    dealt = decks.deal(tallies, edit by_kind, edit dealer)
+    groups = candidates(dealt, expected, in_a_row, evidence)
+    cores.append(groups.flat_map(group => group.cores.map(core => core.strength(survey))))
+    strengths = groups.filter_map(group => group.whole.map(whole => whole.strength(survey)))
     best.push(strengths.max_by(each => each) else 0.0)
   }
 
-  bar = strength_of_chance(tallies, in_a_row, evidence)
+  bar = strength_of_chance(tallies, pooled(tallies), expected, in_a_row, evidence)
   expect best.count(each => each < bar.whole) < 191 <= best.count(each => each <= bar.whole)
   expect cores.max_by(each => each) == bar.core
 }
@@ -237,33 +251,46 @@ test "the bar is the least that beats 191 of 199 deals, or for a core all of the
 // All of the matches fall in one of the two hexagons in 2 of 20 deals, or in 2 of 252.
 test "a group that only ties with chance isn't outlined" {
   apart: List<List<Size>> = [[], []]
-  expect find([tally(3, 3), tally(0, 3)], apart, 2).is_empty()
-  expect find([tally(5, 5), tally(0, 5)], apart, 2).map(found => found.cells) == [[0]]
+  expect find_pooled([tally(3, 3), tally(0, 3)], apart, 2).is_empty()
+  expect find_pooled([tally(5, 5), tally(0, 5)], apart, 2).map(found => found.cells) == [[0]]
 }
 
 // The expected values are half of the G statistic for each table of counts.
 test "a group's strength is its log likelihood ratio" {
-  expect strength(tally(20, 40), tally(50, 1000)).to_fixed(3) == "37.291"
-  expect strength(tally(5, 5), tally(5, 10)).to_fixed(3) == "6.931"
-  expect strength(tally(40, 800), tally(50, 1000)).abs() < 1e-9
+  expect pooled_strength(tally(20, 40), tally(50, 1000)).to_fixed(3) == "37.291"
+  expect pooled_strength(tally(5, 5), tally(5, 10)).to_fixed(3) == "6.931"
+  expect pooled_strength(tally(40, 800), tally(50, 1000)).abs() < 1e-9
+}
+
+// 12 ln(12 / 2.4) + 48 ln(48 / 57.6) inside, and 96 ln(96 / 105.6) + 304 ln(304 / 294.4) outside.
+test "strength compares four counts with those that are expected" {
+  expect strength(tally(12, 60), Share { part: 4, whole: 100 }, tally(108, 460)).to_fixed(3)
+    == "11.167"
+
+  // Counts of 0 add nothing, which leaves 5 ln(5 / 2.5) + 15 ln(15 / 12.5).
+  expect strength(tally(5, 5), Share { part: 1, whole: 2 }, tally(5, 20)).to_fixed(3) == "6.201"
 }
 
 // The strength of the group's best core, or else 0.
 fn core_strength(group: [Size], tallies: [Tally], neighbors: [List<Size>], survey: Tally) -> F64 {
   is_wanted = List.filled_by(tallies.size, cell => group.has(cell))
-  cores = Group(group, tallies, is_wanted, neighbors, survey).cores
-  cores.map(core => strength(core.tally, survey)).max_by(each => each) else 0.0
+  sums = tallies.map(each => i128(each.names) * survey.matches)
+  expected = Expectation { units: survey.names, sums, shares: [] }
+  cores = Group(group, tallies, expected, is_wanted, neighbors).cores
+  cores.map(core => core.strength(survey)).max_by(each => each) else 0.0
 }
 
 test "a core is a hexagon or its part of the group, and needs enough matches of its own" {
   in_a_row: List<List<Size>> = [[1], [0, 2], [1, 3], [2, 4], [3]]
   survey = tally(100, 10_000)
   even = List.filled(5, tally(4, 40))
-  expect core_strength([0, 1, 2, 3, 4], even, in_a_row, survey) == strength(tally(12, 120), survey)
-  expect core_strength([1, 2], even, in_a_row, survey) == strength(tally(8, 80), survey)
+  expect core_strength([0, 1, 2, 3, 4], even, in_a_row, survey)
+    == pooled_strength(tally(12, 120), survey)
+  expect core_strength([1, 2], even, in_a_row, survey) == pooled_strength(tally(8, 80), survey)
 
   peak = [1, 1, 20, 1, 1].map(matches => tally(matches, 40))
-  expect core_strength([0, 1, 2, 3, 4], peak, in_a_row, survey) == strength(tally(20, 40), survey)
+  expect core_strength([0, 1, 2, 3, 4], peak, in_a_row, survey)
+    == pooled_strength(tally(20, 40), survey)
 
   // Neither a lone name nor a share that's unusually low makes a core.
   weak = [tally(1, 1), tally(0, 29), tally(3, 2000), tally(0, 29), tally(2, 2)]

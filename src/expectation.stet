@@ -4,7 +4,7 @@
 // Exact averages would need huge denominators, so these count in units of a billionth of 1 / n,
 // where the survey has n names. They round down, so that a share that's exactly on a threshold
 // still reaches it. With only one kind, nothing is rounded, and they're all the survey's share.
-import ./counting { Tally }
+import ./counting { Tally, count_at }
 import ./decks { Deck }
 import ./shares { Share }
 import ./sizing { Evidence }
@@ -63,4 +63,21 @@ pub fn Expectation.new(
   })
 
   Expectation { units, sums, shares: topped_up }
+}
+
+pub spec fn sum_at(sums: [i128], positions: [Size]) -> Int {
+  positions.sum(position => sums.get(position) else 0)
+}
+
+// The share is the average of so many kinds' shares, rounded down to a unit.
+pub spec fn is_average(share: Share, sum: Int, names: Int, units: Int) -> Bool {
+  share.whole == units and share.part * names <= sum < (share.part + 1) * names
+}
+
+// The share that's expected of the cells' own names.
+pub fn Expectation.share_at(self, tallies: [Tally], positions: [Size]) -> Share {
+  claim is_average(result, sum_at(@sums, positions), count_at(tallies, positions).names, @units)
+
+  mix = mix_at(tallies, @sums, positions)
+  Share { part: Int(mix.sum / mix.names), whole: @units }
 }

@@ -688,6 +688,14 @@ fn map_by_kind(rows: Str, options: Str = "--kind type") -> CommandResult {
 
 fn DrawnMap.colors(self) -> List<Text> { @hexagons.map(drawn => drawn.color) }
 
+// The positions of the hexagons in each outline.
+fn DrawnMap.outlined(self) -> List<List<Int>> {
+  positions = List.filled_by(@hexagons.size, index => index)
+  @outlines.map(
+    outline => positions.filter(index => outline.encloses(middle(@hexagons[index].ground)))
+  )
+}
+
 // How each hexagon's tip ends.
 fn DrawnMap.expected_shares(self) -> List<Text> {
   @hexagons.map(drawn => {
@@ -800,5 +808,70 @@ test "a sparse hexagon's expected share is topped up as its shown share is" with
     expect map.colors() == ["#f3dda4", "#c3d3d8", "#c3d3d8", "#c3d3d8"]
     expect map.key_colors == model.colors.map(color => color.1) and map.texts.has("expected")
     expect map.outlines.is_empty()
+  })
+}
+
+// Villages of one kind, a kilometer apart from west to east.
+fn street_of(kind: Str, churches: [Int], names: Int, west: Int) -> Text {
+  List
+    .filled_by(churches.size, index => of_kind(kind, churches[index], names, west + 1000 * index))
+    .join("")
+}
+
+test "a district isn't outlined just because it lacks a kind" with scenarios {
+  rows = street_of("townland", [12; 9], 30, -4000) + street_of("field", [1; 4], 100, -4000)
+  with_tool(() => {
+    expect map_by_kind(rows) == CommandResult {}
+    map = saved_map()
+    expect map.texts[1..3] == ["field: 4 of 400 names (1%)", "townland: 108 of 270 names (40%)"]
+    expect map.expected_shares() == List<Text>.filled(4, "10%") + List<Text>.filled(5, "40%")
+    expect map.colors() == List<Text>.filled(9, "#f3dda4") and map.outlines.is_empty()
+
+    expect map_by_kind(rows, "") == CommandResult {}
+    expect saved_map().outlined() == [[4, 5, 6, 7, 8]]
+  })
+}
+
+test "a spot within one kind is outlined, though its share is below the survey's" with scenarios {
+  rows = street_of("field", [0, 0, 12, 0, 0], 60, -4000) + street_of("townland", [24; 4], 40, 1000)
+  with_tool(() => {
+    expect map_by_kind(rows, "--kind TYPE") == CommandResult {}
+    map = saved_map()
+    expect map.texts[..3] == [
+      "108 of 460 names (23%)",
+      "field: 12 of 300 names (4%)",
+      "townland: 96 of 160 names (60%)",
+    ]
+    expect map.expected_shares() == List<Text>.filled(5, "4%") + List<Text>.filled(4, "60%")
+    expect map.colors()
+      == ["#8fb0c4", "#8fb0c4", "#741a38", "#8fb0c4", "#8fb0c4"] + List<Text>.filled(4, "#f3dda4")
+    expect map.outlined() == [[2]] and map.texts.has("12 of 60 names (20%), 5× the expected 4%")
+
+    text = all_text(read_file("map.svg") else "")
+    expect text.contains("compared with the share that&#39;s expected for their kinds.")
+    expect text.contains("&quot;type&quot; column gives each name&#39;s kind")
+    expect not text.contains("overall")
+  })
+}
+
+test "a kind that always has the element, or never, is just as expected" with scenarios {
+  rows = of_kind("chapel", 30, 30, -2000) + street_of("field", [0; 4], 30, -1000)
+  with_tool(() => {
+    expect map_by_kind(rows) == CommandResult {}
+    map = saved_map()
+    expect map.texts[1..3] == ["field: 0 of 120 names (0%)", "chapel: 30 of 30 names (100%)"]
+    expect map.expected_shares() == ["100%", "0%", "0%", "0%", "0%"]
+    expect map.colors() == ["#f3dda4"] + List<Text>.filled(4, "#8fb0c4") and map.outlines.is_empty()
+  })
+}
+
+test "hexagons of such a kind aren't high, so they don't join two spots" with scenarios {
+  (kind, churches) = each(("chapel", 30), ("lake", 0))
+  rows = street_of("field", [0, 0, 0, 20], 30, -4000)
+    + of_kind(kind, churches, 30, 0)
+    + street_of("field", [20, 0, 0, 0], 30, 1000)
+  with_tool(() => {
+    expect map_by_kind(rows) == CommandResult {}
+    expect saved_map().outlined() == [[3], [5]]
   })
 }

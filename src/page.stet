@@ -36,10 +36,16 @@ fn heading(whole: Atlas, map: ElementMap) -> Block {
   )
 }
 
-fn caption(number: Int, found: Finding, map: ElementMap) -> Block {
+fn caption(number: Int, found: Finding, whole: Atlas) -> Block {
   indent = 26.0
-  multiple = Share.of(found.tally).fraction() / Share.of(map.overall).fraction()
-  counts = "{wording.tally(found.tally)}, {multiple.round_to(1)}× the overall share"
+  multiple = Share.of(found.tally).fraction() / found.expected.fraction()
+  usual = if whole.kinds is none {
+    "overall share"
+  } else {
+    "expected {wording.percent(found.expected.fraction())}"
+  }
+
+  counts = "{wording.tally(found.tally)}, {multiple.round_to(1)}× the {usual}"
   text = stacked(
     [
       paragraph(counts, :body, map_width - indent),
@@ -50,7 +56,7 @@ fn caption(number: Int, found: Finding, map: ElementMap) -> Block {
   side_by_side([Block { height: 18.0, drawing: map_drawing.badge(number, 9.0, 9.0) }, text], indent)
 }
 
-fn captions(map: ElementMap) -> Block {
+fn captions(whole: Atlas, map: ElementMap) -> Block {
   if map.overall.matches == 0 {
     return paragraph("No name has this element.", :body, map_width)
   }
@@ -60,7 +66,7 @@ fn captions(map: ElementMap) -> Block {
   }
 
   stacked(
-    List.filled_by(map.findings.size, index => caption(index + 1, map.findings[index], map)),
+    List.filled_by(map.findings.size, index => caption(index + 1, map.findings[index], whole)),
     6.0,
   )
 }
@@ -77,7 +83,7 @@ fn row_of_maps(whole: Atlas, maps: [ElementMap], frame: Frame) -> Block {
         maps.map(map => legends.colors(map.overall, whole.kinds is not none)),
         column_step,
       ),
-      side_by_side(maps.map(map => captions(map)), column_step),
+      side_by_side(maps.map(map => captions(whole, map)), column_step),
     ],
     16.0,
   )
@@ -87,13 +93,22 @@ fn header(whole: Atlas, title: Str, width: F64) -> Block {
   stacked([paragraph(title, :title, width), paragraph(whole.summary(), :body, width)], 2.0)
 }
 
+fn explanation(whole: Atlas) -> Text {
+  compared = if whole.kinds is some(found) {
+    ", compared with the share that's expected for their kinds. The survey's \"{found.column}\" column gives each name's kind, "
+      + "and the expected share is the average, over those names, of their kinds' shares in the whole survey. A hexagon"
+  } else {
+    ". One"
+  }
+
+  "A hexagon's area shows its number of names, and its color shows the element's share of them"
+    + "{compared} with fewer than {whole.evidence.with_commas()} names is pulled toward its neighbors' share. "
+    + "An outline marks connected hexagons where the share is higher than chance is likely to make it."
+}
+
 fn footer(whole: Atlas, frame: Frame, columns: Int) -> Block {
   keys = stacked([legends.sizes(frame), legends.scale_bar(frame, whole.width)], 12.0)
-  explanation =
-    "A hexagon's area shows its number of names, and its color shows the element's share of them. "
-      + "One with fewer than {whole.evidence.with_commas()} names is pulled toward its neighbors' share. "
-      + "An outline marks connected hexagons where the share is higher than chance is likely to make it."
-  notes = paragraph(explanation, :note, F64(max(columns - 1, 1)) * column_step - margin)
+  notes = paragraph(explanation(whole), :note, F64(max(columns - 1, 1)) * column_step - margin)
   if columns == 1 { stacked([keys, notes], 12.0) } else { side_by_side([keys, notes], column_step) }
 }
 
