@@ -462,11 +462,17 @@ test "a stray place's distance is right to a meter, or from 1 km to a tenth of t
 
 type SmallEvidence = Int where 2 <= it <= 12
 
+fn invented(seed: u32, evidence: Int, is_by_kind: Bool) -> List<Row> {
+  rows = model.invent(seed, evidence)
+  if is_by_kind { model.with_kinds(rows, seed) } else { rows }
+}
+
 // Runs the command on an invented survey, and returns its maps.
-fn maps_of(rows: [Row], evidence: Int) -> List<DrawnMap> {
+fn maps_of(rows: [Row], evidence: Int, is_by_kind: Bool = false) -> List<DrawnMap> {
   write_file("survey", model.survey_file(rows))
   write_file("elements", model.elements_file())
-  maps = read_maps(run_command("survey elements --width 1000 --evidence {evidence}").stdout)
+  kind = if is_by_kind { " --kind type" } else { "" }
+  maps = read_maps(run_command("survey elements --width 1000 --evidence {evidence}{kind}").stdout)
   expect maps.map(map => map.heading) == model.wanted().map(element => "{element.label}")
   maps
 }
@@ -488,6 +494,13 @@ fn DrawnMap.center_of(self, site: Site) -> Pixel {
 
 fn percent(share: Count) -> Text { wording.percent(F64(share.matches) / F64(share.names)) }
 
+// An expected share may be rounded down by a billionth, which shows if it's halfway between two
+// percentages.
+fn either_rounding(expected: Count) -> [F64; 2] {
+  exact = F64(expected.matches) / F64(expected.names)
+  [exact, max(exact - 1e-9, 0.0)]
+}
+
 fn in_words(count: Count) -> Text {
   "{count.matches} of {count.names.with_noun("name", "names")} ({percent(count)})"
 }
@@ -496,11 +509,18 @@ test "a hexagon's area shows its names, and its color shows its pulled share" (
   seed: u32,
   evidence: SmallEvidence,
 ) with scenarios {
-  rows = model.invent(seed, evidence)
+  is_by_kind = each(false, true)
+  rows = invented(seed, evidence, is_by_kind)
   with_tool(() => {
-    for index, map in maps_of(rows, evidence) {
+    for index, map in maps_of(rows, evidence, is_by_kind) {
       counts = Counts(rows, model.wanted()[index], evidence)
       expect map.texts[0] == in_words(counts.within(_ => true))
+      if is_by_kind {
+        largest = counts.by_kind.entry_list().sorted_by(kind => (-kind.value.names, kind.key[..]))
+        expect map.texts[1..=largest.size]
+          == largest.map(kind => "{kind.key}: {in_words(kind.value)}")
+      }
+
       expect map.key_colors == model.colors.first_items(map.key_colors.size).map(color => color.1)
       expect map.hexagons.size == counts.by_site.size
 
@@ -511,11 +531,14 @@ test "a hexagon's area shows its names, and its color shows its pulled share" (
         expect is_hexagon(drawn.mark, map.center_of(site), 0.94 * width * counts.area(site).sqrt())
 
         share = counts.share(site)
-        expect drawn.color == counts.color_of(share) and map.key_colors.has(drawn.color)
+        expect drawn.color == counts.color_of(site) and map.key_colors.has(drawn.color)
 
         own = counts.by_site[site]
         pulled = if own.names < evidence { ", sparse and shown as {percent(share)}" } else { "" }
-        expect drawn.tip == in_words(own) + pulled
+        expect either_rounding(counts.expected_share(site)).any(expected => {
+          ending = if is_by_kind { ", {wording.percent(expected)} expected" } else { "" }
+          drawn.tip == in_words(own) + pulled + ending
+        })
       }
     }
   })
@@ -591,13 +614,13 @@ fn DrawnMap.captioned_groups(
   rows: [Row],
   element: Wanted,
   counts: Counts,
+  is_by_kind: Bool = false,
 ) -> List<List<Site>> {
   groups = @outlines.map(outline => @sites_inside(outline))
   numbers = List.filled_by(groups.size, index => "{index + 1}")
   expect @badges.map(badge => badge.number) == numbers + numbers
 
-  survey = counts.within(_ => true)
-  var captions = List<Text>()
+  captions = @texts.last_items(2 * groups.size)
   for index, group in groups {
     center = @center_of(group[0])
     badge = @badges[index].center
@@ -605,17 +628,25 @@ fn DrawnMap.captioned_groups(
     expect is_about(badge.y, center.y - @hexagon_width() / 3.0.sqrt() - 4.0)
 
     own = counts.within(site => group.has(site))
-    multiple = (F64(own.matches) / F64(own.names)) / (F64(survey.matches) / F64(survey.names))
-    captions.push("{in_words(own)}, {multiple.round_to(1)}× the overall share")
+    share = F64(own.matches) / F64(own.names)
+    if is_by_kind {
+      expect either_rounding(counts.expected_within(site => group.has(site))).any(
+        expected => captions[2 * index]
+          == "{in_words(own)}, {(share / expected).round_to(1)}× the expected {wording.percent(expected)}"
+      )
+    } else {
+      survey = counts.within(_ => true)
+      multiple = share / (F64(survey.matches) / F64(survey.names))
+      expect captions[2 * index] == "{in_words(own)}, {multiple.round_to(1)}× the overall share"
+    }
 
     names = rows.filter(row => group.has(row.site)).map(row => row.name)
     examples = element.names
       .filter(name => names.has(name))
       .sorted_by(name => (-names.count(each => each == name), name[..]))
-    captions.push("such as {examples.first_items(3).join(", ")}")
+    expect captions[2 * index + 1] == "such as {examples.first_items(3).join(", ")}"
   }
 
-  expect @texts.last_items(captions.size) == captions
   groups
 }
 
@@ -623,12 +654,13 @@ test "each outline goes around a whole group or its best cores, and its caption 
   seed: u32,
   evidence: SmallEvidence,
 ) with scenarios {
-  rows = model.invent(seed, evidence)
+  is_by_kind = each(false, true)
+  rows = invented(seed, evidence, is_by_kind)
   with_tool(() => {
-    for index, map in maps_of(rows, evidence) {
+    for index, map in maps_of(rows, evidence, is_by_kind) {
       element = model.wanted()[index]
       counts = Counts(rows, element, evidence)
-      outlined = map.captioned_groups(rows, element, counts)
+      outlined = map.captioned_groups(rows, element, counts, is_by_kind)
 
       // The model has no deals, so it tries every bar that they could set. Chance reaches 15 on far
       // fewer than one map in 20, and 20 in hardly any deal.
@@ -641,6 +673,26 @@ test "each outline goes around a whole group or its best cores, and its caption 
             core_bar => core_bar <= 20.0 and model.outlines(groups, whole_bar, core_bar) == outlined
           )
       )
+    }
+  })
+}
+
+test "kinds don't change the hexagons, and a single kind doesn't change colors or outlines" (
+  seed: u32,
+  evidence: SmallEvidence,
+) with scenarios {
+  rows = model.invent(seed, evidence)
+  with_tool(() => {
+    single = maps_of(rows, evidence, true)
+    mixed = maps_of(model.with_kinds(rows, seed), evidence, true)
+    for index, plain in maps_of(model.with_kinds(rows, seed), evidence) {
+      expect single[index].colors() == plain.colors() and single[index].outlines == plain.outlines
+      expect mixed[index].hexagons.size == plain.hexagons.size
+      for position, drawn in mixed[index].hexagons {
+        before = plain.hexagons[position]
+        expect drawn.ground == before.ground and drawn.mark == before.mark
+        expect drawn.tip.starts_with("{before.tip}, ")
+      }
     }
   })
 }

@@ -5,7 +5,7 @@ import random
 // A hexagon's center is 500 m east for each column, and 866 m north for each row.
 pub data Site { row: Int, column: Int }
 
-pub data Row { name: Text, site: Site }
+pub data Row { name: Text, site: Site, kind: Text = "townland" }
 
 // An element, and all of the invented names that have it.
 pub data Wanted { label: Str, spellings: Str, names: List<Text> }
@@ -63,6 +63,22 @@ pub fn invent(seed: u32, evidence: Int) -> List<Row> {
   rows
 }
 
+// Fields are only in the west, and seldom have an element. Chapels are all churches.
+pub fn with_kinds(take rows: List<Row>, seed: u32) -> List<Row> {
+  var rng = random.new(seed)
+  edge = rng.between(-5, 5)
+  for edit row in rows {
+    if row.name == "Falkirk" and rng.chance(0.7) {
+      row.kind = "chapel"
+    } else if row.site.column < edge
+        and rng.chance(if row.name == "Ballyduff" { 0.8 } else { 0.3 }) {
+      row.kind = "field"
+    }
+  }
+
+  rows
+}
+
 // Takes lines such as "Kilmore,500,866". Each is moved by its own tiny fraction of a millimeter, so
 // that equal lines are different places, and yet are mapped at the same point.
 pub fn separate_places(lines: Str) -> Text {
@@ -72,9 +88,8 @@ pub fn separate_places(lines: Str) -> Text {
 }
 
 pub fn survey_file(rows: [Row]) -> Text {
-  separate_places(
-    rows.map(row => "{row.name},{500 * row.site.column},{866 * row.site.row}\n").join("")
-  )
+  lines = rows.map(row => "{row.kind},{row.name},{500 * row.site.column},{866 * row.site.row}\n")
+  "type," + separate_places(lines.join(""))
 }
 
 pub fn elements_file() -> Text {
@@ -83,18 +98,36 @@ pub fn elements_file() -> Text {
 
 pub data Count { matches: Int, names: Int }
 
-// One element's counts, in the hexagons that have names.
-pub data Counts { by_site: Map<Site, Count>, evidence: Int }
+// One element's counts, in the hexagons that have names. `expected` has each one's expected
+// matches, in `pieces` of a name, so that they're exact.
+pub data Counts {
+  by_site: Map<Site, Count>,
+  by_kind: Map<Text, Count>,
+  expected: Map<Site, Int>,
+  pieces: Int,
+  evidence: Int,
+}
 
 pub fn Counts.new(rows: [Row], element: Wanted, evidence: Int) -> Counts {
-  var by_site = Map<Site, Count>()
+  var by_kind = Map<Text, Count>(), pieces = 1
+  for kind, same in rows.group_by(row => row.kind) {
+    by_kind[kind] = Count {
+      matches: same.count(row => element.names.has(row.name)),
+      names: same.size,
+    }
+
+    pieces *= same.size
+  }
+
+  var by_site = Map<Site, Count>(), expected = Map<Site, Int>()
   for site in sites() {
     here = rows.filter(row => row.site == site)
     matches = here.count(row => element.names.has(row.name))
     if not here.is_empty() { by_site[site] = Count { matches, names: here.size } }
+    expected[site] = here.sum(row => pieces / by_kind[row.kind].names * by_kind[row.kind].matches)
   }
 
-  Counts { by_site, evidence }
+  Counts { by_site, by_kind, expected, pieces, evidence }
 }
 
 pub fn Counts.within(self, is_inside: fn(Site) -> Bool) -> Count {
@@ -109,20 +142,27 @@ pub fn Counts.within(self, is_inside: fn(Site) -> Bool) -> Count {
   Count { matches, names }
 }
 
-// The share that a hexagon shows. It takes `evidence` names one at a time: its own, then its
-// neighbors', then the survey's. Each name is cut into pieces, so that the count is exact.
-pub fn Counts.share(self, site: Site) -> Count {
-  own = @by_site[site]
-  if own.names >= @evidence { return own }
+// The average, over the names there, of their kinds' shares.
+pub fn Counts.expected_within(self, is_inside: fn(Site) -> Bool) -> Count {
+  Count {
+    matches: sites().filter(is_inside).sum(site => @expected[site]),
+    names: @within(is_inside).names * @pieces,
+  }
+}
 
-  nearby = @within(other => other.touches(site))
+// Takes `evidence` names one at a time: the hexagon's own, then its neighbors', then the survey's.
+// Each name is cut into pieces, so that the count is exact. The three shares are in `scale` pieces.
+fn Counts.topped_up(self, own: Count, nearby: Count, scale: Int) -> Count {
+  (own_names, nearby_names) = (own.names / scale, nearby.names / scale)
+  if own_names >= @evidence { return own }
+
   survey = @within(_ => true)
-  pieces = own.names * max(nearby.names, 1) * survey.names
+  pieces = own_names * max(nearby_names, 1) * survey.names * scale
   var matches = 0
   for taken in 0..@evidence {
-    source = if taken < own.names {
+    source = if taken < own_names {
       own
-    } else if taken < own.names + nearby.names {
+    } else if taken < own_names + nearby_names {
       nearby
     } else {
       survey
@@ -134,7 +174,17 @@ pub fn Counts.share(self, site: Site) -> Count {
   Count { matches, names: pieces * @evidence }
 }
 
-// From blue to dark red. Each color starts at so many percent of the survey's share.
+// The share that a hexagon shows.
+pub fn Counts.share(self, site: Site) -> Count {
+  @topped_up(@by_site[site], @within(other => other.touches(site)), 1)
+}
+
+pub fn Counts.expected_share(self, site: Site) -> Count {
+  own = @expected_within(other => other == site)
+  @topped_up(own, @expected_within(other => other.touches(site)), @pieces)
+}
+
+// From blue to dark red. Each color starts at so many percent of the expected share.
 pub const colors: List<(Int, Text)> = [
   (0, "#8fb0c4"),
   (50, "#c3d3d8"),
@@ -145,10 +195,10 @@ pub const colors: List<(Int, Text)> = [
   (500, "#741a38"),
 ]
 
-pub fn Counts.color_of(self, share: Count) -> Text {
-  survey = @within(_ => true)
-  if survey.matches == 0 { return colors[0].1 }
-  percent = 100 * share.matches * survey.names / (share.names * survey.matches)
+pub fn Counts.color_of(self, site: Site) -> Text {
+  (share, expected) = (@share(site), @expected_share(site))
+  if share.matches == 0 { return colors[0].1 }
+  percent = 100 * i128(share.matches) * expected.names / (i128(share.names) * expected.matches)
   colors[colors.count(color => color.0 <= percent) - 1].1
 }
 
@@ -159,12 +209,12 @@ pub fn Counts.area(self, site: Site) -> F64 {
   min(F64(@by_site[site].names) / F64(full), 1.0)
 }
 
-// At least 1.5 times the survey's share, or halfway from it to 100%.
-fn Counts.is_high(self, share: Count) -> Bool {
-  survey = @within(_ => true)
-  2 * share.matches * survey.names >= 3 * survey.matches * share.names
-    or 2 * (share.names - share.matches) * survey.names
-      <= (survey.names - survey.matches) * share.names
+// Greater than the expected share, and at least 1.5 times that, or halfway from it to 100%.
+fn is_high(share: Count, expected: Count) -> Bool {
+  seen = i128(share.matches) * expected.names
+  usual = i128(expected.matches) * share.names
+  all = i128(share.names) * expected.names
+  seen > usual and (2 * seen >= 3 * usual or 2 * (all - seen) <= all - usual)
 }
 
 // `sites` are in reading order. `strength` is rounded, so that equal ones tie.
@@ -175,12 +225,12 @@ pub data Group { whole: Area?, cores: List<Area> }
 
 fn Counts.judged(self, area: [Site]) -> Area? {
   own = @within(site => area.has(site))
-  if own.matches < 3 or not @is_high(own) { return none }
+  if own.matches < 3 or not is_high(own, @expected_within(site => area.has(site))) { return none }
   Area { sites: area, strength: @strength(area).round_to(9) }
 }
 
 pub fn Counts.groups(self) -> List<Group> {
-  high = @by_site.keys().filter(site => @is_high(@share(site)))
+  high = @by_site.keys().filter(site => is_high(@share(site), @expected_share(site)))
   var groups = List<List<Site>>()
   for start in high {
     if groups.any(group => group.has(start)) { continue }
@@ -228,17 +278,20 @@ pub fn outlines(groups: [Group], whole_bar: F64, core_bar: F64) -> List<List<Sit
   outlined.sorted_by(area => -area.strength).map(area => area.sites)
 }
 
-// Half of the G statistic, for names inside or outside the group, with or without the element.
+// Adds up count × ln(count / expected count), for names inside or outside the group, with or
+// without the element.
 fn Counts.strength(self, group: [Site]) -> F64 {
-  survey = @within(_ => true)
   var sum = 0.0
-  for part in [@within(site => group.has(site)), @within(site => not group.has(site))] {
-    for (seen, overall) in [
-      (part.matches, survey.matches),
-      (part.names - part.matches, survey.names - survey.matches),
+  for is_inside in [true, false] {
+    part = @within(site => group.has(site) == is_inside)
+    usual = @expected_within(site => group.has(site) == is_inside)
+    for (seen, expected) in [
+      (part.matches, usual.matches),
+      (part.names - part.matches, usual.names - usual.matches),
     ] {
-      expected = F64(part.names * overall) / F64(survey.names)
-      if seen > 0 { sum += F64(seen) * (F64(seen) / expected).ln() }
+      if seen > 0 {
+        sum += F64(seen) * (F64(seen * @pieces) / F64(expected)).ln()
+      }
     }
   }
 
