@@ -208,6 +208,67 @@ test "a town is outlined no more often than chance allows, however thickly it wa
   expect outlined <= 10
 }
 
+// Takes each kind's tally in each cell.
+fn find_by_kind(kinds: [List<Tally>], neighbors: [List<Size>]) -> List<Concentration> {
+  by_kind = kinds.flat_map(kind => pooled(kind))
+  tallies = List.filled_by(neighbors.size, cell => counting.total(kinds.map(kind => kind[cell])))
+  find(tallies, by_kind, Expectation(by_kind, tallies, neighbors, 30), neighbors, 30)
+}
+
+// Townlands are recorded everywhere, but fields only in the first third of the grid.
+fn county(spot: [Size], edit rng: random.Rng) -> List<List<Tally>> {
+  townlands = List.filled_by(side * side, _ => scattered(rng.between(10, 50), 0.1, edit rng))
+  fields = List.filled_by(side * side, cell => {
+    names = if cell < 33 { rng.between(400, 800) } else { 0 }
+    scattered(names, if spot.has(cell) { 0.03 } else { 0.01 }, edit rng)
+  })
+
+  [townlands, fields]
+}
+
+test "with no pattern within a kind, about one map in 20 is outlined, though fields are patchy" {
+  set_time_limit(120s)
+  neighbors = grid()
+  var rng = random.new(5), outlined = 0
+  for _ in 0..200 {
+    if not find_by_kind(county([], edit rng), neighbors).is_empty() { outlined += 1 }
+  }
+
+  // At most 10 are expected, and this is within 2.5 standard deviations of that.
+  expect outlined <= 17
+}
+
+test "nor are more outlined, whatever the kinds' sizes, shares and districts" {
+  set_time_limit(120s)
+  neighbors = grid(6)
+  var rng = random.new(13), outlined = 0
+  for _ in 0..400 {
+    var kinds: List<List<Tally>> = [neighbors.map(_ => scattered(1, 0.1, edit rng))]
+    for _ in 0..rng.between(1, 8) {
+      share = [0.0, 0.01, 0.1, 0.4, 0.9, 1.0][rng.below(6)]
+      (first, reach, most) = (rng.below(36), rng.between(1, 36), [2, 20, 100][rng.below(3)])
+      kinds.push(List.filled_by(36, cell => {
+        scattered(if first <= cell < first + reach { rng.below(most) } else { 0 }, share, edit rng)
+      }))
+    }
+
+    if not find_by_kind(kinds, neighbors).is_empty() { outlined += 1 }
+  }
+
+  // At most 20 are expected, and this is within 2.5 standard deviations of that.
+  expect outlined <= 30
+}
+
+test "a threefold spot among the fields is found, though the townlands' share is higher still" {
+  set_time_limit(120s)
+  neighbors = grid()
+  spot: List<Size> = neighbors[15] + [15]
+  var rng = random.new(5)
+  for _ in 0..20 {
+    expect find_by_kind(county(spot, edit rng), neighbors)[0].cells.any(cell => spot.has(cell))
+  }
+}
+
 test "a deal gives every name the same chance, wherever the real matches are" {
   tallies = [tally(5, 5), tally(0, 45), tally(5, 950)]
   var rng = random.new(3), totals = [0, 0, 0]

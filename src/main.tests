@@ -697,6 +697,25 @@ test "kinds don't change the hexagons, and a single kind doesn't change colors o
   })
 }
 
+test "by kind too, neither the rows' order nor their repeats change the picture" (seed: u32)
+    with scenarios {
+  lines = model.survey_file(model.with_kinds(model.invent(seed, 5), seed)).lines()
+  var rng = random.new(seed), rows = lines[1..].map(line => copy line)
+  for line in lines[1..] {
+    if rng.chance(0.3) { rows.push(line.replace("field,", "townland,")) }
+  }
+
+  rng.shuffle(edit rows)
+  with_tool(() => {
+    write_file("survey", lines.join("\n"))
+    plain = run_command("survey elements --width 1000 --evidence 5 --kind type")
+    write_file("survey", "{lines[0]}\n{rows.join("\n")}")
+    expect plain.exit_code == 0
+    expect run_command("survey elements --width 1000 --evidence 5 --kind type").stdout
+      == plain.stdout
+  })
+}
+
 test "an outline leaves out a hole, and stops at a hexagon that has no names" with scenarios {
   hole = Site { row: 0, column: -4 }
   ring = model.sites().filter(site => site.touches(hole))
