@@ -5,7 +5,8 @@ surveyed. It makes an SVG picture with one map of hexagons for each element, suc
 
 - A hexagon's **area** shows its number of names.
 - Its **color** shows the element's share of them: blue below the whole survey's share, and yellow
-  to dark red above it. In a browser, point at a hexagon to see its counts.
+  to dark red above it. With `--kind`, it's compared with the share that's expected for their kinds.
+  In a browser, point at a hexagon to see its counts.
 - **Outlines** mark connected concentrations. Each has a caption with its commonest names, so you
   can see whether the spellings found what you meant.
 
@@ -25,6 +26,7 @@ This builds the command, and maps a survey of an invented island:
 | `--title TEXT` | Sets the page's heading. |
 | `--evidence NAMES` | Sets how many names a hexagon needs, which is 30 by default. Fewer give a finer but noisier map. |
 | `--width METERS` | Sets the distance between a hexagon's flat sides, in place of having it chosen. |
+| `--kind COLUMN` | Compares each name with its own kind, which this column of the survey gives. |
 
 It exits with 1 for a mistake in the input, 2 for a wrong option or a file that can't be read, and 3
 if the picture can't be written. Two million names take about 6 seconds and 550 MB.
@@ -78,6 +80,38 @@ Case is ignored. So are accents, unless the spelling has some: `dun` finds Dún,
     north to south and west to east. Each has its own number and caption.
   - An outline's edge is approximate. It can take in neighbors that are high by chance, and a core's
     can leave out part of the real concentration.
+
+## Comparing each kind of name with its own kind
+If townlands were recorded everywhere and fields only here and there, a district can stand out just
+for its mix of the two. `--kind` allows for that. In this invented county, 10% of townlands and 1% of
+fields are churches, and fields were only recorded in the west:
+
+    python3 examples/invent_county.py > tmp/county.csv
+    echo 'church: kil-' > tmp/church.txt
+    tmp/main tmp/county.csv tmp/church.txt --kind type --out tmp/county.svg
+
+That outlines the one real spot, which is among the fields. Without `--kind`, the east is outlined
+instead.
+
+**A kind that's found in only one district can't show that the district is unusual,** since it's only
+compared with itself. The same goes for a tiny kind, so there's a warning if over a third of the names
+are in kinds with fewer names than `--evidence`.
+
+- **The column's** heading may be in any case. It has to be there once, and can't be one for names or
+  coordinates. Kinds are equal if they have the same words, as names are, and those with no words are
+  one kind, "(blank)". A place that's listed with several kinds takes the first by its lower-case
+  words, with (blank) last.
+- **The expected share** of some names is the average of their kinds' shares over the whole survey. A
+  sparse hexagon's is topped up as its shown share is: from its neighbors at their expected share,
+  and then at the survey's share. It may be rounded down by up to a billionth.
+- **Colors and outlines** use it in place of the survey's share, and a high share has to be greater
+  than it. A group or a core is judged on its own names, so an outline's share may be below the
+  survey's. Its strength adds up count × ln(count / expected count) for the matches and the other
+  names, inside and outside.
+- **Each deal** shuffles the element only among names of the same kind. So an element with no pattern
+  within any kind is outlined on at most about one map in 20, however unevenly they were collected.
+- **The page** lists the five largest kinds under each element, and gives the expected share in each
+  hexagon's tip and each caption.
 
 ## What's proved
 The proofs start from the places on the flat map, and end at the numbers and groups of hexagons that
