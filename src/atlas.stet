@@ -1,12 +1,18 @@
 // Works out all that the picture shows: one grid of hexagons, and a map of it for each element.
-import ./census { Census, all_tallies_add_up, is_gathered, places_are_tallied, tallies_add_up }
+import ./census {
+  Census, all_tallies_add_up, are_decks_of, decks_add_up, is_gathered, is_one_kind,
+  one_kind_is_exact, places_are_summed, places_are_tallied, sums_add_up, tallies_add_up,
+}
 import ./concentrations { are_apart, is_core, is_high, is_patch, stands_out, which_are_high }
 import ./counting {
   Cell, Count, Tally, count_all, count_at, is_mutual, lists_neighbors, lists_others_once,
 }
-import ./decks { Deck }
+import ./decks { Deck, lists_homes }
 import ./elements { Element }
-import ./expectation { Expectation }
+import ./expectation {
+  Expectation, average_is_exact, is_average, is_survey_share, top_up_is_exact, is_topped_up_average,
+  sum_at,
+}
 import ./hexagons { Hexagon, Width, are_connected, touches }
 import ./kinds { Kinds }
 import ./shares { Share, is_topped_up }
@@ -77,6 +83,29 @@ pub spec fn has_true_shares(map: ElementMap, cells: [Cell], census: Census, evid
     }
 }
 
+// Each hexagon's expected share is the average of its places' kinds' shares, topped up from the
+// places in the hexagons that touch it.
+pub spec fn has_true_expectations(
+  map: ElementMap,
+  cells: [Cell],
+  census: Census,
+  evidence: Int,
+) -> Bool {
+  opaque
+
+  map.expected.size == cells.size and every index, cell in cells {
+    is_topped_up_average(
+      map.expected[index],
+      census.at(cell.hexagon).names,
+      census.sum_at(cell.hexagon),
+      census.within(other => touches(cell.hexagon, other)).names,
+      census.sum_within(other => touches(cell.hexagon, other)),
+      census.overall(),
+      evidence,
+    )
+  }
+}
+
 // The area is connected, and all of its hexagons show a high share.
 pub spec fn is_high_area(area: [Hexagon], cells: [Cell], shows_high: [Bool]) -> Bool {
   area.size > 0
@@ -121,8 +150,8 @@ pub spec fn never_meet(area: [Hexagon], other: [Hexagon]) -> Bool {
   }
 }
 
-// Each finding is a whole patch or a core. Its tally counts the places in it, and those alone make
-// it stand out. No two findings overlap or touch.
+// Each finding is a whole patch or a core. Its tally and its expected share are of the places in
+// it, and those alone make it stand out. No two findings overlap or touch.
 pub spec fn has_true_findings(map: ElementMap, cells: [Cell], census: Census) -> Bool {
   opaque
 
@@ -131,6 +160,12 @@ pub spec fn has_true_findings(map: ElementMap, cells: [Cell], census: Census) ->
     (is_whole_patch(found.hexagons, cells, shows_high)
         or is_hexagon_core(found.hexagons, cells, shows_high))
       and found.tally.count() == census.within(hexagon => found.hexagons.has(hexagon))
+      and is_average(
+        found.expected,
+        census.sum_within(hexagon => found.hexagons.has(hexagon)),
+        found.tally.names,
+        census.units(),
+      )
       and stands_out(found.tally.count(), found.expected)
   })
     and every later in 0..map.findings.size {
@@ -138,6 +173,55 @@ pub spec fn has_true_findings(map: ElementMap, cells: [Cell], census: Census) ->
         never_meet(map.findings[earlier].hexagons, map.findings[later].hexagons)
       }
     }
+}
+
+// Every hexagon and every finding is compared with exactly the survey's share.
+pub spec fn expects_survey_share(map: ElementMap, census: Census) -> Bool {
+  opaque
+
+  (every share in map.expected { is_survey_share(share, census.overall()) })
+    and every found in map.findings { is_survey_share(found.expected, census.overall()) }
+}
+
+proof fn one_kind_is_pooled(
+  map: ElementMap,
+  cells: [Cell],
+  places: [Place],
+  width: Width,
+  element: Element,
+  evidence: Int,
+) {
+  spec census = Census.of(places, width, element)
+
+  require is_one_kind(places)
+  require has_true_expectations(map, cells, census, evidence)
+    and has_true_findings(map, cells, census)
+
+  claim expects_survey_share(map, census)
+
+  prove every index, cell in cells { is_survey_share(map.expected[index], census.overall()) } by {
+    one_kind_is_exact(places, width, element, other => other == cell.hexagon)
+    one_kind_is_exact(places, width, element, other => touches(cell.hexagon, other))
+    top_up_is_exact(
+      map.expected[index],
+      census.at(cell.hexagon).names,
+      census.sum_at(cell.hexagon),
+      census.within(other => touches(cell.hexagon, other)).names,
+      census.sum_within(other => touches(cell.hexagon, other)),
+      census.overall(),
+      evidence,
+    )
+  }
+
+  prove every found in map.findings { is_survey_share(found.expected, census.overall()) } by {
+    one_kind_is_exact(places, width, element, hexagon => found.hexagons.has(hexagon))
+    average_is_exact(
+      found.expected,
+      census.sum_within(hexagon => found.hexagons.has(hexagon)),
+      found.tally.names,
+      census.overall(),
+    )
+  }
 }
 
 spec fn is_at(area: [Hexagon], positions: [Size], cells: [Cell]) -> Bool {
@@ -200,6 +284,8 @@ fn map_element(
   evidence: Evidence,
 ) -> ElementMap {
   proved require is_gathered(cells, places, width)
+  proved require lists_homes(unmatched, places, cells, width)
+  proved require every deck in unmatched { deck.matches == 0 }
   proved require neighbors.size == cells.size
     and is_mutual(neighbors)
     and lists_others_once(neighbors)
@@ -210,7 +296,11 @@ fn map_element(
   spec census = Census.of(places, width, element)
   claim result.element == element
   claim has_true_shares(result, cells, census, evidence)
+  claim has_true_expectations(result, cells, census, evidence)
   claim has_true_findings(result, cells, census)
+  claim if is_one_kind(places) { expects_survey_share(result, census) } by {
+    one_kind_is_pooled(result, cells, places, width, element, evidence)
+  }
 
   tallies = counting.tally(cells, places, width, element)
   proof places_are_tallied(places, width, element, cells, tallies)
@@ -223,9 +313,25 @@ fn map_element(
 
   is_match = places.map(place => element.is_in(place.key))
   matched = decks.with_matches(unmatched, places, is_match)
+  prove are_decks_of(matched, places, element, cells, width)
+  proof decks_add_up(places, width, element, cells, tallies, matched)
   by_kind = matched.map(deck => deck.tally())
   shown = shares.estimate_all(tallies, neighbors, evidence)
   expected = Expectation(matched, tallies, neighbors, evidence)
+  proof places_are_summed(places, width, element, cells, matched, expected.sums)
+  prove every index, cell in cells {
+    sum_at(expected.sums, neighbors[index])
+      == census.sum_within(other => touches(cell.hexagon, other))
+  } by {
+    sums_add_up(
+      census,
+      cells,
+      expected.sums,
+      neighbors[index],
+      other => touches(cell.hexagon, other),
+    )
+  }
+
   groups = concentrations.find(tallies, matched, expected, neighbors, evidence)
   names = matching_names(places, width, is_match)
   var findings = List<Finding>()
@@ -235,6 +341,7 @@ fn map_element(
     area = hexagons_at(cells, found.cells)
     proof shape_on_map(area, found.cells, cells, neighbors, which_are_high(shown, expected.shares))
     proof tallies_add_up(census, cells, tallies, found.cells, hexagon => area.has(hexagon))
+    proof sums_add_up(census, cells, expected.sums, found.cells, hexagon => area.has(hexagon))
     examples = commonest_names(area, names)
     findings.push(Finding {
       hexagons: area,
@@ -286,7 +393,9 @@ pub fn build(
     census = Census.of(places, width, wanted[index])
     map.element == wanted[index]
       and has_true_shares(map, result.cells, census, evidence)
+      and has_true_expectations(map, result.cells, census, evidence)
       and has_true_findings(map, result.cells, census)
+      and if is_one_kind(places) { expects_survey_share(map, census) }
   }
 
   cells = counting.gather(places.map(place => place.point), width)

@@ -9,12 +9,33 @@ pub data Deck { homes: List<Size>, matches: Size }
 
 pub fn Deck.tally(self) -> Tally { Tally { names: @homes.size, matches: @matches } }
 
+pub spec fn Deck.names_in(self, cell: Int) -> Int { @homes.count(home => home == cell) }
+
+// There's a deck for each place's kind, and it lists the cell of each place of that kind.
+pub spec fn lists_homes(decks: [Deck], places: [Place], cells: [Cell], width: Width) -> Bool {
+  (every place in places { place.kind < decks.size }) and every kind, deck in decks {
+    deck.homes.size == places.count(place => place.kind == kind) and every home, cell in cells {
+      deck.names_in(home) == places.count(
+        place => place.kind == kind and hexagons.containing(place.point, width) == cell.hexagon
+      )
+    }
+  }
+}
+
 // Returns a deck for each kind, with no matches yet. Each is in the order of the cells, so that the
 // order of the places makes no difference.
 pub fn gather(places: [Place], cells: [Cell], width: Width) -> List<Deck> {
+  proved require cells.all_distinct(cell => cell.hexagon)
+
+  claim lists_homes(result, places, cells, width)
+  claim every deck in result { deck.matches == 0 }
+
   positions = counting.find_positions(cells)
   var decks = List<Deck>()
-  for place in places {
+  for done, place in places {
+    invariant lists_homes(decks, places[..done], cells, width)
+    invariant every deck in decks { deck.matches == 0 }
+
     decks.grow_to(place.kind + 1, Deck { homes: [], matches: 0 })
     decks[place.kind].homes.push(positions[hexagons.containing(place.point, width)])
   }
@@ -25,6 +46,14 @@ pub fn gather(places: [Place], cells: [Cell], width: Width) -> List<Deck> {
 
 // `is_match` says of each place whether its name has the element.
 pub fn with_matches(take decks: List<Deck>, places: [Place], is_match: [Bool]) -> List<Deck> {
+  claim result.size == decks.size
+  claim every kind, deck in result {
+    deck.homes == decks[kind].homes
+      and deck.matches
+        == decks[kind].matches + range_list(0, places.size)
+          .count(index => is_match.get(index) == true and places.get(index)?.kind == kind)
+  }
+
   for index, place in places {
     if is_match[index] { decks[place.kind].matches += 1 }
   }
@@ -35,17 +64,32 @@ pub fn with_matches(take decks: List<Deck>, places: [Place], is_match: [Bool]) -
 // Between them, the decks have each cell's names, and the survey's matches.
 pub spec fn adds_up_to(decks: [Deck], tallies: [Tally]) -> Bool {
   decks.sum(deck => deck.matches) == tallies.sum(tally => tally.matches)
-    and every cell, tally in tallies { decks.sum(deck => deck.homes.count_of(cell)) == tally.names }
+    and every cell, tally in tallies { decks.sum(deck => deck.names_in(cell)) == tally.names }
+}
+
+// The deck has the same names and matches as before.
+spec fn Deck.is_shuffle_of(self, before: Deck) -> Bool {
+  is_permutation(@homes, before.homes) and @matches == before.matches
+}
+
+// Shuffles as many names to the top as there are matches, and gives each of them one.
+fn Deck.deal(edit self, edit dealt: [Tally], edit rng: random.Rng) {
+  claim @is_shuffle_of(old self)
+  claim every cell, tally in dealt { tally.names == (old dealt)[cell].names }
+  claim dealt.sum(tally => tally.matches) == (old dealt).sum(tally => tally.matches) + @matches
+
+  for index in 0..@matches {
+    @homes.swap(index, index + rng.below(@homes.size - index))
+    dealt[@homes[index]].matches += 1
+  }
 }
 
 // Gives each kind's matches to names of that kind, at random.
 pub fn deal(tallies: [Tally], edit decks: [Deck], edit rng: random.Rng) -> List<Tally> {
   proved require adds_up_to(decks, tallies)
 
-  claim every kind, deck in decks {
-    is_permutation(deck.homes, (old decks)[kind].homes)
-      and deck.matches == (old decks)[kind].matches
-  }
+  claim every kind, deck in decks { deck.is_shuffle_of((old decks)[kind]) }
+  claim adds_up_to(decks, tallies)
 
   // A deal is surveyed exactly as thickly as the real map, and has as many matches.
   claim result.size == tallies.size
@@ -53,12 +97,31 @@ pub fn deal(tallies: [Tally], edit decks: [Deck], edit rng: random.Rng) -> List<
   claim result.sum(tally => tally.matches) == tallies.sum(tally => tally.matches)
 
   var dealt = tallies.map(tally => Tally { names: tally.names, matches: 0 })
-  for edit deck in decks {
-    for index in 0..deck.matches {
-      deck.homes.swap(index, index + rng.below(deck.homes.size - index))
-      dealt[deck.homes[index]].matches += 1
-    }
+  for kind in 0..decks.size {
+    invariant every other, deck in decks { deck.is_shuffle_of((old decks)[other]) }
+    invariant dealt.sum(tally => tally.matches) == (old decks)[..kind].sum(deck => deck.matches)
+
+    decks[kind].deal(edit dealt, edit rng)
   }
 
+  proof shuffles_add_up(old decks, decks, tallies)
   dealt
+}
+
+proof fn shuffles_add_up(before: [Deck], after: [Deck], tallies: [Tally]) {
+  require adds_up_to(before, tallies) and after.size == before.size
+  require every kind, deck in after { deck.is_shuffle_of(before[kind]) }
+
+  claim adds_up_to(after, tallies)
+
+  prove after.map(deck => deck.matches) == before.map(deck => deck.matches)
+  prove every cell in 0..tallies.size {
+    after.sum(deck => deck.names_in(cell)) == before.sum(deck => deck.names_in(cell))
+  } by {
+    prove every kind, deck in after { deck.names_in(cell) == before[kind].names_in(cell) } by {
+      permutation_sum(deck.homes, before[kind].homes, home => Int(home == cell))
+    }
+
+    prove after.map(deck => deck.names_in(cell)) == before.map(deck => deck.names_in(cell))
+  }
 }
