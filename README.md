@@ -115,7 +115,8 @@ are in kinds with fewer names than `--evidence`.
 
 ## What's proved
 The proofs start from the places on the flat map, and end at the numbers and groups of hexagons that
-are handed to the drawing code (`atlas.build`). They take as given which names have an element.
+are handed to the drawing code (`atlas.build`). They take as given which names have an element, and
+each place's kind.
 
 - **Counts.** Every place lies in exactly one hexagon, even on a border, and is counted there. A
   hexagon's count for an element is the number of its names that match, so each counts once.
@@ -130,12 +131,18 @@ are handed to the drawing code (`atlas.build`). They take as given which names h
   - Either way, more matches among its neighbors' names give it a greater share, other counts being
     equal. A lone match in it and them lifts it no more than one name in 30 (the evidence) above the
     survey's share.
-- **Concentrations.** Each is a connected area of occupied hexagons that all show a high share. It's
-  either a core, or a whole group that leaves out no high hexagon that touches it. No hexagon is
-  listed twice, and no two concentrations on one map overlap or touch.
-  - The counts for its caption are of the places in those hexagons, and no others.
+- **Expected shares.** Each is the average of its places' kinds' shares, and a sparse hexagon's is
+  topped up as described above. A kind's share and the average are each rounded down, to a billionth
+  of one name's part of the survey. With only one kind, as without `--kind`, every expected share is
+  exactly the survey's.
+- **Concentrations.** Each is a connected area of occupied hexagons that all show a high share for
+  their kinds. It's either a core, or a whole group that leaves out no high hexagon that touches it.
+  No hexagon is listed twice, and no two concentrations on one map overlap or touch.
+  - The counts and the expected share for its caption are of the places in those hexagons, and no others.
   - At least three of those places have the element. Their share is high too, without any borrowed
-    names, and is greater than the whole survey's.
+    names, and is greater than the expected one.
+  - A mix of kinds alone never makes one. At least one kind has a greater share there than it has in
+    the whole survey, with no rounding.
 - **Chance.** Each deal keeps every hexagon's number of names, and the survey's number of matches.
 
 The proofs are about runs that finish. They don't rule out running out of memory, or a stop at a
@@ -145,11 +152,14 @@ most 100%, are checked at run time wherever the compiler can't prove them.
 ## What's only tested
 - Reading the files, counting repeated rows once, noticing places at 0, 0, flattening the globe and
   matching spellings.
+- Telling kinds apart and ordering them, the list of the largest, and the warning of small ones.
+- That a single kind gives the same colors and outlines as no `--kind`.
 - That a width is found, and is the narrowest. That the command uses it, and prints its warnings.
 - That real concentrations are found, and come strongest first, since finding none would keep every
   proof true. The tests plant spots that are far beyond chance, and a fainter one may be missed.
-- The choice between a whole group and its cores, and among the cores.
-- That the deals are fair, that a group or its core has to beat them, and how often chance makes one.
+- Strength, the choice between a whole group and its cores, and among the cores.
+- That the deals are fair and stay within each kind, that a group or its core has to beat them, and
+  how often chance makes one.
 - The names that a caption gives as examples.
 - All of the drawing, including the tracing of outlines. Tests run the command on generated surveys,
   read the SVG back, and compare each hexagon's position, area and color, and each outline and

@@ -15,6 +15,7 @@ import ./expectation {
 }
 import ./hexagons { Hexagon, Width, are_connected, touches }
 import ./kinds { Kinds }
+import ./mixtures { has_raised_kind, some_kind_is_raised }
 import ./shares { Share, is_topped_up }
 import ./sizing { Evidence }
 import ./survey { Place }
@@ -302,6 +303,12 @@ fn map_element(
     one_kind_is_pooled(result, cells, places, width, element, evidence)
   }
 
+  claim every found in result.findings {
+    has_raised_kind(places, width, element, found.hexagons)
+  } by {
+    some_kind_is_raised(places, width, element, found.hexagons, found.expected)
+  }
+
   tallies = counting.tally(cells, places, width, element)
   proof places_are_tallied(places, width, element, cells, tallies)
   proof all_tallies_add_up(census, cells, tallies)
@@ -396,6 +403,13 @@ pub fn build(
       and has_true_expectations(map, result.cells, census, evidence)
       and has_true_findings(map, result.cells, census)
       and if is_one_kind(places) { expects_survey_share(map, census) }
+  }
+
+  // A district is never outlined just for its mix of kinds.
+  claim every index, map in result.maps {
+    every found in map.findings {
+      has_raised_kind(places, width, wanted[index], found.hexagons)
+    }
   }
 
   cells = counting.gather(places.map(place => place.point), width)

@@ -240,7 +240,7 @@ proof fn sum_by_kind(
   }
 }
 
-proof fn one_more_kind(
+pub proof fn one_more_kind(
   places: [Place],
   last: Int,
   is_counted: fn(Place) -> Bool,
