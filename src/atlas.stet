@@ -10,8 +10,7 @@ import ./counting {
 import ./decks { Deck, lists_homes }
 import ./elements { Element }
 import ./expectation {
-  Expectation, average_is_exact, is_average, is_survey_share, top_up_is_exact, is_topped_up_average,
-  sum_at,
+  Expectation, is_average, is_survey_share, top_up_is_exact, is_topped_up_average, sum_at,
 }
 import ./hexagons { Hexagon, Width, are_connected, touches }
 import ./kinds { Kinds }
@@ -216,12 +215,6 @@ proof fn one_kind_is_pooled(
 
   prove every found in map.findings { is_survey_share(found.expected, census.overall()) } by {
     one_kind_is_exact(places, width, element, hexagon => found.hexagons.has(hexagon))
-    average_is_exact(
-      found.expected,
-      census.sum_within(hexagon => found.hexagons.has(hexagon)),
-      found.tally.names,
-      census.overall(),
-    )
   }
 }
 

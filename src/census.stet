@@ -175,13 +175,6 @@ pub spec fn Census.is_summed(self, cells: [Cell], sums: [i128]) -> Bool {
     and every index, cell in cells { sums[index] == @sum_at(cell.hexagon) }
 }
 
-proof fn sum_either(census: Census, area: [Hexagon], last: Hexagon) {
-  require not area.has(last)
-
-  claim census.sum_within(home => (area + [last]).has(home))
-    == census.sum_within(home => area.has(home)) + census.sum_at(last)
-}
-
 proof fn area_sums_add_up(census: Census, area: [Hexagon]) {
   require area.all_distinct(hexagon => hexagon)
 
@@ -190,7 +183,6 @@ proof fn area_sums_add_up(census: Census, area: [Hexagon]) {
   if area.last() is some(last) {
     rest = area[..area.size - 1]
     area_sums_add_up(census, rest)
-    sum_either(census, rest, last)
   }
 }
 
@@ -211,7 +203,6 @@ pub proof fn sums_add_up(
 
   area = positions.map(position => cells[position].hexagon)
   area_sums_add_up(census, area)
-  prove every weight in census.weights { area.has(weight.home) == is_inside(weight.home) }
 }
 
 // A sum over the decks is one over the places, if each deck's term is one over its own places.
@@ -290,7 +281,6 @@ pub proof fn decks_add_up(
 
   all_tallies_add_up(census, cells, tallies)
   sum_by_kind(places, by_kind, deck => deck.matches, place => element.is_in(place.key), _ => 1)
-  prove by_kind.sum(deck => deck.matches) == places.count(place => element.is_in(place.key))
   prove every home, cell in cells {
     by_kind.sum(deck => deck.names_in(home)) == census.names.count_of(cell.hexagon)
   } by {
@@ -320,10 +310,6 @@ pub proof fn places_are_summed(
   require every home, sum in sums { sum == sum_in(home, by_kind, census.units()) }
 
   claim census.is_summed(cells, sums)
-
-  prove every kind, deck in by_kind {
-    in_units(deck.matches, deck.homes.size, census.units()) == kind_share(places, element, kind)
-  }
 
   prove every home, cell in cells { sums[home] == census.sum_at(cell.hexagon) } by {
     sum_by_kind(
@@ -357,9 +343,7 @@ pub proof fn one_kind_is_exact(
     )
   }
 
-  prove every weight in census.weights { weight.share == census.matches.size * 1_000_000_000 }
   equal_weights(census.weights, census.matches.size * 1_000_000_000, is_inside)
-  prove census.weights.count(weight => is_inside(weight.home)) == census.names.count(is_inside)
 }
 
 proof fn equal_weights(weights: [Weight], share: Int, is_inside: fn(Hexagon) -> Bool) {

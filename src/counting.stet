@@ -104,12 +104,7 @@ pub fn find_positions(cells: [Cell]) -> Map<Hexagon, Size> {
   claim every at, cell in cells { result.get(cell.hexagon) == at }
 
   var positions = Map<Hexagon, Size>()
-  for index, cell in cells {
-    invariant every hexagon, at in positions { at < index and cells[at].hexagon == hexagon }
-    invariant every at in 0..index { positions.get(cells[at].hexagon) == at }
-
-    positions[cell.hexagon] = index
-  }
+  for index, cell in cells { positions[cell.hexagon] = index }
 
   positions
 }

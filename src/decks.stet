@@ -34,7 +34,6 @@ pub fn gather(places: [Place], cells: [Cell], width: Width) -> List<Deck> {
   var decks = List<Deck>()
   for done, place in places {
     invariant lists_homes(decks, places[..done], cells, width)
-    invariant every deck in decks { deck.matches == 0 }
 
     decks.grow_to(place.kind + 1, Deck { homes: [], matches: 0 })
     decks[place.kind].homes.push(positions[hexagons.containing(place.point, width)])
@@ -98,30 +97,10 @@ pub fn deal(tallies: [Tally], edit decks: [Deck], edit rng: random.Rng) -> List<
 
   var dealt = tallies.map(tally => Tally { names: tally.names, matches: 0 })
   for kind in 0..decks.size {
-    invariant every other, deck in decks { deck.is_shuffle_of((old decks)[other]) }
     invariant dealt.sum(tally => tally.matches) == (old decks)[..kind].sum(deck => deck.matches)
 
     decks[kind].deal(edit dealt, edit rng)
   }
 
-  proof shuffles_add_up(old decks, decks, tallies)
   dealt
-}
-
-proof fn shuffles_add_up(before: [Deck], after: [Deck], tallies: [Tally]) {
-  require adds_up_to(before, tallies) and after.size == before.size
-  require every kind, deck in after { deck.is_shuffle_of(before[kind]) }
-
-  claim adds_up_to(after, tallies)
-
-  prove after.map(deck => deck.matches) == before.map(deck => deck.matches)
-  prove every cell in 0..tallies.size {
-    after.sum(deck => deck.names_in(cell)) == before.sum(deck => deck.names_in(cell))
-  } by {
-    prove every kind, deck in after { deck.names_in(cell) == before[kind].names_in(cell) } by {
-      permutation_sum(deck.homes, before[kind].homes, home => Int(home == cell))
-    }
-
-    prove after.map(deck => deck.names_in(cell)) == before.map(deck => deck.names_in(cell))
-  }
 }

@@ -168,13 +168,11 @@ pub spec fn is_survey_share(share: Share, survey: Count) -> Bool {
 }
 
 // If all the names have the survey's share, so does their average, exactly.
-pub proof fn average_is_exact(share: Share, sum: Int, names: Int, survey: Count) {
+proof fn average_is_exact(share: Share, sum: Int, names: Int, survey: Count) {
   require is_average(share, sum, names, survey.names * 1_000_000_000)
   require sum == names * (survey.matches * 1_000_000_000)
 
   claim is_survey_share(share, survey)
-
-  prove share.part == survey.matches * 1_000_000_000
 }
 
 pub proof fn top_up_is_exact(
@@ -195,7 +193,6 @@ pub proof fn top_up_is_exact(
   borrowed = max(0, min(evidence - names, nearby_names))
   short = max(0, evidence - names - borrowed)
   lenders = max(nearby_names, 1)
-  prove borrowed * nearby_names == borrowed * lenders
   average_is_exact(
     share,
     (sum + short * survey.matches * 1_000_000_000) * lenders + borrowed * nearby_sum,

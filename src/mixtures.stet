@@ -56,14 +56,11 @@ proof fn rounding_is_small(inside: Count, overall: Count, units: Int, share: Int
   claim inside.matches * (4 * units) <= inside.names * ceiling(share, units)
 
   if overall.names > 0 {
-    prove share * overall.names <= overall.matches * units < (share + 1) * overall.names
+    // A share is exactly none or all, or else it's so far from both that one unit is under a
+    // quarter.
     prove overall.matches == 0 or share >= 4
     prove overall.matches == overall.names or share <= units - 4
     prove overall.matches * (4 * units) <= overall.names * ceiling(share, units)
-    prove inside.matches * (4 * units) * overall.names
-      <= overall.matches * (4 * units) * inside.names
-    prove overall.matches * (4 * units) * inside.names
-      <= inside.names * ceiling(share, units) * overall.names
   }
 }
 
@@ -190,10 +187,6 @@ proof fn ceiling_is_not_high(count: Count, expected: Share, sum: Int, units: Int
   require count.matches * (4 * units) <= count.names * units + 3 * sum
 
   claim not stands_out(count, expected)
-
-  prove count.matches < 3 or count.matches * units >= 3 * units
-  prove count.matches == count.names or (count.names - count.matches) * units >= units
-  prove count.matches < count.names or expected.part == units
 }
 
 pub proof fn some_kind_is_raised(
