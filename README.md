@@ -29,7 +29,7 @@ This builds the command, and maps a survey of an invented island:
 | `--kind COLUMN` | Compares each name with its own kind, which this column of the survey gives. |
 
 It exits with 1 for a mistake in the input, 2 for a wrong option or a file that can't be read, and 3
-if the picture can't be written. Two million names take about 6 seconds and 550 MB.
+if the picture can't be written. Two million names take about 6 seconds and 580 MB.
 
 ## The input
 **The survey** is a UTF-8 CSV file, separated by commas, semicolons, tabs or bars. It needs a `name`

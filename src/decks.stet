@@ -77,10 +77,9 @@ fn Deck.deal(edit self, edit dealt: [Tally], edit rng: random.Rng) {
   claim every cell, tally in dealt { tally.names == (old dealt)[cell].names }
   claim dealt.sum(tally => tally.matches) == (old dealt).sum(tally => tally.matches) + @matches
 
-  for index in 0..@matches {
-    @homes.swap(index, index + rng.below(@homes.size - index))
-    dealt[@homes[index]].matches += 1
-  }
+  // One loop that did both would wait longer for memory.
+  for index in 0..@matches { @homes.swap(index, index + rng.below(@homes.size - index)) }
+  for home in @homes[..@matches] { dealt[home].matches += 1 }
 }
 
 // Gives each kind's matches to names of that kind, at random.
