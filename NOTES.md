@@ -1,7 +1,11 @@
 # Notes
 
 ## Open questions
-None.
+- **Should a kind that always has the element count toward an outline's three matches?** It does, as
+  any name does. So a hexagon with 29 chapels, all churches, and the only church among 1,200 fields is
+  outlined as "30 of 30 names (100%), 1× the expected 97%", though only that field is unexpected. The
+  alternative is to read rule 5 more strictly with `--kind`, and ask for more than one match above the
+  expected number.
 
 ## Rules that must always hold
 1. Every place is counted in exactly one hexagon, the one that it lies in, even on a border.
