@@ -342,6 +342,14 @@ fn map_element(
     proof shape_on_map(area, found.cells, cells, neighbors, which_are_high(shown, expected.shares))
     proof tallies_add_up(census, cells, tallies, found.cells, hexagon => area.has(hexagon))
     proof sums_add_up(census, cells, expected.sums, found.cells, hexagon => area.has(hexagon))
+
+    // The expected share is of the places in the area. Saying so here keeps the proof quick.
+    prove is_average(
+      found.expected,
+      census.sum_within(hexagon => area.has(hexagon)),
+      found.tally.names,
+      census.units(),
+    )
     examples = commonest_names(area, names)
     findings.push(Finding {
       hexagons: area,
