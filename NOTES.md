@@ -1,15 +1,13 @@
 # Notes
 
 ## Open questions
-- **Should a kind that always has the element count toward an outline's three matches?** It does, as
-  any name does. So a hexagon with 29 chapels, all churches, and the only church among 1,200 fields is
-  outlined as "30 of 30 names (100%), 1× the expected 97%", though only that field is unexpected. The
-  alternative is to read rule 5 more strictly with `--kind`, and ask for more than one match above the
-  expected number.
+- **What if a place's repeated rows give it different second forms?** It's still one place, and all of
+  them are searched, so that adding a row never loses a match. A place that's listed more often thus
+  has more chances to match. The alternative is to keep just one form, as is done for its kind.
 
 ## Rules that must always hold
 1. Every place is counted in exactly one hexagon, the one that it lies in, even on a border.
-2. A name counts once for an element, however many spellings match.
+2. A place counts once for an element, however many spellings match, in however many of its forms.
 3. The size that the command chooses leaves most hexagons enough names, or else it says so.
 4. A sparse hexagon is pulled toward its neighbors' share, and any other shows its own. If they have
    too few names to lend, the whole survey's share makes up the rest.
@@ -18,7 +16,8 @@
 7. An outline goes around connected hexagons that all show a high share, and nothing else. They have
    at least three matches and a high share of their own. No two outlines on a map overlap or touch,
    and only a core may leave out a high hexagon that touches it. With `--kind`, a share is high for
-   the kinds of the names that it's a share of, and may be below the survey's.
+   the kinds of the names that it's a share of, and may be below the survey's. If all of a kind's
+   names have the element, they don't count toward the three, on the map or in the deals.
 8. Listing a row again never changes the picture, and nor does the order of the rows.
 9. An element with no pattern is outlined on at most about one map in 20. With `--kind`, that's one
    with no pattern within any kind, however unevenly the kinds were collected.
@@ -26,6 +25,9 @@
     change the colors or the outlines either.
 11. A share that's exactly on a threshold reaches it, though an expected share may be rounded by up
     to a billionth.
+12. `--also` never changes the hexagons, their numbers of names or their sizes, and never loses a
+    match. With no second form filled in, it doesn't change the colors, outlines or captions either.
+13. Each form of a name is searched by itself, so a spelling can't run from one into another.
 
 ## Other rules that a user would notice
 - A place on a border goes to the hexagon on its east. Positions are first rounded to about a
@@ -57,8 +59,13 @@
   groups' first hexagons, reading north to south and west to east.
 - A long chain of chance neighbors can bury a faint spot, if it passes whole and is stronger than the
   spot's core.
-- `--kind` can't be any of the headings for names or coordinates, such as `lng`, even one that the
-  survey doesn't use. The page names the column as the survey writes it.
+- `--kind` and `--also` can't be any of the headings for names or coordinates, such as `lng`, even one
+  that the survey doesn't use. The page names their columns as the survey writes them.
+- A kind with just one name always has the element if that name does, so it's not among an outline's
+  three matches. Matches in second forms count in deciding whether all of a kind's names have it.
+- If several of a place's second forms have the element, and its name doesn't, a caption uses the one
+  that's first by code point, once trimmed. Examples that are written alike are counted together,
+  whichever column they're from.
 - Kinds are ordered by their lower-case words, by code point, with (blank) last. That settles which
   kind a repeated place takes, and ties in the list of the five largest.
 - A kind is shown in the form that's first by code point, once trimmed, of all rows, even repeated
