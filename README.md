@@ -108,6 +108,8 @@ are in kinds with fewer names than `--evidence`.
   than it. A group or a core is judged on its own names, so an outline's share may be below the
   survey's. Its strength adds up count × ln(count / expected count) for the matches and the other
   names, inside and outside.
+- **A kind that always has the element** doesn't count toward an outline's three matches, on the map
+  or in the deals. Its names still count in shares, strength and captions.
 - **Each deal** shuffles the element only among names of the same kind. So an element with no pattern
   within any kind is outlined on at most about one map in 20, however unevenly they were collected.
 - **The page** lists the five largest kinds under each element, and gives the expected share in each

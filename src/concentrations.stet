@@ -208,12 +208,13 @@ pub spec fn is_sound(
     and stands_out(found.tally.count(), found.expected)
 }
 
-// This judges the cells by their own names, and not by any that sparse ones borrowed.
+// This judges the cells by their own names, and not by any that sparse ones borrowed. A kind
+// that always has the element would match wherever it lay, so its names aren't evidence.
 fn candidate(take cells: List<Size>, tallies: [Tally], expected: Expectation) -> Concentration? {
   claim if result is some(found) { stands_out(found.tally.count(), found.expected) }
 
   tally = counting.total_at(tallies, cells)
-  if tally.matches < min_matches { return none }
+  if tally.matches - expected.certain_at(cells) < min_matches { return none }
 
   usual = expected.share_at(tallies, cells)
   if is_high_share(Share.of(tally), usual) {

@@ -269,6 +269,16 @@ test "a threefold spot among the fields is found, though the townlands' share is
   }
 }
 
+// The fields' two matches often fall beside the chapels, which would then have made a candidate.
+test "a kind that always has the element isn't among the three matches in a deal either" {
+  apart: List<List<Size>> = [[], []]
+  by_kind = pooled([tally(5, 5), tally(0, 0)]) + pooled([tally(0, 2), tally(2, 4)])
+  tallies = [tally(5, 7), tally(2, 4)]
+  expected = Expectation(by_kind, tallies, apart, 2)
+  bar = strength_of_chance(tallies, by_kind, expected, apart, 2)
+  expect bar.whole == 0.0 and bar.core == 0.0
+}
+
 test "a deal gives every name the same chance, wherever the real matches are" {
   tallies = [tally(5, 5), tally(0, 45), tally(5, 950)]
   var rng = random.new(3), totals = [0, 0, 0]
@@ -336,7 +346,7 @@ test "strength compares four counts with those that are expected" {
 fn core_strength(group: [Size], tallies: [Tally], neighbors: [List<Size>], survey: Tally) -> F64 {
   is_wanted = List.filled_by(tallies.size, cell => group.has(cell))
   sums = tallies.map(each => i128(each.names) * survey.matches)
-  expected = Expectation { units: survey.names, sums, shares: [] }
+  expected = Expectation { units: survey.names, sums, shares: [], certain: tallies.map(_ => 0) }
   cores = Group(group, tallies, expected, is_wanted, neighbors).cores
   cores.map(core => core.strength(survey)).max_by(each => each) else 0.0
 }

@@ -12,8 +12,9 @@ import ./sizing { Evidence }
 const precision = 1_000_000_000
 
 // `units` is how many units make a whole. For each cell, `sums` adds up its names' kinds' shares,
-// in those units, and `shares` has what its shown share is compared with.
-pub data Expectation { units: Int, sums: List<i128>, shares: List<Share> }
+// in those units, `shares` has what its shown share is compared with, and `certain` counts its
+// names whose kind always has the element.
+pub data Expectation { units: Int, sums: List<i128>, shares: List<Share>, certain: List<Size> }
 
 // So many names, and the sum of their kinds' shares.
 data Mix { names: Size, sum: i128 }
@@ -49,6 +50,16 @@ fn sums_by_cell(by_kind: [Deck], cells: Size, units: Int) -> List<i128> {
   }
 
   sums
+}
+
+fn certain_by_cell(by_kind: [Deck], cells: Size) -> List<Size> {
+  var certain = List<Size>.filled(cells, 0)
+  for deck in by_kind {
+    if deck.matches != deck.homes.size { continue }
+    for home in deck.homes { certain[home] += 1 }
+  }
+
+  certain
 }
 
 // The share is the average of so many kinds' shares, rounded down to a unit.
@@ -152,7 +163,7 @@ pub fn Expectation.new(
     top_up(own, mix_at(tallies, sums, neighbors[cell]), survey, evidence)
   })
 
-  Expectation { units, sums, shares: topped_up }
+  Expectation { units, sums, shares: topped_up, certain: certain_by_cell(by_kind, tallies.size) }
 }
 
 // The share that's expected of the cells' own names.
@@ -161,6 +172,11 @@ pub fn Expectation.share_at(self, tallies: [Tally], positions: [Size]) -> Share 
 
   mix = mix_at(tallies, @sums, positions)
   average(mix.sum, mix.names, @units)
+}
+
+// How many of the cells' names are of a kind that always has the element.
+pub fn Expectation.certain_at(self, positions: [Size]) -> Int {
+  positions.sum(position => @certain[position])
 }
 
 pub spec fn is_survey_share(share: Share, survey: Count) -> Bool {

@@ -946,3 +946,30 @@ test "hexagons of such a kind aren't high, so they don't join two spots" with sc
     expect saved_map().outlined() == [[3], [5]]
   })
 }
+
+test "a kind that always has the element is in a caption, but not among its three matches"
+    with scenarios {
+  chapels = List.filled_by(27, index => "Kilc{index} Holy,3000,500,chapel\n").join("")
+  fields = "Kilmore Holy,3000,500,field\nKilbeg Holy,3000,500,field\nHoly Acre,3000,500,field\n"
+  rows =
+    chapels + fields + [1000, 2000, 4000, 5000].map(east => of_kind("field", 0, 150, east)).join("")
+  with_tool(() => {
+    write_file("elements", "church: kil-\nholy: holy\n")
+    expect map_by_kind(rows) == CommandResult {}
+    [church, holy] = read_maps(read_file("map.svg") else "") else panic("there are two elements")
+    expect church.texts[0] == "29 of 630 names (4.6%)" and church.outlines.is_empty()
+    expect holy.texts[0] == "30 of 630 names (4.8%)" and holy.outlined() == [[2]]
+    expect holy.texts.has("30 of 30 names (100%), 1.1× the expected 90%")
+  })
+}
+
+test "a kind's names are among the three matches as soon as one of them lacks the element"
+    with scenarios {
+  rows =
+    of_kind("chapel", 29, 29, 0) + of_kind("field", 1, 1, 0) + street_of("field", [0; 4], 300, 1000)
+  with_tool(() => {
+    expect map_by_kind(rows) == CommandResult {} and saved_map().outlines.is_empty()
+    expect map_by_kind(rows + of_kind("chapel", 0, 1, 4000)) == CommandResult {}
+    expect saved_map().outlined() == [[0]]
+  })
+}

@@ -99,12 +99,14 @@ pub fn elements_file() -> Text {
 pub data Count { matches: Int, names: Int }
 
 // One element's counts, in the hexagons that have names. `expected` has each one's expected
-// matches, in `pieces` of a name, so that they're exact.
+// matches, in `pieces` of a name, so that they're exact. `telling` has the site of each match whose
+// kind also has a name without the element.
 pub data Counts {
   by_site: Map<Site, Count>,
   by_kind: Map<Text, Count>,
   expected: Map<Site, Int>,
   pieces: Int,
+  telling: List<Site>,
   evidence: Int,
 }
 
@@ -127,7 +129,10 @@ pub fn Counts.new(rows: [Row], element: Wanted, evidence: Int) -> Counts {
     expected[site] = here.sum(row => pieces / by_kind[row.kind].names * by_kind[row.kind].matches)
   }
 
-  Counts { by_site, by_kind, expected, pieces, evidence }
+  lacking = Set.of(rows.filter(row => not element.names.has(row.name)).map(row => row.kind))
+  telling =
+    rows.filter(row => element.names.has(row.name) and lacking.has(row.kind)).map(row => row.site)
+  Counts { by_site, by_kind, expected, pieces, telling, evidence }
 }
 
 pub fn Counts.within(self, is_inside: fn(Site) -> Bool) -> Count {
@@ -220,12 +225,14 @@ fn is_high(share: Count, expected: Count) -> Bool {
 // `sites` are in reading order. `strength` is rounded, so that equal ones tie.
 pub data Area { sites: List<Site>, strength: F64 }
 
-// The whole and the cores are only here if they have three matches and a high share of their own.
+// The whole and the cores are only here if they have three telling matches and a high share of
+// their own.
 pub data Group { whole: Area?, cores: List<Area> }
 
 fn Counts.judged(self, area: [Site]) -> Area? {
   own = @within(site => area.has(site))
-  if own.matches < 3 or not is_high(own, @expected_within(site => area.has(site))) { return none }
+  if @telling.count(site => area.has(site)) < 3 { return none }
+  if not is_high(own, @expected_within(site => area.has(site))) { return none }
   Area { sites: area, strength: @strength(area).round_to(9) }
 }
 
