@@ -58,6 +58,8 @@ pub fn SearchKey.new(name: Str) -> SearchKey {
   SearchKey { with_accents, without_accents: text_search.fold(with_accents) }
 }
 
+pub fn SearchKey.has_words(self) -> Bool { not @with_accents.trim().is_empty() }
+
 // A hyphen in the middle of a spelling has to join two words, as in st.-jean.
 fn has_loose_hyphen(middle: Str) -> Bool {
   unicode.words(middle).any(

@@ -1,17 +1,34 @@
 // Reads a survey, which is a CSV file with a name and two coordinates in each row.
 import csv
+import unicode
 import ./elements { SearchKey }
 import ./hexagons { Point }
 import ./kinds { Kinds, Register }
 import ./projection { Degrees, Meters }
 
+// Another form of a place's name, such as its Irish one.
+pub data SecondForm { written: Text, key: SearchKey }
+
 // `point` is measured from the middle of the survey. `kind` is a position in the survey's kinds,
-// and is 0 for every place if no kinds were read.
-pub data Place { name: Text, key: SearchKey, point: Point, kind: Size = 0 }
+// and is 0 for every place if no kinds were read. There are only several `second_forms` if the
+// place's rows disagree, and then they're in the order of their code points.
+pub data Place {
+  name: Text,
+  key: SearchKey,
+  point: Point,
+  kind: Size = 0,
+  second_forms: List<SecondForm> = [],
+}
 
 // `repeated_rows` were left out, because another row is the same place. `at_origin` counts the
-// places that the file has at exactly 0, 0.
-pub data Survey { places: List<Place>, kinds: Kinds?, repeated_rows: Size, at_origin: Size }
+// places that the file has at exactly 0, 0. `second_heading` is that of the second forms.
+pub data Survey {
+  places: List<Place>,
+  kinds: Kinds?,
+  second_heading: Text?,
+  repeated_rows: Size,
+  at_origin: Size,
+}
 
 // Rows are one place if they have the same words at the same coordinates. Those are as the file has
 // them, in degrees or meters, and are kept as bits because a float can't be part of a Map's key.
@@ -34,14 +51,18 @@ fn Identity.is_at_origin(self) -> Bool { @east() == 0.0 and @north() == 0.0 }
 // kind, so that the order of the rows can't choose them. `kind` is a number in the register.
 data Entry { name: Text, kind: Size }
 
-data KindColumn { position: Size, heading: Text }
+// A column that an option names.
+data Column { position: Size, heading: Text }
 
+// `second_cells` has the position of each row's entry, and what the row gives as its second form.
 data Rows {
   entries: Map<Identity, Entry>,
   count: Size,
   is_in_degrees: Bool,
-  kind_column: KindColumn?,
+  kind_column: Column?,
   register: Register,
+  second_column: Column?,
+  second_cells: List<(Size, Text)>,
 }
 
 // A column of coordinates. `limit` is the furthest that one may be from 0.
@@ -55,8 +76,8 @@ pub table Axis | limit: Int  | unit: Str {
 pub type SurveyError =
   | malformed(csv.ParseError)
   | missing_columns
-  | missing_kind_column(heading: Text)
-  | repeated_kind_column(heading: Text)
+  | missing_named_column(heading: Text)
+  | repeated_named_column(heading: Text)
   | empty
   | no_name(line: Int)
   | bad_coordinate(line: Int, axis: Axis, written: Text)
@@ -67,8 +88,8 @@ pub fn SurveyError.message(self) -> Text {
     :malformed(error) => "{error}"
     :missing_columns =>
       "the header needs name, and either latitude and longitude or easting and northing"
-    :missing_kind_column(heading) => "the header has no column \"{heading}\""
-    :repeated_kind_column(heading) => "the header has more than one column \"{heading}\""
+    :missing_named_column(heading) => "the header has no column \"{heading}\""
+    :repeated_named_column(heading) => "the header has more than one column \"{heading}\""
     :empty => "there are no places"
     :no_name(line) => "line {line}: the name is blank"
     :bad_coordinate(line, axis, written) => {
@@ -125,12 +146,12 @@ fn find_separator(text: Str) -> csv.Separator {
   csv.guess_separator(text)
 }
 
-fn find_kind_column(header: [Text], heading: Str) -> KindColumn {
+fn find_column(header: [Text], heading: Str) -> Column {
   wanted = elements.lower_case(heading)
   headings = header.map(each => elements.lower_case(each))
-  position = headings.find(wanted) else fail SurveyError.missing_kind_column(heading)
-  if headings.count(each => each == wanted) > 1 { fail SurveyError.repeated_kind_column(heading) }
-  KindColumn { position, heading: header[position].trim() }
+  position = headings.find(wanted) else fail SurveyError.missing_named_column(heading)
+  if headings.count(each => each == wanted) > 1 { fail SurveyError.repeated_named_column(heading) }
+  Column { position, heading: header[position].trim() }
 }
 
 fn cell(reader: csv.Reader, headings: [Text], heading: Str) -> Str {
@@ -150,7 +171,7 @@ fn coordinate(reader: csv.Reader, headings: [Text], axis: Axis, has_decimal_comm
   fail SurveyError.bad_coordinate(reader.line, axis, written)
 }
 
-fn read_rows(text: Str, kind_heading: Text?) -> Rows {
+fn read_rows(text: Str, kind_heading: Text?, second_heading: Text?) -> Rows {
   separator = find_separator(text)
   var reader = csv.reader(text, separator)
   headings = read_headings(edit reader)
@@ -159,10 +180,12 @@ fn read_rows(text: Str, kind_heading: Text?) -> Rows {
     fail csv.ParseError { line: reader.line, kind: :duplicate_column }
   }
 
-  kind_column = kind_heading.map(heading => find_kind_column(reader.row, heading))
+  kind_column = kind_heading.map(heading => find_column(reader.row, heading))
+  second_column = second_heading.map(heading => find_column(reader.row, heading))
   is_in_degrees = needed.has("latitude")
   has_decimal_commas = separator == ';'
   var entries = Map<Identity, Entry>(), register = Register(), count = 0
+  var second_cells = List<(Size, Text)>()
   while next_row(edit reader) {
     if reader.row.size != headings.size {
       fail csv.ParseError { line: reader.line, kind: :wrong_cell_count }
@@ -184,13 +207,18 @@ fn read_rows(text: Str, kind_heading: Text?) -> Rows {
     if is_in_degrees and identity.is_at_origin() { fail SurveyError.unknown_position(reader.line) }
 
     kind = if kind_column is some(column) { register.add(reader.row[column.position]) } else { 0 }
-    edit entry = entries.get_or_insert(identity, Entry { name, kind })
+    position = entries.position_or_insert(identity, Entry { name, kind })
+    edit entry = entries.value_at(position)
     if name < entry.name { entry.name = name }
     if kind != entry.kind and register.is_before(kind, entry.kind) { entry.kind = kind }
+    if second_column is some(column) {
+      second_cells.push((position, unicode.trim(reader.row[column.position])))
+    }
+
     count += 1
   }
 
-  Rows { entries, count, is_in_degrees, kind_column, register }
+  Rows { entries, count, is_in_degrees, kind_column, register, second_column, second_cells }
 }
 
 // Where each place is on a flat map.
@@ -212,7 +240,7 @@ fn midpoint(values: [F64]) -> F64 {
 }
 
 // Changes each place's kind from its number in the register to its position in the labels.
-fn sort_kinds(edit places: [Place], register: Register, column: KindColumn) -> Kinds {
+fn sort_kinds(edit places: [Place], register: Register, column: Column) -> Kinds {
   var positions = Map<Size, Size>()
   for place in places { positions[place.kind] = 0 }
 
@@ -223,8 +251,20 @@ fn sort_kinds(edit places: [Place], register: Register, column: KindColumn) -> K
   Kinds { column: column.heading, labels: numbers.map(number => register.label(number)) }
 }
 
-pub fn parse(text: Str, kind_heading: Text? = none) -> Survey {
-  rows = read_rows(text, kind_heading) catch csv.ParseError(error) {
+// A place keeps the second forms of all its rows, so that their order can't choose one, and no
+// match is lost.
+fn add_second_forms(edit places: [Place], take cells: List<(Size, Text)>) {
+  cells.sort()
+  cells.dedup()
+  for (position, written) in take cells {
+    key = SearchKey(written)
+    if not key.has_words() { continue }
+    places[position].second_forms.push(SecondForm { written, key })
+  }
+}
+
+pub fn parse(text: Str, kind_heading: Text? = none, second_heading: Text? = none) -> Survey {
+  rows = read_rows(text, kind_heading, second_heading) catch csv.ParseError(error) {
     fail SurveyError.malformed(error)
   }
 
@@ -243,6 +283,13 @@ pub fn parse(text: Str, kind_heading: Text? = none) -> Survey {
     places.push(Place { name: take entry.name, key: take identity.key, point, kind: entry.kind })
   }
 
+  add_second_forms(edit places, take rows.second_cells)
   found = rows.kind_column.map(column => sort_kinds(edit places, rows.register, column))
-  Survey { places, kinds: found, repeated_rows, at_origin }
+  Survey {
+    places,
+    kinds: found,
+    second_heading: rows.second_column?.heading,
+    repeated_rows,
+    at_origin,
+  }
 }

@@ -142,6 +142,38 @@ test "a repeated place takes the first of its kinds, and a kind with no place is
 test "the kind's heading may be in any case, but has to be there once" {
   expect parse("\u{feff} Cineál ;name;lat;lon\nbog;A;1;2\n", each("cineál", "CINEÁL")).kinds
     == Kinds { column: "Cineál", labels: ["bog"] }
-  expect parse("name,lat,lon,type\n", "Class") fails SurveyError.missing_kind_column("Class")
-  expect parse("name,lat,lon,type,TYPE\n", "Type") fails SurveyError.repeated_kind_column("Type")
+  expect parse("name,lat,lon,type\n", "Class") fails SurveyError.missing_named_column("Class")
+  expect parse("name,lat,lon,type,TYPE\n", "Type") fails SurveyError.repeated_named_column("Type")
+}
+
+// Reads rows such as "A,1,2,Cill", and returns each place's name and second forms.
+fn second_forms_of(rows: [Str]) -> List<(Text, List<Text>)> {
+  places = parse("name,lat,lon,irish\n" + rows.join("\n"), second_heading: "irish").places
+  places.map(place => (place.name, place.second_forms.map(form => form.written))).sorted()
+}
+
+test "a second form is trimmed, and a cell with no words is none" {
+  expect second_forms_of(["A,1,2,\u{a0}Cill  Mhór. "]) == [("A", ["Cill  Mhór."])]
+  expect second_forms_of(["A,1,2,{each("", " ", "?", "- -", "\u{200b}")}"]) == [("A", [])]
+}
+
+test "rows with different second forms are still one place, which keeps them all" (seed: u32) {
+  var rows = ["A,1,2,", "a,1,2,Lios", "A,1,2,Cill", "A,1,2, Lios", "B,1,2,?", "B,1,2,Dún", "C,1,2,"]
+  var rng = random.new(seed)
+  rng.shuffle(edit rows)
+  expect second_forms_of(rows) == [("A", ["Cill", "Lios"]), ("B", ["Dún"]), ("C", [])]
+}
+
+test "the second form's heading may be in any case, but has to be there once" {
+  heading = each("béarla", "BÉARLA")
+  expect parse("\u{feff} Béarla ;name;lat;lon\nB;A;1;2\n", second_heading: heading).second_heading
+    == "Béarla"
+  expect parse(
+    "name,lat,lon,irish\n",
+    second_heading: "Welsh",
+  ) fails SurveyError.missing_named_column("Welsh")
+  expect parse(
+    "name,lat,lon,irish,IRISH\n",
+    second_heading: "Irish",
+  ) fails SurveyError.repeated_named_column("Irish")
 }
