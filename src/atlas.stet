@@ -45,12 +45,18 @@ pub data Atlas {
   maps: List<ElementMap>,
 }
 
-// The names in each hexagon that have the element.
-fn matching_names(places: [Place], width: Width, is_match: [Bool]) -> Map<Hexagon, List<Text>> {
+// The names in each hexagon that have the element, each in a form that shows it.
+fn matching_names(
+  places: [Place],
+  width: Width,
+  element: Element,
+  is_match: [Bool],
+) -> Map<Hexagon, List<Text>> {
   var names = Map<Hexagon, List<Text>>()
   for index, place in places {
     if is_match[index] {
-      names.get_or_insert(hexagons.containing(place.point, width), []).push(place.name)
+      form = place.form_with(element) else panic("the place has the element")
+      names.get_or_insert(hexagons.containing(place.point, width), []).push(form)
     }
   }
 
@@ -311,7 +317,7 @@ fn map_element(
     tallies_add_up(census, cells, tallies, neighbors[index], other => touches(cell.hexagon, other))
   }
 
-  is_match = places.map(place => element.is_in(place.key))
+  is_match = places.map(place => place.has(element))
   matched = decks.with_matches(unmatched, places, is_match)
   prove are_decks_of(matched, places, element, cells, width)
   proof decks_add_up(places, width, element, cells, tallies, matched)
@@ -333,7 +339,7 @@ fn map_element(
   }
 
   groups = concentrations.find(tallies, matched, expected, neighbors, evidence)
-  names = matching_names(places, width, is_match)
+  names = matching_names(places, width, element, is_match)
   var findings = List<Finding>()
   for done, found in groups {
     invariant findings.size == done

@@ -17,7 +17,7 @@ pub spec data Census { names: List<Hexagon>, matches: List<Hexagon>, weights: Li
 pub spec fn count_kind(places: [Place], element: Element, kind: Int) -> Count {
   Count {
     names: places.count(place => place.kind == kind),
-    matches: places.count(place => place.kind == kind and element.is_in(place.key)),
+    matches: places.count(place => place.kind == kind and place.has(element)),
   }
 }
 
@@ -31,7 +31,7 @@ pub spec fn Census.of(places: [Place], width: Width, element: Element) -> Census
   Census {
     names: places.map(place => hexagons.containing(place.point, width)),
     matches: places
-      .filter(place => element.is_in(place.key))
+      .filter(place => place.has(element))
       .map(place => hexagons.containing(place.point, width)),
     weights: places.map(place => Weight {
       home: hexagons.containing(place.point, width),
@@ -95,9 +95,8 @@ pub proof fn places_are_tallied(
   require is_gathered(cells, places, width) and tallies.size == cells.size
   require every index, cell in cells {
     tallies[index].names == cell.names
-      and tallies[index].matches == places.count(
-        place => element.is_in(place.key) and holds(cell.hexagon, width, place.point)
-      )
+      and tallies[index].matches
+        == places.count(place => place.has(element) and holds(cell.hexagon, width, place.point))
   }
 
   spec census = Census.of(places, width, element)
@@ -280,7 +279,7 @@ pub proof fn decks_add_up(
   claim adds_up_to(by_kind, tallies)
 
   all_tallies_add_up(census, cells, tallies)
-  sum_by_kind(places, by_kind, deck => deck.matches, place => element.is_in(place.key), _ => 1)
+  sum_by_kind(places, by_kind, deck => deck.matches, place => place.has(element), _ => 1)
   prove every home, cell in cells {
     by_kind.sum(deck => deck.names_in(home)) == census.names.count_of(cell.hexagon)
   } by {
@@ -338,8 +337,8 @@ pub proof fn one_kind_is_exact(
   prove every place in places { count_kind(places, element, place.kind) == census.overall() } by {
     count_same(
       places,
-      each => each.kind == place.kind and element.is_in(each.key),
-      each => element.is_in(each.key),
+      each => each.kind == place.kind and each.has(element),
+      each => each.has(element),
     )
   }
 

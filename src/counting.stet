@@ -67,12 +67,11 @@ pub fn tally(cells: [Cell], places: [Place], width: Width, element: Element) -> 
   claim result.size == cells.size
   claim every index, cell in cells {
     result[index].names == cell.names
-      and result[index].matches == places.count(
-        place => element.is_in(place.key) and holds(cell.hexagon, width, place.point)
-      )
+      and result[index].matches
+        == places.count(place => place.has(element) and holds(cell.hexagon, width, place.point))
   }
 
-  matching = places.filter(place => element.is_in(place.key)).map(place => place.point)
+  matching = places.filter(place => place.has(element)).map(place => place.point)
   matches = count_by_hexagon(matching, width)
   cells.map(cell => Tally { names: cell.names, matches: matches.get(cell.hexagon) else 0 })
 }

@@ -11,8 +11,13 @@ import ./survey { Place }
 import ./warnings
 import ./wording
 
-type KindHeading = Text
+type Heading = Text
   where not survey.is_for_names_or_coordinates(it), "can't be a column of names or coordinates"
+
+fn is_same_column(one: Heading?, other: Heading?) -> Bool {
+  (some(first), some(second)) = (one, other) else return false
+  elements.lower_case(first) == elements.lower_case(second)
+}
 
 // Maps where elements such as "church" are unusually common in place names, as an SVG picture.
 data Options {
@@ -22,8 +27,9 @@ data Options {
   title: Text = "Elements in place names",  // the heading of the page
   evidence: Evidence = 30,  // how many names a hexagon needs in order not to be sparse
   width: Width?,  // make the hexagons this wide, and don't choose a size
-  kind: KindHeading?,  // compare each name with its own kind, which this column of the survey gives
-}
+  kind: Heading?,  // compare each name with its own kind, which this column of the survey gives
+  also: Heading?,  // search a second form of each name too, which this column of the survey gives
+} where not is_same_column(kind, also), "--also and --kind can't be the same column"
 
 Options is cli.Cli {
   survey as "SURVEY",
@@ -32,7 +38,8 @@ Options is cli.Cli {
   title as "--title TEXT",
   evidence as "--evidence NAMES",
   width as "--width METERS",
-  kind as "--kind COLUMN"
+  kind as "--kind COLUMN",
+  also as "--also COLUMN"
 }
 
 // The ways that a run can fail. Each one holds the message for the user.
@@ -75,7 +82,11 @@ fn run(options: Options) {
     fail Failure.bad_input("{options.elements.text()}: {e.message()}")
   }
 
-  surveyed = survey.parse(read_text(options.survey), options.kind) catch survey.SurveyError(e) {
+  surveyed = survey.parse(
+    read_text(options.survey),
+    options.kind,
+    options.also,
+  ) catch survey.SurveyError(e) {
     fail Failure.bad_input("{options.survey.text()}: {e.message()}")
   }
 
@@ -85,7 +96,7 @@ fn run(options: Options) {
   whole = atlas.build(places, wanted, width, options.evidence, surveyed.kinds)
   warn(warnings.list(places, whole))
 
-  picture = page.draw(whole, options.title)
+  picture = page.draw(whole, options.title, surveyed.second_heading)
   io.save_or_print(options.out?.path(), add => add(picture)) catch e {
     fail Failure.write_failed("couldn't write the picture: {e}")
   }

@@ -973,3 +973,120 @@ test "a kind's names are among the three matches as soon as one of them lacks th
     expect saved_map().outlined() == [[0]]
   })
 }
+
+// Rows for places a meter apart, each with a name and a second form.
+fn lane(forms: [Text], west: Int) -> Text {
+  List.filled_by(forms.size, index => "{forms[index]},{west + index},500\n").join("")
+}
+
+fn saved_text() -> Text { all_text(read_file("map.svg") else panic("it wasn't saved")) }
+
+// How each hexagon's tip starts.
+fn DrawnMap.counts(self) -> List<Text> { @hexagons.map(drawn => "{drawn.tip.cut_text(" name").0}") }
+
+test "a place counts once if either form has the element, and goes by the one that does"
+    with scenarios {
+  spot = List<Text>.filled(4, "Kilmore,Cill Mhór")
+    + List<Text>.filled(2, "Kilbeg,")
+    + List<Text>.filled(3, "Bridechurch,Cill Bhríde")
+    + List<Text>.filled(2, "Bridewell, Cill Bhríde ")
+    + List<Text>.filled(1, "Maryville,Cill Mhuire")
+    + List<Text>.filled(18, "Newtown,An Baile Nua")
+  fields = [1000, 2000, 4000, 5000].flat_map(east => List.filled_by(30, index => {
+    second = if index % 3 == 0 { "" } else { "Gort {index}" }
+    "Field{index},{second},{east},500\n"
+  }))
+
+  with_tool(() => {
+    write_file("survey", "name,irish,easting,northing\n" + lane(spot, 3000) + fields.join(""))
+    write_file("elements", "church: kil-, cill\n")
+    expect run_command("survey elements --also irish --width 1000 -o map.svg") == CommandResult {}
+    map = saved_map()
+    expect map.texts[0] == "12 of 150 names (8%)"
+    expect map.counts() == ["0 of 30", "0 of 30", "12 of 30", "0 of 30", "0 of 30"]
+    expect map.outlined() == [[2]] and map.texts.has("12 of 30 names (40%), 5× the overall share")
+    expect map.texts.has("such as Cill Bhríde, Kilmore, Kilbeg")
+    expect saved_text().ends_with("make it. The &quot;irish&quot; column was searched too.")
+
+    expect run_command("survey elements --width 1000 -o map.svg") == CommandResult {}
+    expect saved_map().texts[0] == "6 of 150 names (4%)" and saved_text().ends_with("make it.")
+  })
+}
+
+test "a spelling can't run from one form into the other" with scenarios {
+  rows = """
+    name,easting,northing,Irish Form
+    Baile an,1000,500,Lios Mór
+    Lios Beag,1000,500,Gort an
+    Fortfield,1000,500,AN LIOS
+    Dunmore,3000,500,?
+    Oldfort,3000,500,Dún Mór
+    Gort,3000,500,
+    """
+  with_tool(() => {
+    write_file("survey", rows)
+    write_file("elements", "fort: an lios, dun-\n")
+    expect run_command("survey elements --also 'IRISH FORM' --width 1000 --evidence 3 -o map.svg")
+      == CommandResult {}
+    expect saved_map().counts() == ["1 of 3", "2 of 3"] and saved_map().outlines.is_empty()
+    expect saved_text().ends_with("The &quot;Irish Form&quot; column was searched too.")
+  })
+}
+
+test "second forms count in their kinds' shares" with scenarios {
+  rows = """
+    name,irish,easting,northing,type
+    Kilmore,Cill Mhór,1000,500,townland
+    Bridechurch,Cill Bhríde,1000,500,townland
+    Newtown,An Baile Nua,1000,500,townland
+    Chapel Acre,Gort Cill,1000,500,field
+    Long Acre,,1000,500,field
+    Far Acre,An Gort Thall,1000,500,field
+    Kilbeg,,3000,500,townland
+    Church Park,Cill Bheag,3000,500,field
+    Field0,Gort 0,3000,500,field
+    Field1,Gort 1,3000,500,field
+    Field2,Gort 2,3000,500,field
+    Field3,Gort 3,3000,500,field
+    """
+  with_tool(() => {
+    write_file("survey", rows)
+    write_file("elements", "church: kil-, cill\n")
+    expect run_command(
+      "survey elements --also irish --kind type --width 1000 --evidence 4 -o map.svg"
+    ) == CommandResult {}
+    map = saved_map()
+    expect map.texts[1..3] == ["field: 2 of 8 names (25%)", "townland: 3 of 4 names (75%)"]
+    expect map.counts() == ["3 of 6", "2 of 6"] and map.expected_shares() == ["50%", "33%"]
+    expect map.outlines.is_empty()
+  })
+}
+
+test "a second form doesn't stand in for a blank name" with scenarios {
+  with_tool(() => {
+    write_file(
+      "survey",
+      "name,irish,easting,northing\nKilmore,Cill Mhór,1000,500\n,Cill Bhríde,3000,500\n",
+    )
+    expect run_command("survey elements --also irish --width 1000")
+      == complaint(1, "survey: line 3: the name is blank")
+  })
+}
+
+test "the second forms' column has to be there once, and can't be for names, coordinates or kinds"
+    with scenarios {
+  rows = "Kilmore,Cill Mhór,1000,500,townland\nBridechurch,Cill Bhríde,1000,500,townland\n"
+  with_tool(() => {
+    write_file("survey", "name,irish,easting,northing,type\n" + rows)
+    expect run_command("survey elements --also gaeilge --width 1000")
+      == complaint(1, "survey: the header has no column \"gaeilge\"")
+    for wrong in ["Name", "easting", "LAT", "lng", "TYPE --kind type", "cineál --kind CINEÁL"] {
+      refused = run_command("survey elements --also {wrong} --width 1000")
+      expect refused.exit_code == 2 and refused.stdout == "" and refused.stderr.contains("--also")
+    }
+
+    write_file("survey", "name,irish,easting,northing,Irish\n" + rows)
+    expect run_command("survey elements --also irish --width 1000")
+      == complaint(1, "survey: the header has more than one column \"irish\"")
+  })
+}

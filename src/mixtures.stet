@@ -22,7 +22,7 @@ spec fn count_kind_within(
   Count {
     names: places.count(place => place.kind == kind and lies_in(place, area, width)),
     matches: places.count(
-      place => place.kind == kind and (lies_in(place, area, width) and element.is_in(place.key))
+      place => place.kind == kind and (lies_in(place, area, width) and place.has(element))
     ),
   }
 }
@@ -102,8 +102,7 @@ proof fn matches_are_capped(
 ) {
   require units == places.size * 1_000_000_000 and not has_raised_kind(places, width, element, area)
 
-  claim places.count(place => lies_in(place, area, width) and element.is_in(place.key))
-      * (4 * units)
+  claim places.count(place => lies_in(place, area, width) and place.has(element)) * (4 * units)
     <= places.sum(place => if lies_in(place, area, width) {
       ceiling(kind_share(places, element, place.kind), units)
     } else {
@@ -126,7 +125,7 @@ proof fn matches_are_capped(
   compare_by_kind(
     places,
     kinds,
-    place => lies_in(place, area, width) and element.is_in(place.key),
+    place => lies_in(place, area, width) and place.has(element),
     4 * units,
     place => lies_in(place, area, width),
     kind => ceiling(kind_share(places, element, kind), units),
@@ -134,7 +133,7 @@ proof fn matches_are_capped(
   all_kinds(
     places,
     kinds,
-    place => lies_in(place, area, width) and element.is_in(place.key),
+    place => lies_in(place, area, width) and place.has(element),
     4 * units,
     place => lies_in(place, area, width),
     kind => ceiling(kind_share(places, element, kind), units),
@@ -213,8 +212,7 @@ pub proof fn some_kind_is_raised(
       kind => kind_share(places, element, kind),
       units,
     )
-    prove count.matches
-      == places.count(place => lies_in(place, area, width) and element.is_in(place.key))
+    prove count.matches == places.count(place => lies_in(place, area, width) and place.has(element))
     prove count.names == places.count(place => lies_in(place, area, width))
     prove sum == places.sum(place => if lies_in(place, area, width) {
       kind_share(places, element, place.kind)

@@ -93,7 +93,7 @@ fn header(whole: Atlas, title: Str, width: F64) -> Block {
   stacked([paragraph(title, :title, width), paragraph(whole.summary(), :body, width)], 2.0)
 }
 
-fn explanation(whole: Atlas) -> Text {
+fn explanation(whole: Atlas, second_heading: Text?) -> Text {
   compared = if whole.kinds is some(found) {
     ", compared with the share that's expected for their kinds. The survey's \"{found.column}\" column gives each name's kind, "
       + "and the expected share is the average, over those names, of their kinds' shares in the whole survey. A hexagon"
@@ -101,14 +101,25 @@ fn explanation(whole: Atlas) -> Text {
     ". One"
   }
 
+  searched = if second_heading is some(column) {
+    " The \"{column}\" column was searched too."
+  } else {
+    ""
+  }
+
   "A hexagon's area shows its number of names, and its color shows the element's share of them"
     + "{compared} with fewer than {whole.evidence.with_commas()} names is pulled toward its neighbors' share. "
     + "An outline marks connected hexagons where the share is higher than chance is likely to make it."
+    + searched
 }
 
-fn footer(whole: Atlas, frame: Frame, columns: Int) -> Block {
+fn footer(whole: Atlas, second_heading: Text?, frame: Frame, columns: Int) -> Block {
   keys = stacked([legends.sizes(frame), legends.scale_bar(frame, whole.width)], 12.0)
-  notes = paragraph(explanation(whole), :note, F64(max(columns - 1, 1)) * column_step - margin)
+  notes = paragraph(
+    explanation(whole, second_heading),
+    :note,
+    F64(max(columns - 1, 1)) * column_step - margin,
+  )
   if columns == 1 { stacked([keys, notes], 12.0) } else { side_by_side([keys, notes], column_step) }
 }
 
@@ -116,7 +127,8 @@ fn rule(width: F64) -> Block {
   Block { height: 0.0, drawing: "<rect class='rule' width='{width}' height='1'/>\n" }
 }
 
-pub fn draw(whole: Atlas, title: Str) -> Text {
+// `second_heading` is that of the column of second forms, if one was searched.
+pub fn draw(whole: Atlas, title: Str, second_heading: Text?) -> Text {
   frame = Frame(whole.cells)
   columns = if whole.maps.size == 4 { 2 } else { min(whole.maps.size, 3) }
   inner_width = F64(columns) * column_step - margin
@@ -126,7 +138,7 @@ pub fn draw(whole: Atlas, title: Str) -> Text {
     sections.push(rule(inner_width))
   }
 
-  sections.push(footer(whole, frame, columns))
+  sections.push(footer(whole, second_heading, frame, columns))
   body = stacked(sections, 18.0)
   width = inner_width + 2.0 * margin
   height = (body.height + 2.0 * margin).ceil()

@@ -1,7 +1,7 @@
 // Reads a survey, which is a CSV file with a name and two coordinates in each row.
 import csv
 import unicode
-import ./elements { SearchKey }
+import ./elements { Element, SearchKey }
 import ./hexagons { Point }
 import ./kinds { Kinds, Register }
 import ./projection { Degrees, Meters }
@@ -18,6 +18,17 @@ pub data Place {
   point: Point,
   kind: Size = 0,
   second_forms: List<SecondForm> = [],
+}
+
+// Each form is searched by itself, so a spelling can't run from one into another.
+pub fn Place.has(self, element: Element) -> Bool {
+  element.is_in(@key) or @second_forms.any(form => element.is_in(form.key))
+}
+
+// The name if that has the element, and otherwise the first of the second forms that does.
+pub fn Place.form_with(self, element: Element) -> Str? {
+  if element.is_in(@key) { return @name }
+  @second_forms.first_where(form => element.is_in(form.key))?.written
 }
 
 // `repeated_rows` were left out, because another row is the same place. `at_origin` counts the
