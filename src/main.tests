@@ -5,7 +5,8 @@ import server/scenarios {
 }
 import ./model { Count, Counts, Row, Site, Wanted }
 import ./reader {
-  DrawnMap, DrawnOutline, Pixel, across, all_text, is_about, is_hexagon, middle, read_maps,
+  DrawnHexagon, DrawnMap, DrawnOutline, Pixel, across, all_text, is_about, is_hexagon, middle,
+  read_maps,
 }
 
 // Two villages, 2 km apart. Only the western one has churches.
@@ -462,17 +463,25 @@ test "a stray place's distance is right to a meter, or from 1 km to a tenth of t
 
 type SmallEvidence = Int where 2 <= it <= 12
 
-fn invented(seed: u32, evidence: Int, is_by_kind: Bool) -> List<Row> {
-  rows = model.invent(seed, evidence)
-  if is_by_kind { model.with_kinds(rows, seed) } else { rows }
+fn invented(seed: u32, evidence: Int, is_by_kind: Bool, has_also: Bool) -> List<Row> {
+  var rows = model.invent(seed, evidence)
+  if is_by_kind { rows = model.with_kinds(rows, seed) }
+  if has_also { model.with_second_forms(rows, seed) } else { rows }
 }
 
 // Runs the command on an invented survey, and returns its maps.
-fn maps_of(rows: [Row], evidence: Int, is_by_kind: Bool = false) -> List<DrawnMap> {
+fn maps_of(
+  rows: [Row],
+  evidence: Int,
+  is_by_kind: Bool = false,
+  has_also: Bool = false,
+) -> List<DrawnMap> {
   write_file("survey", model.survey_file(rows))
   write_file("elements", model.elements_file())
   kind = if is_by_kind { " --kind type" } else { "" }
-  maps = read_maps(run_command("survey elements --width 1000 --evidence {evidence}{kind}").stdout)
+  also = if has_also { " --also irish" } else { "" }
+  maps =
+    read_maps(run_command("survey elements --width 1000 --evidence {evidence}{kind}{also}").stdout)
   expect maps.map(map => map.heading) == model.wanted().map(element => "{element.label}")
   maps
 }
@@ -490,6 +499,12 @@ fn DrawnMap.center_of(self, site: Site) -> Pixel {
     x: northwest.x + F64(site.column + 7) * half,
     y: northwest.y + F64(3 - site.row) * half * 3.0.sqrt(),
   }
+}
+
+fn DrawnHexagon.count(self) -> Count {
+  [some(matches), _, some(names), ..] =
+    @tip.words().map(word => word.to_int()) else panic("a tip starts another way")
+  Count { matches, names }
 }
 
 fn percent(share: Count) -> Text { wording.percent(F64(share.matches) / F64(share.names)) }
@@ -510,9 +525,10 @@ test "a hexagon's area shows its names, and its color shows its pulled share" (
   evidence: SmallEvidence,
 ) with scenarios {
   is_by_kind = each(false, true)
-  rows = invented(seed, evidence, is_by_kind)
+  has_also = each(false, true)
+  rows = invented(seed, evidence, is_by_kind, has_also)
   with_tool(() => {
-    for index, map in maps_of(rows, evidence, is_by_kind) {
+    for index, map in maps_of(rows, evidence, is_by_kind, has_also) {
       counts = Counts(rows, model.wanted()[index], evidence)
       expect map.texts[0] == in_words(counts.within(_ => true))
       if is_by_kind {
@@ -640,7 +656,7 @@ fn DrawnMap.captioned_groups(
       expect captions[2 * index] == "{in_words(own)}, {multiple.round_to(1)}× the overall share"
     }
 
-    names = rows.filter(row => group.has(row.site)).map(row => row.name)
+    names = rows.filter(row => group.has(row.site)).filter_map(row => element.example(row))
     examples = element.names
       .filter(name => names.has(name))
       .sorted_by(name => (-names.count(each => each == name), name[..]))
@@ -655,9 +671,10 @@ test "each outline goes around a whole group or its best cores, and its caption 
   evidence: SmallEvidence,
 ) with scenarios {
   is_by_kind = each(false, true)
-  rows = invented(seed, evidence, is_by_kind)
+  has_also = each(false, true)
+  rows = invented(seed, evidence, is_by_kind, has_also)
   with_tool(() => {
-    for index, map in maps_of(rows, evidence, is_by_kind) {
+    for index, map in maps_of(rows, evidence, is_by_kind, has_also) {
       element = model.wanted()[index]
       counts = Counts(rows, element, evidence)
       outlined = map.captioned_groups(rows, element, counts, is_by_kind)
@@ -713,6 +730,58 @@ test "by kind too, neither the rows' order nor their repeats change the picture"
     expect plain.exit_code == 0
     expect run_command("survey elements --width 1000 --evidence 5 --kind type").stdout
       == plain.stdout
+  })
+}
+
+test "second forms don't change the hexagons, and never lose a match" (
+  seed: u32,
+  evidence: SmallEvidence,
+  is_by_kind: Bool,
+) with scenarios {
+  rows = invented(seed, evidence, is_by_kind, true)
+  with_tool(() => {
+    both = maps_of(rows, evidence, is_by_kind, true)
+    for index, plain in maps_of(rows, evidence, is_by_kind) {
+      expect both[index].hexagons.size == plain.hexagons.size
+      for position, drawn in both[index].hexagons {
+        before = plain.hexagons[position]
+        expect drawn.ground == before.ground and drawn.mark == before.mark
+        expect drawn.count().names == before.count().names
+        expect drawn.count().matches >= before.count().matches
+      }
+    }
+  })
+}
+
+test "with no second form filled in, --also changes nothing above the foot" (
+  seed: u32,
+  evidence: SmallEvidence,
+  is_by_kind: Bool,
+) with scenarios {
+  var rows = invented(seed, evidence, is_by_kind, false)
+  for index, edit row in rows { row.second_form = ["", " ", "?", "- -"][index % 4] }
+  with_tool(() => {
+    expect maps_of(rows, evidence, is_by_kind, true) == maps_of(rows, evidence, is_by_kind)
+  })
+}
+
+test "a repeated place has the second forms of all its rows, in whatever order" (seed: u32)
+    with scenarios {
+  var rng = random.new(seed), rows = List<Text>()
+  for east in 0..6 {
+    for second in ["", "An Baile", "Kilbeg", "kilbeg", "Rath Kilmore", "Rathmore"] {
+      rows.grow_by(1 + rng.below(2), "Newtown,{second},{east},0\n")
+    }
+  }
+
+  for east in 2000..2060 { rows.push("Oldtown,,{east},0\n") }
+  rng.shuffle(edit rows)
+  with_tool(() => {
+    write_file("survey", "name,irish,easting,northing\n" + rows.join(""))
+    write_file("elements", model.elements_file())
+    maps = read_maps(run_command("survey elements --also irish --width 1000 --evidence 2").stdout)
+    expect maps.map(map => map.counts()) == [["6 of 6", "0 of 60"], ["6 of 6", "0 of 60"]]
+    expect maps.map(map => map.texts.last()) == ["such as Kilbeg", "such as Rath Kilmore"]
   })
 }
 
@@ -982,7 +1051,9 @@ fn lane(forms: [Text], west: Int) -> Text {
 fn saved_text() -> Text { all_text(read_file("map.svg") else panic("it wasn't saved")) }
 
 // How each hexagon's tip starts.
-fn DrawnMap.counts(self) -> List<Text> { @hexagons.map(drawn => "{drawn.tip.cut_text(" name").0}") }
+fn DrawnMap.counts(self) -> List<Text> {
+  @hexagons.map(drawn => "{drawn.count().matches} of {drawn.count().names}")
+}
 
 test "a place counts once if either form has the element, and goes by the one that does"
     with scenarios {

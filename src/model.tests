@@ -5,10 +5,18 @@ import random
 // A hexagon's center is 500 m east for each column, and 866 m north for each row.
 pub data Site { row: Int, column: Int }
 
-pub data Row { name: Text, site: Site, kind: Text = "townland" }
+pub data Row { name: Text, site: Site, kind: Text = "townland", second_form: Text = "" }
 
 // An element, and all of the invented names that have it.
 pub data Wanted { label: Str, spellings: Str, names: List<Text> }
+
+// What a caption calls the place, if it has the element.
+pub fn Wanted.example(self, row: Row) -> Text? {
+  forms: List<Text> = [row.name, row.second_form.trim()]
+  forms.first_where(form => @names.has(form))
+}
+
+fn Wanted.is_in(self, row: Row) -> Bool { @example(row) is not none }
 
 pub fn wanted() -> List<Wanted> {
   [
@@ -79,6 +87,21 @@ pub fn with_kinds(take rows: List<Row>, seed: u32) -> List<Row> {
   rows
 }
 
+// Some names move to the second form, and some others get one, which may have either element.
+pub fn with_second_forms(take rows: List<Row>, seed: u32) -> List<Row> {
+  var rng = random.new(seed)
+  forms: List<Text> = ["?", "An Baile Dubh", "Baile Beag", "Kilkirk", " Rathmore ", "Rath Kilbeg"]
+  for edit row in rows {
+    if rng.chance(0.4) {
+      row.second_form = replace(edit row.name, "Newtown")
+    } else if rng.chance(if row.name == "Ballyduff" { 0.1 } else { 0.7 }) {
+      row.second_form = forms[rng.below(forms.size)]
+    }
+  }
+
+  rows
+}
+
 // Takes lines such as "Kilmore,500,866". Each is moved by its own tiny fraction of a millimeter, so
 // that equal lines are different places, and yet are mapped at the same point.
 pub fn separate_places(lines: Str) -> Text {
@@ -88,8 +111,10 @@ pub fn separate_places(lines: Str) -> Text {
 }
 
 pub fn survey_file(rows: [Row]) -> Text {
-  lines = rows.map(row => "{row.kind},{row.name},{500 * row.site.column},{866 * row.site.row}\n")
-  "type," + separate_places(lines.join(""))
+  lines = rows.map(
+    row => "{row.kind},{row.second_form},{row.name},{500 * row.site.column},{866 * row.site.row}\n"
+  )
+  "type,irish," + separate_places(lines.join(""))
 }
 
 pub fn elements_file() -> Text {
@@ -113,10 +138,7 @@ pub data Counts {
 pub fn Counts.new(rows: [Row], element: Wanted, evidence: Int) -> Counts {
   var by_kind = Map<Text, Count>(), pieces = 1
   for kind, same in rows.group_by(row => row.kind) {
-    by_kind[kind] = Count {
-      matches: same.count(row => element.names.has(row.name)),
-      names: same.size,
-    }
+    by_kind[kind] = Count { matches: same.count(row => element.is_in(row)), names: same.size }
 
     pieces *= same.size
   }
@@ -124,14 +146,13 @@ pub fn Counts.new(rows: [Row], element: Wanted, evidence: Int) -> Counts {
   var by_site = Map<Site, Count>(), expected = Map<Site, Int>()
   for site in sites() {
     here = rows.filter(row => row.site == site)
-    matches = here.count(row => element.names.has(row.name))
+    matches = here.count(row => element.is_in(row))
     if not here.is_empty() { by_site[site] = Count { matches, names: here.size } }
     expected[site] = here.sum(row => pieces / by_kind[row.kind].names * by_kind[row.kind].matches)
   }
 
-  lacking = Set.of(rows.filter(row => not element.names.has(row.name)).map(row => row.kind))
-  telling =
-    rows.filter(row => element.names.has(row.name) and lacking.has(row.kind)).map(row => row.site)
+  lacking = Set.of(rows.filter(row => not element.is_in(row)).map(row => row.kind))
+  telling = rows.filter(row => element.is_in(row) and lacking.has(row.kind)).map(row => row.site)
   Counts { by_site, by_kind, expected, pieces, telling, evidence }
 }
 
