@@ -27,9 +27,11 @@ This builds the command, and maps a survey of an invented island:
 | `--evidence NAMES` | Sets how many names a hexagon needs, which is 30 by default. Fewer give a finer but noisier map. |
 | `--width METERS` | Sets the distance between a hexagon's flat sides, in place of having it chosen. |
 | `--kind COLUMN` | Compares each name with its own kind, which this column of the survey gives. |
+| `--also COLUMN` | Searches a second form of each name too, which this column of the survey gives. |
 
 It exits with 1 for a mistake in the input, 2 for a wrong option or a file that can't be read, and 3
-if the picture can't be written. Two million names take about 6 seconds and 580 MB.
+if the picture can't be written. Two million names take about 6 seconds and 600 MB, or 1 GB if each
+has a second form.
 
 ## The input
 **The survey** is a UTF-8 CSV file, separated by commas, semicolons, tabs or bars. It needs a `name`
@@ -114,6 +116,32 @@ are in kinds with fewer names than `--evidence`.
   within any kind is outlined on at most about one map in 20, however unevenly they were collected.
 - **The page** lists the five largest kinds under each element, and gives the expected share in each
   hexagon's tip and each caption.
+
+## Searching a second form of each name
+If the survey has each name in another language too, `--also` searches that column as well. Here it
+finds Bridechurch, by Cill Bhríde, so 2 of the 3 names are churches:
+
+    cat > tmp/both.csv <<END
+    name,irish,easting,northing
+    Kilmore,Cill Mhór,1000,500
+    Bridechurch,Cill Bhríde,1200,500
+    Newtown,,1400,500
+    END
+    tmp/main tmp/both.csv examples/elements.txt --also irish --width 1000 --evidence 3 --out tmp/both.svg
+
+**If only one district has second forms, more is found there,** and it may be outlined just for that,
+unless `--kind` tells those places apart.
+
+- **The column's** heading may be in any case. It has to be there once, and can't be one for names or
+  coordinates, or the one that's given to `--kind`. A cell with no words is no second form, and a
+  place still needs a name.
+- **A place has an element** if a spelling is found in its name or in its second form, and counts once
+  if both match. Each form is searched by itself, so a spelling of several words can't run from one
+  into the other.
+- **Rows are one place** by their names and coordinates alone. If they give it different second
+  forms, all of those are searched.
+- **In a caption,** a place goes by its name if that has the element, and otherwise by its second
+  form. The explanation at the foot says which column was searched too.
 
 ## What's proved
 The proofs start from the places on the flat map, and end at the numbers and groups of hexagons that

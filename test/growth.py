@@ -26,14 +26,17 @@ def many_repeats(index):
     return village(index % 2, "Kilmore" if index % 2 == 0 else "Rath")
 
 
-def seconds(row_at, names, width, kinds):
+def seconds(row_at, names, width, kinds, second_forms):
     """Processor time, which a busy machine hardly changes."""
     with open("survey.csv", "w") as survey:
-        survey.write("type,name,easting,northing\n")
-        survey.writelines(f"{index % (kinds or 1)},{row_at(index)}" for index in range(names))
+        survey.write("type,irish,name,easting,northing\n")
+        for index in range(names):
+            survey.write(f"{index % (kinds or 1)},Baile {index},{row_at(index)}")
     command = [os.environ["PROGRAM"], "survey.csv", "elements.txt", "--width", str(width)]
     if kinds:
         command += ["--kind", "type"]
+    if second_forms:
+        command += ["--also", "irish"]
     before = resource.getrusage(resource.RUSAGE_CHILDREN)
     subprocess.run(command, stdout=subprocess.DEVNULL, check=True)
     after = resource.getrusage(resource.RUSAGE_CHILDREN)
@@ -44,13 +47,15 @@ with open("elements.txt", "w") as elements:
     elements.write("church: kil-\n")
 
 # For 16 times the names, time that grew with their square would be 256 times as long.
-for row_at, width, kinds in [
-    (one_wide_concentration, 1200, None),
-    (many_names_in_one_hexagon, 300, None),
-    (many_concentrations, 300, None),
-    (many_repeats, 300, None),
-    (many_concentrations, 300, 3),
-    (many_concentrations, 300, 300_007),
+for row_at, *options in [
+    (one_wide_concentration, 1200, None, False),
+    (many_names_in_one_hexagon, 300, None, False),
+    (many_concentrations, 300, None, False),
+    (many_repeats, 300, None, False),
+    (many_concentrations, 300, 3, False),
+    (many_concentrations, 300, 300_007, False),
+    (many_concentrations, 300, None, True),
+    (many_repeats, 300, None, True),
 ]:
-    small, large = seconds(row_at, 40_000, width, kinds), seconds(row_at, 640_000, width, kinds)
+    small, large = seconds(row_at, 40_000, *options), seconds(row_at, 640_000, *options)
     assert large < 64 * small, f"{row_at.__name__}: {small:.2f} s grew to {large:.2f} s"

@@ -35,3 +35,14 @@ done
 (cat sorted.csv; tail -n +2 survey.csv) > doubled.csv
 "$PROGRAM" doubled.csv "$examples/elements.txt" 2> warnings | cmp - map.svg
 grep -qx 'hexnames: warning: 200,000 repeated rows were left out' warnings
+
+# Nor does moving every other name to a second form, apart from the explanation at the foot, which
+# is the page's last paragraph and may make it longer.
+awk -F, -v OFS=, 'NR == 1 { print $0, "irish"; next }
+  NR % 2 { print $0, ""; next }
+  { print "Plot " NR, $2, $3, $1 }' survey.csv > bilingual.csv
+"$PROGRAM" bilingual.csv "$examples/elements.txt" --also irish --out both.svg
+above_foot() { sed -e '/^<svg /d' -e "/class='paper'/d" -e '/area shows its number/,$d' "$1"; }
+above_foot map.svg > expected
+grep -q 'such as' expected
+above_foot both.svg | cmp - expected
