@@ -145,11 +145,12 @@ unless `--kind` tells those places apart.
 
 ## What's proved
 The proofs start from the places on the flat map, and end at the numbers and groups of hexagons that
-are handed to the drawing code (`atlas.build`). They take as given which names have an element, and
-each place's kind.
+are handed to the drawing code (`atlas.build`). They take as given each place's kind and second
+forms, and which names and forms have an element.
 
 - **Counts.** Every place lies in exactly one hexagon, even on a border, and is counted there. A
-  hexagon's count for an element is the number of its names that match, so each counts once.
+  hexagon's count for an element is the number of its places that match, by name or by a second
+  form. So each counts once, and a second form never loses a match.
 - **Size.** A width that's chosen leaves at most a third of the occupied hexagons sparse. At any
   width, if more than a third are sparse, the list of warnings says so.
 - **Shares.** A hexagon with enough names keeps its own share. A sparse one is topped up from the
@@ -169,8 +170,8 @@ each place's kind.
   their kinds. It's either a core, or a whole group that leaves out no high hexagon that touches it.
   No hexagon is listed twice, and no two concentrations on one map overlap or touch.
   - The counts and the expected share for its caption are of the places in those hexagons, and no others.
-  - At least three of those places have the element. Their share is high too, without any borrowed
-    names, and is greater than the expected one.
+  - At least three of those places have the element, not counting any of a kind that always has it.
+  - Their share is high too, without any borrowed names, and is greater than the expected one.
   - A mix of kinds alone never makes one. At least one kind has a greater share there than it has in
     the whole survey, with no rounding.
 - **Chance.** Each deal keeps every hexagon's number of names, and the survey's number of matches.
@@ -184,12 +185,14 @@ most 100%, are checked at run time wherever the compiler can't prove them.
   matching spellings.
 - Telling kinds apart and ordering them, the list of the largest, and the warning of small ones.
 - That a single kind gives the same colors and outlines as no `--kind`.
+- Reading second forms, and that `--also` leaves the places and hexagons as they were. That with no
+  second form filled in, the maps are the same as without it.
 - That a width is found, and is the narrowest. That the command uses it, and prints its warnings.
 - That real concentrations are found, and come strongest first, since finding none would keep every
   proof true. The tests plant spots that are far beyond chance, and a fainter one may be missed.
 - Strength, the choice between a whole group and its cores, and among the cores.
 - That the deals are fair and stay within each kind, that a group or its core has to beat them, and
-  how often chance makes one.
+  how often chance makes one. That a deal's groups need the same three matches.
 - The names that a caption gives as examples.
 - All of the drawing, including the tracing of outlines. Tests run the command on generated surveys,
   read the SVG back, and compare each hexagon's position, area and color, and each outline and

@@ -3,6 +3,7 @@ import ./census {
   Census, all_tallies_add_up, are_decks_of, decks_add_up, is_gathered, is_one_kind,
   one_kind_is_exact, places_are_summed, places_are_tallied, sums_add_up, tallies_add_up,
 }
+import ./certainty { all_certain_are_counted, has_three_telling_matches, three_matches_are_telling }
 import ./concentrations { are_apart, is_core, is_high, is_patch, stands_out, which_are_high }
 import ./counting {
   Cell, Count, Tally, count_all, count_at, is_mutual, lists_neighbors, lists_others_once,
@@ -308,6 +309,10 @@ fn map_element(
     some_kind_is_raised(places, width, element, found.hexagons, found.expected)
   }
 
+  claim every found in result.findings {
+    has_three_telling_matches(places, width, element, found.hexagons)
+  }
+
   tallies = counting.tally(cells, places, width, element)
   proof places_are_tallied(places, width, element, cells, tallies)
   proof all_tallies_add_up(census, cells, tallies)
@@ -325,6 +330,7 @@ fn map_element(
   shown = shares.estimate_all(tallies, neighbors, evidence)
   expected = Expectation(matched, tallies, neighbors, evidence)
   proof places_are_summed(places, width, element, cells, matched, expected.sums)
+  proof all_certain_are_counted(places, width, element, cells, matched, expected.certain)
   prove every index, cell in cells {
     sum_at(expected.sums, neighbors[index])
       == census.sum_within(other => touches(cell.hexagon, other))
@@ -343,11 +349,17 @@ fn map_element(
   var findings = List<Finding>()
   for done, found in groups {
     invariant findings.size == done
+    invariant every each in findings {
+      has_three_telling_matches(places, width, element, each.hexagons)
+    }
 
     area = hexagons_at(cells, found.cells)
     proof shape_on_map(area, found.cells, cells, neighbors, which_are_high(shown, expected.shares))
     proof tallies_add_up(census, cells, tallies, found.cells, hexagon => area.has(hexagon))
     proof sums_add_up(census, cells, expected.sums, found.cells, hexagon => area.has(hexagon))
+    proof three_matches_are_telling(
+      places, width, element, cells, expected.certain, found.cells, area,
+    )
 
     // The expected share is of the places in the area. Saying so here keeps the proof quick.
     prove is_average(
@@ -416,6 +428,13 @@ pub fn build(
   claim every index, map in result.maps {
     every found in map.findings {
       has_raised_kind(places, width, wanted[index], found.hexagons)
+    }
+  }
+
+  // Nor does a kind that always has the element make up an outline's three matches.
+  claim every index, map in result.maps {
+    every found in map.findings {
+      has_three_telling_matches(places, width, wanted[index], found.hexagons)
     }
   }
 

@@ -118,7 +118,7 @@ proof fn count_either(homes: [Hexagon], area: [Hexagon], last: Hexagon) {
 }
 
 // Adding up different hexagons counts each place in them once.
-proof fn counts_add_up(homes: [Hexagon], area: [Hexagon]) {
+pub proof fn counts_add_up(homes: [Hexagon], area: [Hexagon]) {
   require area.all_distinct(hexagon => hexagon)
 
   claim area.sum(hexagon => homes.count_of(hexagon)) == homes.count(home => area.has(home))
@@ -205,7 +205,7 @@ pub proof fn sums_add_up(
 }
 
 // A sum over the decks is one over the places, if each deck's term is one over its own places.
-proof fn sum_by_kind(
+pub proof fn sum_by_kind(
   places: [Place],
   by_kind: [Deck],
   term: fn(Deck) -> Int,

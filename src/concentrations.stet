@@ -11,7 +11,7 @@
 import random
 import ./counting { Count, Tally, count_at, is_mutual, lists_others_once }
 import ./decks { Deck, adds_up_to }
-import ./expectation { Expectation, is_average, sum_at }
+import ./expectation { Expectation, certain_among, is_average, sum_at }
 import ./shares { Share }
 import ./sizing { Evidence }
 
@@ -206,12 +206,16 @@ pub spec fn is_sound(
       expected.units,
     )
     and stands_out(found.tally.count(), found.expected)
+    and found.tally.matches - certain_among(expected.certain, found.cells) >= 3
 }
 
 // This judges the cells by their own names, and not by any that sparse ones borrowed. A kind
 // that always has the element would match wherever it lay, so its names aren't evidence.
 fn candidate(take cells: List<Size>, tallies: [Tally], expected: Expectation) -> Concentration? {
   claim if result is some(found) { stands_out(found.tally.count(), found.expected) }
+  claim if result is some(found) {
+    found.tally.matches - certain_among(expected.certain, cells) >= 3
+  }
 
   tally = counting.total_at(tallies, cells)
   if tally.matches - expected.certain_at(cells) < min_matches { return none }

@@ -52,11 +52,27 @@ fn sums_by_cell(by_kind: [Deck], cells: Size, units: Int) -> List<i128> {
   sums
 }
 
+// How many of the cell's names are of a kind that always has the element.
+pub spec fn certain_in(cell: Int, by_kind: [Deck]) -> Int {
+  by_kind.sum(deck => if deck.matches == deck.homes.size { deck.names_in(cell) } else { 0 })
+}
+
 fn certain_by_cell(by_kind: [Deck], cells: Size) -> List<Size> {
+  claim result.size == cells
+  claim every cell, count in result { count == certain_in(cell, by_kind) }
+
   var certain = List<Size>.filled(cells, 0)
-  for deck in by_kind {
+  for done, deck in by_kind {
+    invariant every cell, count in certain { count == certain_in(cell, by_kind[..done]) }
+
     if deck.matches != deck.homes.size { continue }
-    for home in deck.homes { certain[home] += 1 }
+    for added, home in deck.homes {
+      invariant every cell, count in certain {
+        count == certain_in(cell, by_kind[..done]) + deck.homes[..added].count(each => each == cell)
+      }
+
+      certain[home] += 1
+    }
   }
 
   certain
@@ -142,6 +158,8 @@ pub fn Expectation.new(
   claim result.units == count_all(tallies).names * 1_000_000_000
   claim result.sums.size == tallies.size and result.shares.size == tallies.size
   claim every cell, sum in result.sums { sum == sum_in(cell, by_kind, result.units) }
+  claim result.certain.size == tallies.size
+  claim every cell, count in result.certain { count == certain_in(cell, by_kind) }
   claim every cell, own in tallies {
     cell < neighbors.size
       and is_topped_up_average(
@@ -174,8 +192,14 @@ pub fn Expectation.share_at(self, tallies: [Tally], positions: [Size]) -> Share 
   average(mix.sum, mix.names, @units)
 }
 
+pub spec fn certain_among(certain: [Size], positions: [Size]) -> Int {
+  positions.sum(position => certain.get(position) else 0)
+}
+
 // How many of the cells' names are of a kind that always has the element.
 pub fn Expectation.certain_at(self, positions: [Size]) -> Int {
+  claim result == certain_among(@certain, positions)
+
   positions.sum(position => @certain[position])
 }
 

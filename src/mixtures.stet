@@ -8,7 +8,7 @@ import ./hexagons { Hexagon, Width }
 import ./shares { Share }
 import ./survey { Place }
 
-spec fn lies_in(place: Place, area: [Hexagon], width: Width) -> Bool {
+pub spec fn lies_in(place: Place, area: [Hexagon], width: Width) -> Bool {
   area.has(hexagons.containing(place.point, width))
 }
 

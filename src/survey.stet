@@ -22,11 +22,23 @@ pub data Place {
 
 // Each form is searched by itself, so a spelling can't run from one into another.
 pub fn Place.has(self, element: Element) -> Bool {
+  // No match is lost, and only a second form that has the element gains one.
+  claim if element.is_in(@key) { result }
+  claim if not element.is_in(@key) {
+    result == any form in @second_forms { element.is_in(form.key) }
+  }
+
   element.is_in(@key) or @second_forms.any(form => element.is_in(form.key))
 }
 
 // The name if that has the element, and otherwise the first of the second forms that does.
 pub fn Place.form_with(self, element: Element) -> Str? {
+  claim (result is not none) == @has(element)
+  claim if element.is_in(@key) { result == @name }
+  claim if not element.is_in(@key) and result is some(written) {
+    any form in @second_forms { form.written == written and element.is_in(form.key) }
+  }
+
   if element.is_in(@key) { return @name }
   @second_forms.first_where(form => element.is_in(form.key))?.written
 }

@@ -1,0 +1,162 @@
+// Proves that a kind that always has the element never supplies an outline's three matches.
+import ./census { Census, are_decks_of, count_kind, counts_add_up, sum_by_kind }
+import ./counting { Cell }
+import ./decks { Deck }
+import ./elements { Element }
+import ./expectation { certain_among, certain_in }
+import ./hexagons { Hexagon, Width }
+import ./mixtures { lies_in }
+import ./survey { Place }
+
+// Some name of this kind lacks the element.
+spec fn sometimes_lacks(places: [Place], element: Element, kind: Int) -> Bool {
+  any place in places { place.kind == kind and not place.has(element) }
+}
+
+// At least three places in the area have the element, though others of their kinds lack it.
+pub spec fn has_three_telling_matches(
+  places: [Place],
+  width: Width,
+  element: Element,
+  area: [Hexagon],
+) -> Bool {
+  opaque
+
+  places.count(
+    place => lies_in(place, area, width)
+      and place.has(element)
+      and sometimes_lacks(places, element, place.kind)
+  ) >= 3
+}
+
+// The hexagon of each place whose kind always has the element.
+spec fn certain_homes(places: [Place], width: Width, element: Element) -> [Hexagon] {
+  places
+    .filter(place => not sometimes_lacks(places, element, place.kind))
+    .map(place => hexagons.containing(place.point, width))
+}
+
+proof fn lacking_shows_in_counts(places: [Place], element: Element, kind: Int) {
+  spec count = count_kind(places, element, kind)
+  claim count.matches <= count.names
+  claim sometimes_lacks(places, element, kind) == (count.matches < count.names)
+
+  if places.size > 0 {
+    lacking_shows_in_counts(places[..places.size - 1], element, kind)
+  }
+}
+
+proof fn certain_are_counted(
+  places: [Place],
+  width: Width,
+  element: Element,
+  cells: [Cell],
+  by_kind: [Deck],
+  home: Int,
+) {
+  require are_decks_of(by_kind, places, element, cells, width) and 0 <= home < cells.size
+
+  claim certain_in(home, by_kind)
+    == certain_homes(places, width, element).count_of(cells[home].hexagon)
+
+  prove every kind, deck in by_kind {
+    sometimes_lacks(places, element, kind) == (deck.matches != deck.homes.size)
+  } by {
+    lacking_shows_in_counts(places, element, kind)
+  }
+
+  hexagon = cells[home].hexagon
+  sum_by_kind(
+    places,
+    by_kind,
+    deck => if deck.matches == deck.homes.size { deck.names_in(home) } else { 0 },
+    place => hexagons.containing(place.point, width) == hexagon,
+    kind => if sometimes_lacks(places, element, kind) { 0 } else { 1 },
+  )
+}
+
+// For each cell, `certain` counts the places in it whose kind always has the element.
+pub spec fn counts_certain(
+  certain: [Size],
+  cells: [Cell],
+  places: [Place],
+  width: Width,
+  element: Element,
+) -> Bool {
+  opaque
+
+  certain.size == cells.size and every home, cell in cells {
+    certain[home] == certain_homes(places, width, element).count_of(cell.hexagon)
+  }
+}
+
+// What `Expectation.new` claims of its counts is enough.
+pub proof fn all_certain_are_counted(
+  places: [Place],
+  width: Width,
+  element: Element,
+  cells: [Cell],
+  by_kind: [Deck],
+  certain: [Size],
+) {
+  require are_decks_of(by_kind, places, element, cells, width) and certain.size == cells.size
+  require every home, count in certain { count == certain_in(home, by_kind) }
+
+  claim counts_certain(certain, cells, places, width, element)
+
+  homes = certain_homes(places, width, element)
+  prove every home, cell in cells { certain[home] == homes.count_of(cell.hexagon) } by {
+    certain_are_counted(places, width, element, cells, by_kind, home)
+  }
+}
+
+// Each match in the area is telling, or else is of a kind that always has the element.
+proof fn matches_split(
+  places: [Place],
+  is_inside: fn(Place) -> Bool,
+  is_match: fn(Place) -> Bool,
+  is_telling: fn(Place) -> Bool,
+) {
+  claim places.count(place => is_inside(place) and is_match(place))
+    <= places.count(place => is_inside(place) and is_match(place) and is_telling(place))
+      + places.count(place => is_inside(place) and not is_telling(place))
+
+  if places.size > 0 {
+    matches_split(places[..places.size - 1], is_inside, is_match, is_telling)
+  }
+}
+
+// What `concentrations.find` claims of a concentration at these positions is enough.
+pub proof fn three_matches_are_telling(
+  places: [Place],
+  width: Width,
+  element: Element,
+  cells: [Cell],
+  certain: [Size],
+  positions: [Size],
+  area: [Hexagon],
+) {
+  spec matches = Census.of(places, width, element).within(hexagon => area.has(hexagon)).matches
+
+  require counts_certain(certain, cells, places, width, element)
+  require every position in positions { position < cells.size }
+  require area == positions.map(position => cells[position].hexagon)
+  require area.all_distinct(hexagon => hexagon)
+  require matches - certain_among(certain, positions) >= 3
+
+  claim has_three_telling_matches(places, width, element, area)
+
+  homes = certain_homes(places, width, element)
+  counts_add_up(homes, area)
+  prove certain_among(certain, positions) == homes.count(home => area.has(home))
+  prove homes.count(home => area.has(home)) == places.count(
+    place => lies_in(place, area, width) and not sometimes_lacks(places, element, place.kind)
+  )
+  prove matches == places.count(place => lies_in(place, area, width) and place.has(element))
+  matches_split(
+    places,
+    place => lies_in(place, area, width),
+    place => place.has(element),
+    place => sometimes_lacks(places, element, place.kind),
+  )
+}
