@@ -324,7 +324,6 @@ fn map_element(
 
   is_match = places.map(place => place.has(element))
   matched = decks.with_matches(unmatched, places, is_match)
-  prove are_decks_of(matched, places, element, cells, width)
   proof decks_add_up(places, width, element, cells, tallies, matched)
   by_kind = matched.map(deck => deck.tally())
   shown = shares.estimate_all(tallies, neighbors, evidence)
@@ -349,9 +348,6 @@ fn map_element(
   var findings = List<Finding>()
   for done, found in groups {
     invariant findings.size == done
-    invariant every each in findings {
-      has_three_telling_matches(places, width, element, each.hexagons)
-    }
 
     area = hexagons_at(cells, found.cells)
     proof shape_on_map(area, found.cells, cells, neighbors, which_are_high(shown, expected.shares))

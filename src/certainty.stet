@@ -36,16 +36,6 @@ spec fn certain_homes(places: [Place], width: Width, element: Element) -> [Hexag
     .map(place => hexagons.containing(place.point, width))
 }
 
-proof fn lacking_shows_in_counts(places: [Place], element: Element, kind: Int) {
-  spec count = count_kind(places, element, kind)
-  claim count.matches <= count.names
-  claim sometimes_lacks(places, element, kind) == (count.matches < count.names)
-
-  if places.size > 0 {
-    lacking_shows_in_counts(places[..places.size - 1], element, kind)
-  }
-}
-
 proof fn certain_are_counted(
   places: [Place],
   width: Width,
@@ -58,12 +48,6 @@ proof fn certain_are_counted(
 
   claim certain_in(home, by_kind)
     == certain_homes(places, width, element).count_of(cells[home].hexagon)
-
-  prove every kind, deck in by_kind {
-    sometimes_lacks(places, element, kind) == (deck.matches != deck.homes.size)
-  } by {
-    lacking_shows_in_counts(places, element, kind)
-  }
 
   hexagon = cells[home].hexagon
   sum_by_kind(

@@ -59,7 +59,7 @@ proof fn rounding_is_small(inside: Count, overall: Count, units: Int, share: Int
     // A share is exactly none or all, or else it's so far from both that one unit is under a
     // quarter.
     prove overall.matches == 0 or share >= 4
-    prove overall.matches == overall.names or share <= units - 4
+    prove overall.matches == overall.names or share <= units - 4  // The same near 100%.
     prove overall.matches * (4 * units) <= overall.names * ceiling(share, units)
   }
 }
