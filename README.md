@@ -144,37 +144,37 @@ unless `--kind` tells those places apart.
   form. The explanation at the foot says which column was searched too.
 
 ## What's proved
-The proofs start from the places on the flat map, and end at the numbers and groups of hexagons that
-are handed to the drawing code (`atlas.build`). They take as given each place's kind and second
-forms, and which names and forms have an element.
+The proofs cover the step from places on a flat map to the numbers and outlines that are to be drawn
+(`atlas.build`). Reading the files, finding spellings in names and drawing are only tested. So the
+proofs take as given each place's position, kind and second forms, and which of its forms match.
 
-- **Counts.** Every place lies in exactly one hexagon, even on a border, and is counted there. A
-  hexagon's count for an element is the number of its places that match, by name or by a second
-  form. So each counts once, and a second form never loses a match.
-- **Size.** A width that's chosen leaves at most a third of the occupied hexagons sparse. At any
-  width, if more than a third are sparse, the list of warnings says so.
-- **Shares.** A hexagon with enough names keeps its own share. A sparse one is topped up from the
-  places in the six hexagons that touch it, and then from the whole survey, exactly as described
-  above.
-  - If its neighbors have enough to lend, it moves toward their share and never past it.
-  - If they don't, it moves from the share of it and them together toward the survey's, and never
-    past that. This can be away from the neighbors' own share.
-  - Either way, more matches among its neighbors' names give it a greater share, other counts being
-    equal. A lone match in it and them lifts it no more than one name in 30 (the evidence) above the
-    survey's share.
-- **Expected shares.** Each is the average of its places' kinds' shares, and a sparse hexagon's is
-  topped up as described above. A kind's share and the average are each rounded down, to a billionth
-  of one name's part of the survey. With only one kind, as without `--kind`, every expected share is
-  exactly the survey's.
-- **Concentrations.** Each is a connected area of occupied hexagons that all show a high share for
-  their kinds. It's either a core, or a whole group that leaves out no high hexagon that touches it.
-  No hexagon is listed twice, and no two concentrations on one map overlap or touch.
-  - The counts and the expected share for its caption are of the places in those hexagons, and no others.
+- **Counts.** Every place lies in exactly one hexagon, even on a border, and is counted there. It
+  counts once for an element if its name or any second form matches, so a second form never loses a
+  match.
+- **Size.** When the command chooses the width, at most a third of the hexagons that have names are
+  sparse. At any width, if more than a third are, a warning is put on the list to be printed.
+- **Shares.** A hexagon with enough names keeps its own share. A sparse one is topped up from the six
+  hexagons that touch it, and then from the whole survey, exactly as "How it decides" says.
+  - If its neighbors have enough names to top it up, it moves toward their share and never past it.
+  - If they don't, its names and theirs are pooled, and that share moves toward the survey's and never
+    past it. This can be away from the neighbors' own share.
+  - Either way, if more of its neighbors' names match and nothing else changes, its share is greater.
+  - If it and its neighbors have just one match between them, its share is at most one in 30 (or in
+    `--evidence`) above the survey's.
+- **Expected shares.** A hexagon's is the average of its places' kinds' shares, topped up in the same
+  way if it's sparse, and rounded down by up to a billionth. With only one kind, as without `--kind`,
+  it's exactly the survey's share.
+- **Outlines.** Each is for connected hexagons that all show a high share for their kinds. It's either
+  a core, or a whole group that leaves out no high hexagon that touches it. No two on a map overlap or
+  touch.
+  - Its caption's counts and expected share are of the places inside it, each once, and no others.
   - At least three of those places have the element, not counting any of a kind that always has it.
-  - Their share is high too, without any borrowed names, and is greater than the expected one.
-  - A mix of kinds alone never makes one. At least one kind has a greater share there than it has in
-    the whole survey, with no rounding.
-- **Chance.** Each deal keeps every hexagon's number of names, and the survey's number of matches.
+  - Their own share is high, without any borrowed names.
+  - At least one kind has a greater share inside it than in the whole survey, so a mix of kinds can't
+    be its only cause. That excess may be tiny, though. Where a kind nearly always has the element,
+    one more match of another kind can tip a hexagon into an outline.
+- **Deals.** Each random deal keeps every hexagon's number of names, and the survey's number of
+  matches. That an outline has to beat the deals, and the one map in 20, are only tested.
 
 The proofs are about runs that finish. They don't rule out running out of memory, or a stop at a
 failed check. Arithmetic, positions in lists and the ranges of types, such as that a share is at
