@@ -72,3 +72,88 @@ None of these is counted as a bug, since each follows a written rule, but each c
 - **Size.** Two million names took 2.4 s, and 4.5 s with `--also` and a kind for each name. With 30
   elements of 16 spellings each, they took 31 s.
 - **The pictures** of the island and the county, in a browser.
+
+## 2027-01-09, at d42d219
+This looked where the review above didn't. Six more bugs were found, of which only the first is likely
+to give a wrong count, and there are five more questions. The bug above is still there, and ə has it
+too: `kəla` misses Kəlá.
+
+### Bugs, worst first
+1. **A period or an apostrophe beside a spelling's end hyphen is dropped, so unrelated names match.**
+   With `--evidence 2`, and the element `x: st.-, o'-, -'s`:
+
+       name,easting,northing
+       Stoke,1,1
+       Oak,2,2
+       Ross,3,3
+
+   - **The right answer** is "0 of 3 names", or to refuse the spellings, as `kil-.` is refused.
+     README.md says that punctuation separates words, so these ask for the words St, O and s, as in
+     St. Mary's, O'Brien and Wood's End. None of the names has such a word.
+   - **The program** says "3 of 3 names (100%)", with no warning. Likewise `'s-`, as in
+     's-Hertogenbosch, finds Sneek, and `l'-` finds Lyon.
+   - **It can make a false outline.** Take five hexagons in a row (`--width 1000`), each with 4
+     St. Mary's among 40 names, and 26 Stokes in the third. `saint: st.-` should give 20 of 200 and no
+     outline, as `st.` does. It gives 46 of 200, and outlines the third as "3.3× the overall share".
+2. **The outlines' numbers can hide a concentration.** Run this survey with `church: kil-` and no options:
+
+       print("name,easting,northing")
+       for y in range(-4, 5):
+           for x in range(-46 + y % 2, 47, 2):
+               for i in range(30):
+                   name = "Kil" if x == 0 and y in (0, 2) and i < 20 else "Gort"
+                   print(f"{name}{i},{50000 + 500 * x},{50000 + round(866.03 * y)}")
+
+   - **The right answer** shows two dark red hexagons, each outlined, as SPEC.md asks.
+   - **The program** captions both, but in Chromium the first one's color can't be seen at all, and
+     only slivers of its outline can. The two numbers cover it, and half of the second. The command
+     chose the width. On an even survey of 120,000 names, too, the numbers hid about half of each spot.
+3. **A title in capitals is cut off.** With one element and `--title "CHURCH NAMES OF MONAGHAN"`, the
+   title should wrap, as longer ones do. In Chromium with DejaVu Serif, a font that the page asks for,
+   it runs off the page, and reads "CHURCH NAMES OF MONAGHA".
+4. **A caption can give one name three times.** Let an outline's matches for `dun` be 8 of Dún, 8 of
+   Dún with u and U+0301, 8 of Dún with a no-break space after it, and 7 of Dún Mór. NOTES.md says
+   that examples that are written alike are counted together, so the right caption is "such as Dún,
+   Dún Mór". The program's is "such as Dún, Dún, Dún".
+5. **A kind in Hebrew or Arabic scrambles its line.** With `--kind`, and a kind `שדה` that has 15
+   matches in 100 names, the line should read "KIND: 15 of 100 names (15%)". From left to right,
+   Chromium shows "15 :KIND of 100 names (15%)".
+6. **An element can vanish from a list whose lines end in CR alone.** The list
+   `church: kil- # Irish\rfort: rath-\r` should give two maps, or be refused, as a survey with such
+   lines is. The program draws only church, with no warning. Without the comment, it's refused.
+
+### For the owner to decide
+Each of these follows a written rule, but could mislead a user.
+1. **Should surveying a district more thickly be able to remove its outline?** Four hexagons have 50
+   names each and no church, and in a fifth, one name in five is a church. With 100 or 400 names there,
+   it's outlined. With 500, the page says "No concentration stands out from chance.", of 100 in 500
+   against 0 in 200. A district with over two thirds of the names can't reach 1.5 times the survey's
+   share. SPEC.md asks to allow for thickness, and README.md doesn't give this limit.
+2. **Should the width allow for fields that share their townland's coordinates?** Take 200 townlands
+   of 40 fields in a 40 km square, with 12% churches in one district and 5% elsewhere. With the fields
+   scattered, 100 of 100 maps had an outline. With each at its townland's point, 60 did, with no
+   warning. The chosen width falls from 4 km to 1 km, so few hexagons touch. `--width 3000` gives 99.
+3. **Should kinds that differ only by a sign be one kind?** `<1800` and `>1800` are, and so are `1` and
+   `-1`, and `+` and `-` are both "(blank)". Take five hexagons of 40 names, with 20 churches in the
+   third, all of whose names are `<1800`, and 2 in each of the others, which are `>1800`. The third is
+   outlined at 3.6×, and the page lists all 200 names as "<1800". With "before 1800" and "after 1800",
+   nothing is outlined.
+4. **Should a caption count a name's cases together?** Five each of Kilmore, KILMORE and kilmore lose to
+   three other names with six each, so the commonest name isn't given. Repeated rows do ignore case.
+5. **Should ʼ, ʻ and ʿ separate words, as ’ and ‘ do?** They look alike, but count as letters. `wood`
+   misses Woodʼs End, and `ain` misses ʿAin Sefra, though it finds ‘Ain.
+
+The question about chains of chance neighbors is settled, but NOTES.md speaks only of a faint spot.
+Among 100,000 names at 1.4%, a tenfold spot of about 330 names came out as over 2,400 on 7 of 24 maps.
+
+### What else was tried, and held
+- **Strength and the deals,** by a separate model with 600 deals of its own, on 500 drawn surveys with
+  one to four kinds, sparse hexagons and gaps. The counts and order of all 541 outlines agreed, allowing
+  for the luck of the deals. With the model's bars fixed, 488 of the maps agreed.
+- **Broad, faint districts,** at 1.7 to 3 times the share, were outlined on 176 of 192 maps.
+- **Control characters** in names, kinds, labels and titles always left well-formed XML.
+- **`--out`** kept its permissions, and was whole after four runs at once. Runs that were killed left
+  the old file, and nothing beside it.
+- **Size.** On 200,000 names, 500 elements took 26 s, and 5,000 spellings 24 s. Two million names at
+  `--width 100` took 51 s and 1.9 GB. The limits of `--width`, `--evidence` and the coordinates, and
+  names of megabytes, gave no trouble.
