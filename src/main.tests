@@ -1161,3 +1161,55 @@ test "the second forms' column has to be there once, and can't be for names, coo
       == complaint(1, "survey: the header has more than one column \"irish\"")
   })
 }
+
+// Rows for places a meter apart, with so many of each name, and then Gorts to make up 40.
+fn district(names: [(Int, Str)], west: Int, filler: Str = "Gort") -> Text {
+  var all = names.flat_map(((count, name)) => List<Text>.filled(count, name))
+  all.grow_to(40, filler)
+  lane(all, west)
+}
+
+// Maps the rows, which must give no warning, and returns each element's map.
+fn quiet_maps(rows: Str, list: Str, options: Str = "") -> List<DrawnMap> {
+  write_file("survey", header + rows)
+  write_file("elements", list)
+  expect run_command("survey elements --width 1000 -o map.svg {options}") == CommandResult {}
+  read_maps(read_file("map.svg") else panic("it wasn't saved"))
+}
+
+// How many of these names each element is found in. None of them may be outlined.
+fn matches_among(names: [Text], list: Str) -> List<Int> {
+  maps = quiet_maps(lane(names, 1), list, "--evidence 2")
+  expect maps.all(map => map.outlines.is_empty())
+  maps.map(map => map.hexagons.sum(drawn => drawn.count().matches))
+}
+
+test "st.- finds the saints, and doesn't outline the Stokes" with scenarios {
+  rows = [1000, 2000, 4000, 5000].map(west => district([(4, "St. Mary's")], west)).join("")
+    + district([(4, "St. Mary's"), (26, "Stoke")], 3000)
+  with_tool(() => {
+    map = quiet_maps(rows, "saint: st.-\n")[0]
+    expect map.texts[0] == "20 of 200 names (10%)" and map.outlines.is_empty()
+    expect map.counts() == List<Text>.filled(5, "4 of 40")
+  })
+}
+
+test "a period or an apostrophe ends a word, though a hyphen is beside it" with scenarios {
+  names: List<Text> = [
+    "Stoke", "St Ives", "St.Bees", "Oak", "O'Brien", "O’Neill", "Ross", "Wood's End", "Lyon",
+    "L'Isle",
+  ]
+  list = "saint: st.-\ngrandson: o’-\nowner: -'s\narticle: l'-\nstart: st-\n"
+  with_tool(() => { expect matches_among(names, list) == [2, 2, 1, 1, 3] })
+}
+
+test "a space beside a spelling's first or last hyphen is refused" with scenarios {
+  written = each("kil -", "- kirk")
+  with_tool(() => {
+    write_file("elements", "fort: rath-\nchurch: {written}, -kirk\n")
+    expect run_command("survey elements") == complaint(
+      1,
+      "elements: line 2: \"{written}\" isn't a spelling, such as cill, kil- or -kirk",
+    )
+  })
+}
