@@ -81,6 +81,42 @@ test "a spelling is refused, or its words go on at every loose hyphen" (pieces: 
   expect is_found
 }
 
+// Every way to put up to two marks in a row.
+fn gaps() -> List<Text> {
+  marks: List<Text> = ["", " ", "\u{a0}", ".", "'", "’", "\u{200e}"]
+  Set.of(marks.flat_map(first => marks.map(second => first + second))).keys()
+}
+
+fn words_of(text: Str) -> Text {
+  spaced = text.replace("\u{200e}", "").replace(".", " ").replace("'", " ").replace("’", " ")
+  " {unicode.words(spaced).join(" ")} "
+}
+
+// A hyphen at an end stands for more letters, or none, right where it's written.
+test "a spelling finds just the names that have its words, once its hyphens are filled in" {
+  names = ["k", "mk", "km", "mkm", "m k", "k.m", "m'km", "mk’m", "m.k m", "m"]
+  starts: List<Text> = gaps().flat_map(gap => [gap, "-{gap}"])
+  ends: List<Text> = gaps().flat_map(gap => [gap, "{gap}-"])
+  for start in starts {
+    for end in ends {
+      written = "{start}k{end}"
+      visible = written.replace("\u{200e}", "").replace("\u{a0}", " ")
+      if visible.contains("- ") or visible.contains(" -") {
+        expect parse("x: {written}") fails ListError.bad_spelling(1, unicode.trim(written))
+        continue
+      }
+
+      element = parse("x: {written}")[0]
+      filled = [("", ""), ("m", ""), ("", "m"), ("m", "m")].map(
+        ((before, after)) => words_of("{start.replace("-", before)}k{end.replace("-", after)}")
+      )
+      found = names.filter(name => element.is_in(SearchKey(name)))
+      meant = names.filter(name => filled.any(words => words_of(name).contains(words)))
+      expect (written, found) == (written, meant)
+    }
+  }
+}
+
 test "case is ignored in Turkish, where the capital of ı is I and that of i is İ" {
   expect finds("ırmak", each("Irmak", "IRMAK"))
   expect finds("iç-", "İçel")
