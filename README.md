@@ -64,6 +64,10 @@ is outlined more often.
 Case is ignored. So are accents, unless the spelling has some: `dun` finds Dún, but `-ö` doesn't find
 Örebro. Punctuation separates words as a space does, so `wood` finds Wood's End, and `woods` doesn't.
 
+A word only goes on where the hyphen is right beside a letter. A period or an apostrophe between them
+ends it, so `st.-` finds what `st.` does, `o'-` finds O'Brien and not Oak, and `-'s` finds Wood's End
+and not Ross. A space beside the first or last hyphen, as in `kil -`, is refused.
+
 ## How it decides
 - **Size.** It takes the narrowest round width that leaves two thirds of the occupied hexagons with
   enough names, and puts no more than about 48 across the map.

@@ -67,8 +67,8 @@ fn has_loose_hyphen(middle: Str) -> Bool {
   )
 }
 
-// Refuses other punctuation and loose hyphens, since kil*, kil;cill or kil- cill would quietly find
-// the wrong names.
+// Refuses other punctuation and loose hyphens, since kil*, kil;cill, kil- cill or kil - would
+// quietly find the wrong names.
 fn Spelling.parse(written: Str) -> Spelling? {
   for char in written.chars {
     if not (is_in_word(char) or char.is_space() or char is '-' | '.' | '\'' | '’') { return none }
@@ -77,9 +77,13 @@ fn Spelling.parse(written: Str) -> Spelling? {
   untrimmed = without_invisibles(written)
   visible = unicode.trim(untrimmed)
   words = lower_case_words(visible)
-  if words.is_empty() or has_loose_hyphen(visible.trim_prefix("-").trim_suffix("-")) { return none }
-  start = if visible.starts_with("-") { "" } else { " " }
-  end = if visible.ends_with("-") { "" } else { " " }
+  middle = visible.trim_prefix("-").trim_suffix("-")
+  if words.is_empty() or has_loose_hyphen(middle) or unicode.trim(middle) != middle { return none }
+
+  // A word only goes on where its hyphen is right beside a letter, so st.- is the whole word st.
+  chars = middle.char_list()
+  start = if visible.starts_with("-") and is_in_word(chars[0]) { "" } else { " " }
+  end = if visible.ends_with("-") and is_in_word(chars[chars.size - 1]) { "" } else { " " }
   Spelling { written, pattern: "{start}{words}{end}" }
 }
 
