@@ -1213,3 +1213,28 @@ test "a space beside a spelling's first or last hyphen is refused" with scenario
     )
   })
 }
+
+test "stræt finds Strǣt too, so the one district that writes Stræt isn't outlined" with scenarios {
+  rows = [1000, 2000, 4000, 5000].map(west => district([(10, "Strǣt")], west)).join("")
+    + district([(10, "Stræt")], 3000)
+  with_tool(() => {
+    map = quiet_maps(rows, "street: stræt\n")[0]
+    expect map.texts[0] == "50 of 200 names (25%)" and map.outlines.is_empty()
+    expect map.counts() == List<Text>.filled(5, "10 of 40")
+  })
+}
+
+test "the likes of æ, ð and ø are letters, and not accents" with scenarios {
+  names: List<Text> = [
+    "Ísafjörður", "Sæból", "Crèvecœur", "Kəlá", "Łódź", "Strǣt", "Stræt", "Straet", "Samsø",
+    "Samso",
+  ]
+  list = """
+    letters: -fjorður, sæbol, crevecœur, kəla, łodz
+    ash: stræt
+    plain: straet
+    long: strǣt
+    island: -ø
+    """
+  with_tool(() => { expect matches_among(names, list) == [5, 2, 3, 1, 1] })
+}
