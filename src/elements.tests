@@ -135,3 +135,54 @@ test "every letter finds itself in any case" {
     }
   }
 }
+
+// Each is a letter as it's written, without its accents, and as the nearest plain letters.
+const letters: List<(Text, Text, Text)> = [
+  ("a", "a", "a"),
+  ("e", "e", "e"),
+  ("ae", "ae", "ae"),
+  ("æ", "æ", "ae"),
+  ("ǣ", "æ", "ae"),
+  ("o", "o", "o"),
+  ("ö", "o", "o"),
+  ("ø", "ø", "o"),
+  ("ǿ", "ø", "o"),
+  ("ə", "ə", "e"),
+  ("ə\u{301}", "ə", "e"),
+  ("и", "и", "и"),
+  ("й", "й", "й"),
+  ("か", "か", "か"),
+  ("が", "が", "が"),
+]
+
+test "a spelling is a name as it's written, without its accents or in plain letters, or misses it" {
+  words = letters.flat_map(
+    first => letters.map(second => (first.0 + second.0, first.1 + second.1, first.2 + second.2))
+  )
+  keys = words.map(word => SearchKey(unicode.upper(word.0)))
+  for (spelling, _, _) in words {
+    element = parse("x: {spelling}")[0]
+    for index, (name, unaccented, plain) in words {
+      is_meant = spelling == name or spelling == unaccented or spelling == plain
+      expect (spelling, name, element.is_in(keys[index])) == (spelling, name, is_meant)
+    }
+  }
+}
+
+test "whatever letter a spelling has, it finds a name that only adds accents" {
+  var missed = ""
+  for code in 0..0x2_0000 {
+    char = Char.of(u32(code)) else continue
+    letter = "{char}"
+    if not unicode.is_letter(char) or unicode.is_default_ignorable(char) { continue }
+
+    // Arabic's tatweel only stretches a word, so it's ignored as an accent is.
+    if unicode.nfd(letter) != letter or char == '\u{640}' { continue }
+    element = parse("x: {letter}a")[0]
+    if not ["{letter}á", "{letter}\u{304}a"].all(name => element.is_in(SearchKey(name))) {
+      missed += letter
+    }
+  }
+
+  expect missed == ""
+}
