@@ -48,6 +48,10 @@
 - A spelling may have several words, but no punctuation besides hyphens, periods and apostrophes. A
   hyphen has to be at one of its ends or join two words, so `kil- cill` is refused.
 - The Turkish ı and İ count as i, in names and in spellings.
+- Accents are those of Latin, Greek and Cyrillic, and the optional vowel marks of Arabic and Hebrew.
+  The Cyrillic й and the Japanese が are letters of their own.
+- A spelling has to keep all of a name's letters such as æ and ð, or none. So `sæfjorður` and
+  `saefjordur` find Sæfjörður, and `sæfjordur` doesn't.
 - Repeated rows have the same words as a spelling sees them. So Wood's End isn't Woods End, and Kır
   is Kir. They're warned of even if the survey is then refused for having too few names.
 - A name may count for several elements. An element can't be listed twice.

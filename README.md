@@ -62,11 +62,13 @@ is outlined more often.
 | `-kil-` | any part of a word | Ballykilmore |
 
 Case is ignored. So are accents, unless the spelling has some: `dun` finds Dún, but `-ö` doesn't find
-Örebro. Punctuation separates words as a space does, so `wood` finds Wood's End, and `woods` doesn't.
+Örebro. The likes of æ, œ, ð, ə, ø and ł are letters, so `sæbol` finds Sæból, and `-ø` doesn't find
+Samso. Plain letters find them too: `straet` finds Stræt, though `stræt` doesn't find Straet.
 
-A word only goes on where the hyphen is right beside a letter. A period or an apostrophe between them
-ends it, so `st.-` finds what `st.` does, `o'-` finds O'Brien and not Oak, and `-'s` finds Wood's End
-and not Ross. A space beside the first or last hyphen, as in `kil -`, is refused.
+Punctuation separates words as a space does, so `wood` finds Wood's End, and `woods` doesn't. A word
+only goes on where the hyphen is right beside a letter. A period or an apostrophe between them ends
+it, so `st.-` finds what `st.` does, `o'-` finds O'Brien and not Oak, and `-'s` finds Wood's End and
+not Ross. A space beside the first or last hyphen, as in `kil -`, is refused.
 
 ## How it decides
 - **Size.** It takes the narrowest round width that leaves two thirds of the occupied hexagons with

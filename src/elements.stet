@@ -3,10 +3,12 @@ import text_search
 import unicode
 
 // A name made ready for searching: its words in lower case, with a space on both sides of each.
-pub type SearchKey { with_accents: Text, without_accents: Text }
+// `plain` has no accents, and the nearest plain letters for the likes of æ and ø.
+pub type SearchKey { with_accents: Text, plain: Text }
 
 // `pattern` has a space at each end that has to be the end of a word, so kil- is " kil".
-pub type Spelling { pub readonly written: Text, pattern: Text }
+// `plain_pattern` is only there if the spelling has no accents, but a letter such as æ.
+pub type Spelling { pub readonly written: Text, pattern: Text, plain_pattern: Text? }
 
 pub data Element { label: Text, spellings: List<Spelling> }
 
@@ -53,9 +55,22 @@ pub fn lower_case_words(text: Str) -> Text {
     .join(" ")
 }
 
+// Drops the marks that folding does, but keeps the letters. So ǣ is æ, and й is still й.
+fn without_accents(text: Str) -> Text {
+  var bare = ""
+  for char in text.chars {
+    plain = text_search.fold("{char}")
+    if plain.is_empty() { continue }
+    base = unicode.nfd("{char}").char_list()[0]
+    bare.push_char(if text_search.fold("{base}") == plain { base } else { char })
+  }
+
+  bare
+}
+
 pub fn SearchKey.new(name: Str) -> SearchKey {
   with_accents = " {lower_case_words(name)} "
-  SearchKey { with_accents, without_accents: text_search.fold(with_accents) }
+  SearchKey { with_accents, plain: text_search.fold(with_accents) }
 }
 
 pub fn SearchKey.has_words(self) -> Bool { not @with_accents.trim().is_empty() }
@@ -84,12 +99,19 @@ fn Spelling.parse(written: Str) -> Spelling? {
   chars = middle.char_list()
   start = if visible.starts_with("-") and is_in_word(chars[0]) { "" } else { " " }
   end = if visible.ends_with("-") and is_in_word(chars[chars.size - 1]) { "" } else { " " }
-  Spelling { written, pattern: "{start}{words}{end}" }
+  pattern = "{start}{words}{end}"
+  plain = text_search.fold(pattern)
+  has_other_letters = plain != pattern and without_accents(pattern) == pattern
+  Spelling { written, pattern, plain_pattern: if has_other_letters { plain } else { none } }
 }
 
 // The pattern keeps its accents, so dun finds Dún, but the Swedish -ö doesn't find every final o.
 fn Spelling.is_in(self, name: SearchKey) -> Bool {
-  name.without_accents.contains(@pattern) or name.with_accents.contains(@pattern)
+  if name.plain.contains(@pattern) or name.with_accents.contains(@pattern) { return true }
+
+  // sæbol finds Sæból, but not Saebol. Dropping accents is slow, so most names are ruled out first.
+  plain = @plain_pattern else return false
+  name.plain.contains(plain) and without_accents(name.with_accents).contains(@pattern)
 }
 
 pub fn Element.is_in(self, name: SearchKey) -> Bool {
