@@ -1238,3 +1238,32 @@ test "the likes of æ, ð and ø are letters, and not accents" with scenarios {
     """
   with_tool(() => { expect matches_among(names, list) == [5, 2, 3, 1, 1] })
 }
+
+fn line_break_warning(cells: Int, line: Int) -> Text {
+  found = if cells == 1 {
+    "1 cell has a line break inside, and starts"
+  } else {
+    "{cells} cells have a line break inside, and the first starts"
+  }
+
+  "hexnames: warning: {found} on line {line}. If rows are missing, look for a stray quotation mark"
+}
+
+test "ditto marks that swallow rows get a warning, and the picture is as CSV has it"
+    with scenarios {
+  rows = """
+    name,easting,northing,parish
+    Kilmore,1,1,Cavan
+    Gort,2,2,"
+    Kilbeg,3,3,"
+    Drum,4,4,"
+    Kilroe,5,5,"
+
+    """
+  with_tool(() => {
+    write_file("survey", rows)
+    result = run_command("survey elements --width 1000 --evidence 2 -o map.svg")
+    expect saved_map().texts[0] == "1 of 3 names (33%)" and saved_map().outlines.is_empty()
+    expect result == CommandResult { stderr: line_break_warning(2, 3) + "\n" }
+  })
+}
