@@ -1267,3 +1267,46 @@ test "ditto marks that swallow rows get a warning, and the picture is as CSV has
     expect result == CommandResult { stderr: line_break_warning(2, 3) + "\n" }
   })
 }
+
+// Cells of the header, of blank and repeated rows, and of an unused column are all drawn.
+test "however many cells have line breaks, and wherever, the user is told of the first" (seed: u32)
+    with scenarios {
+  rows: List<[Str; 4]> = [
+    ["", "", "", ""],
+    ["name", "easting", "northing", "parish"],
+    ["Kilmore", "1", "1", "Cavan"],
+    ["", "", "", ""],
+    ["Gort", "2", "2", "\"\""],
+    ["Kilmore", "1", "1", ""],
+    ["Drum", "3", "3", "Cavan, East"],
+    ["", "", "", ""],
+  ]
+  var rng = random.new(seed), file = "", unbroken = "", starts = List<Int>()
+  chance = [0.0, 0.03, 0.1, 0.4][rng.below(4)]
+  for row in rows {
+    ending = ["\n", "\r\n", "\n\n"][rng.below(3)]
+    for index, cell in row {
+      var inside = " "
+      if rng.chance(chance) {
+        starts.push(file.count("\n") + 1)
+        inside = ["\n", "\r\n", "\r", "\n \n"][rng.below(4)]
+      }
+
+      after = if index == 3 { ending } else { "," }
+      file.add("\"{cell}{inside}\"{after}")
+      unbroken.add("\"{cell}\"{after}")
+    }
+  }
+
+  // With the usual evidence, the survey is refused for having too few names.
+  command = "survey elements {each("--evidence 2", "")}"
+  with_tool(() => {
+    write_file("survey", unbroken)
+    plain = run_command(command)
+    expect not plain.stderr.contains("line break")
+
+    write_file("survey", file)
+    warning = if starts.is_empty() { "" } else { line_break_warning(starts.size, starts[0]) + "\n" }
+    expect run_command(command) == CommandResult { ..plain, stderr: warning + plain.stderr }
+  })
+}
