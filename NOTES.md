@@ -40,6 +40,9 @@
 - A survey that's separated by semicolons may use decimal commas.
 - A row with a blank name or a bad coordinate stops the run, and a wholly blank row is skipped.
   Eastings and northings go up to 100,000 km either way.
+- A line break inside a cell is LF or CR. Those in the header, and in blank or repeated rows, are
+  warned of too. The warning is given if the survey is then refused for having too few names, but not
+  if it can't be read.
 - A survey with fewer names than `--evidence` is refused, unless `--width` is given.
 - There's a warning if `--width` leaves over a third of the hexagons sparse, or if a place is more
   than five times as far from the middle as nine in ten are. The picture is still drawn. That

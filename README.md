@@ -40,6 +40,10 @@ column, and either `latitude` and `longitude` in degrees, or `easting` and `nort
     name,latitude,longitude
     Kilmore,53.99,-7.41
 
+**A lone `"` isn't read as a ditto mark.** In CSV it opens a quoted cell, which runs to the next `"`,
+so the rows between are lost. If any cell has a line break inside it, in any column, a warning says
+how many do and where the first starts. The picture is still drawn, without those rows.
+
 In degrees, a row at 0, 0 is refused, since that usually means unknown. In meters it may be a real
 origin, so it's mapped, with a warning if two or more places are exactly there.
 

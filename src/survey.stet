@@ -43,6 +43,10 @@ pub fn Place.form_with(self, element: Element) -> Str? {
   @second_forms.first_where(form => element.is_in(form.key))?.written
 }
 
+// The cells that have a line break inside. That's valid CSV, but it's also how rows are lost, when
+// a lone " for "ditto" opens a cell that runs to the next one.
+pub data BrokenCells { count: Size = 0, first_line: Size? = none }
+
 // `repeated_rows` were left out, because another row is the same place. `at_origin` counts the
 // places that the file has at exactly 0, 0. `second_heading` is that of the second forms.
 pub data Survey {
@@ -51,6 +55,7 @@ pub data Survey {
   second_heading: Text?,
   repeated_rows: Size,
   at_origin: Size,
+  broken_cells: BrokenCells,
 }
 
 // Rows are one place if they have the same words at the same coordinates. Those are as the file has
@@ -86,6 +91,7 @@ data Rows {
   register: Register,
   second_column: Column?,
   second_cells: List<(Size, Text)>,
+  broken_cells: BrokenCells,
 }
 
 // A column of coordinates. `limit` is the furthest that one may be from 0.
@@ -138,16 +144,20 @@ pub fn is_for_names_or_coordinates(heading: Str) -> Bool {
 }
 
 // Skips blank rows, since a spreadsheet may save its unused ones.
-fn next_row(edit reader: csv.Reader) -> Bool {
+fn next_row(edit reader: csv.Reader, edit broken: BrokenCells) -> Bool {
   while reader.next() {
+    // No line break comes before a row's first such cell, so that starts on the row's own line.
+    broken.count += reader.row.count(each => each.has('\n') or each.has('\r'))
+    if broken.count > 0 and broken.first_line is none { broken.first_line = reader.line }
     if not reader.row.all(each => each.is_blank()) { return true }
   }
 
   false
 }
 
-fn read_headings(edit reader: csv.Reader) -> List<Text> {
-  if next_row(edit reader) { reader.row.map(heading => standard_heading(heading)) } else { [] }
+fn read_headings(edit reader: csv.Reader, edit broken: BrokenCells) -> List<Text> {
+  if not next_row(edit reader, edit broken) { return [] }
+  reader.row.map(heading => standard_heading(heading))
 }
 
 // The headings of the columns that are used. Any others are ignored.
@@ -161,8 +171,8 @@ fn needed_headings(headings: [Text]) -> List<Text>? {
 fn find_separator(text: Str) -> csv.Separator {
   separators: List<csv.Separator> = [',', ';', '\t', '|']
   for separator in separators {
-    var reader = csv.reader(text, separator)
-    headings = read_headings(edit reader) catch _ { continue }
+    var reader = csv.reader(text, separator), ignored = BrokenCells {}
+    headings = read_headings(edit reader, edit ignored) catch _ { continue }
     if needed_headings(headings) is not none { return separator }
   }
 
@@ -196,8 +206,8 @@ fn coordinate(reader: csv.Reader, headings: [Text], axis: Axis, has_decimal_comm
 
 fn read_rows(text: Str, kind_heading: Text?, second_heading: Text?) -> Rows {
   separator = find_separator(text)
-  var reader = csv.reader(text, separator)
-  headings = read_headings(edit reader)
+  var reader = csv.reader(text, separator), broken_cells = BrokenCells {}
+  headings = read_headings(edit reader, edit broken_cells)
   needed = needed_headings(headings) else fail SurveyError.missing_columns
   if headings.count(heading => needed.has(heading)) > needed.size {
     fail csv.ParseError { line: reader.line, kind: :duplicate_column }
@@ -209,7 +219,7 @@ fn read_rows(text: Str, kind_heading: Text?, second_heading: Text?) -> Rows {
   has_decimal_commas = separator == ';'
   var entries = Map<Identity, Entry>(), register = Register(), count = 0
   var second_cells = List<(Size, Text)>()
-  while next_row(edit reader) {
+  while next_row(edit reader, edit broken_cells) {
     if reader.row.size != headings.size {
       fail csv.ParseError { line: reader.line, kind: :wrong_cell_count }
     }
@@ -241,7 +251,16 @@ fn read_rows(text: Str, kind_heading: Text?, second_heading: Text?) -> Rows {
     count += 1
   }
 
-  Rows { entries, count, is_in_degrees, kind_column, register, second_column, second_cells }
+  Rows {
+    entries,
+    count,
+    is_in_degrees,
+    kind_column,
+    register,
+    second_column,
+    second_cells,
+    broken_cells,
+  }
 }
 
 // Where each place is on a flat map.
@@ -314,5 +333,6 @@ pub fn parse(text: Str, kind_heading: Text? = none, second_heading: Text? = none
     second_heading: rows.second_column?.heading,
     repeated_rows,
     at_origin,
+    broken_cells: rows.broken_cells,
   }
 }

@@ -7,6 +7,15 @@ import ./wording
 // These are known before there's a map, and may explain why a survey has too few names for one.
 pub fn about_rows(surveyed: Survey) -> List<Text> {
   var warnings = List<Text>()
+  if surveyed.broken_cells.first_line is some(line) {
+    count = surveyed.broken_cells.count
+    (verb, first) = if count == 1 { ("has", "") } else { ("have", " the first") }
+    warnings.push(
+      "{wording.counted(count, "cell")} {verb} a line break inside, and{first} starts on line {line}. "
+        + "If rows are missing, look for a stray quotation mark"
+    )
+  }
+
   if surveyed.repeated_rows > 0 {
     verb = if surveyed.repeated_rows == 1 { "was" } else { "were" }
     warnings.push("{wording.counted(surveyed.repeated_rows, "repeated row")} {verb} left out")
