@@ -1310,3 +1310,26 @@ test "however many cells have line breaks, and wherever, the user is told of the
     expect run_command(command) == CommandResult { ..plain, stderr: warning + plain.stderr }
   })
 }
+
+test "on a fine map, the numbers leave their hexagons in view" with scenarios {
+  var rows = ""
+  for row in -4..=4 {
+    for column in -46..=46 {
+      if (row + column) % 2 != 0 { continue }
+      churches = if column == 0 and (row == 0 or row == 2) { 5 } else { 0 }
+      rows.add(village(churches, 5, 50_000 + 500 * column, 50_000 + 866 * row))
+    }
+  }
+
+  with_tool(() => {
+    map = quiet_maps(rows, "church: kil-\n", "--evidence 5")[0]
+    expect map.texts[0] == "10 of 2,095 names (0.48%)"
+    expect map.texts.count(text => text.starts_with("5 of 5 names (100%)")) == 2
+    [[north], [south]] = map.outlined() else panic("there are two outlines of one hexagon")
+    expect map.badges.map(badge => badge.number) == ["1", "2", "1", "2"]
+    for drawn in [map.hexagons[north], map.hexagons[south]] {
+      expect drawn.color == "#741a38"
+      for badge in map.badges[..2] { expect drawn.distance(badge.center) >= badge.radius }
+    }
+  })
+}

@@ -6,7 +6,9 @@ pub data Pixel { x: F64, y: F64 }
 pub data DrawnHexagon { tip: Text, ground: List<Pixel>, mark: List<Pixel>, color: Text }
 
 pub data DrawnOutline { loops: List<List<Pixel>> }
-pub data Badge { number: Text, center: Pixel }
+
+// `radius` takes in the circle's rim.
+pub data Badge { number: Text, center: Pixel, radius: F64 }
 
 // All that's in the column under one heading.
 pub data DrawnMap {
@@ -26,6 +28,10 @@ fn between(line: Str, start: Str, end: Str) -> Str {
 fn pixel(pair: Str) -> Pixel {
   [some(x), some(y)] = pair.words().map(word => word.to_float()) else panic("that isn't a pixel")
   Pixel { x, y }
+}
+
+fn number_in(line: Str, attribute: Str) -> F64 {
+  between(line, " {attribute}='", "'").to_float() else panic("that isn't a number")
 }
 
 fn closed_loops(path: Str) -> List<List<Pixel>> {
@@ -56,7 +62,11 @@ fn DrawnMap.add(edit self, line: Str) {
     expect between(line, "class='halo' d='", "'") == path
     @outlines.push(DrawnOutline { loops: closed_loops(path) })
   } else if line.starts_with("<g class='badge'") {
-    @badges.push(Badge { number: shown_text(line), center: pixel(between(line, "(", ")")) })
+    @badges.push(Badge {
+      number: shown_text(line),
+      center: pixel(between(line, "(", ")")),
+      radius: number_in(line, "r") + 0.5,
+    })
   } else if line.starts_with("<rect x=") {
     @key_colors.push(between(line, "fill='", "'"))
   } else if line.starts_with("<text ") {
@@ -119,6 +129,28 @@ pub fn is_hexagon(corners: [Pixel], center: Pixel, width: F64) -> Bool {
       index => is_about(corners[index].distance(center), side)
         and is_about(corners[index].distance(corners[(index + 1) % 6]), side)
     )
+}
+
+pub fn Pixel.distance_to_stroke(self, from: Pixel, to: Pixel) -> F64 {
+  (right, down) = (to.x - from.x, to.y - from.y)
+  if from == to { return @distance(from) }
+  along = ((@x - from.x) * right + (@y - from.y) * down) / (right * right + down * down)
+  nearest = along.clamp(0.0, 1.0)
+  @distance(Pixel { x: from.x + nearest * right, y: from.y + nearest * down })
+}
+
+// It's 0 for a point inside. The corners go counterclockwise, as they're drawn.
+pub fn DrawnHexagon.distance(self, point: Pixel) -> F64 {
+  var nearest = F64.infinity(), is_inside = true
+  for index, from in @ground {
+    to = @ground[(index + 1) % 6]
+    nearest = min(nearest, point.distance_to_stroke(from, to))
+    if (to.x - from.x) * (point.y - from.y) > (to.y - from.y) * (point.x - from.x) {
+      is_inside = false
+    }
+  }
+
+  if is_inside { 0.0 } else { nearest }
 }
 
 // Every straight stroke of the outline, including the one that closes each loop.
