@@ -7,15 +7,21 @@ pub data DrawnHexagon { tip: Text, ground: List<Pixel>, mark: List<Pixel>, color
 
 pub data DrawnOutline { loops: List<List<Pixel>> }
 
-// `radius` takes in the circle's rim.
-pub data Badge { number: Text, center: Pixel, radius: F64 }
+// `radius` takes in the circle's rim. `center` is measured from `origin`, which is on the page.
+pub data Badge { number: Text, origin: Pixel, center: Pixel, radius: F64 }
 
-// All that's in the column under one heading.
+// A line of text other than a badge's. `start` is on the page, and on the baseline.
+pub data TextLine { text: Text, class: Text, size: F64, start: Pixel }
+
+// All that's in the column under one heading. `origin` is the map's own corner on the page, and
+// `leaders` are the lines from outlines to their numbers.
 pub data DrawnMap {
   heading: Text,
+  origin: Pixel = Pixel { x: 0.0, y: 0.0 },
   hexagons: List<DrawnHexagon> = [],
   outlines: List<DrawnOutline> = [],
   badges: List<Badge> = [],
+  leaders: List<(Pixel, Pixel)> = [],
   key_colors: List<Text> = [],
   texts: List<Text> = [],
 }
@@ -49,8 +55,45 @@ pub fn all_text(picture: Str) -> Text {
     .join(" ")
 }
 
-fn DrawnMap.add(edit self, line: Str) {
+// Each line of the file, with the point on the page that its positions are measured from.
+fn with_origins(picture: Str) -> List<(Pixel, Text)> {
+  var lines = List<(Pixel, Text)>(), origins: List<Pixel> = [Pixel { x: 0.0, y: 0.0 }]
+  for line in picture.lines() {
+    origin = origins[origins.size - 1]
+    if line.starts_with("<g transform=") {
+      origins.push(origin.plus(pixel(between(line, "(", ")"))))
+    } else if line.starts_with("</g>") {
+      _ = origins.pop()
+    } else {
+      lines.push((origin, line))
+    }
+  }
+
+  lines
+}
+
+pub fn text_lines(picture: Str) -> List<TextLine> {
+  with_origins(picture).filter_map(((origin, line)) => {
+    tag = try line.cut_text("<text class").1
+    class = between(tag, "'", "'")
+    x = if tag.cut('>').0.contains(" x=") { number_in(tag, "x") } else { 0.0 }
+    TextLine {
+      text: shown_text(line),
+      class,
+      size: if class == "label" { 11.0 } else { number_in(tag, "font-size") },
+      start: origin.plus(Pixel { x, y: number_in(tag, "y") }),
+    }
+  })
+}
+
+// The far corner of the page.
+pub fn page_size(picture: Str) -> Pixel {
+  Pixel { x: number_in(picture, "width"), y: number_in(picture, "height") }
+}
+
+fn DrawnMap.add(edit self, origin: Pixel, line: Str) {
   if line.starts_with("<g><title>") {
+    @origin = origin
     @hexagons.push(DrawnHexagon {
       tip: between(line, "<title>", "</title>"),
       ground: closed_loops(between(line, "class='ground' d='", "'"))[0],
@@ -64,9 +107,12 @@ fn DrawnMap.add(edit self, line: Str) {
   } else if line.starts_with("<g class='badge'") {
     @badges.push(Badge {
       number: shown_text(line),
+      origin,
       center: pixel(between(line, "(", ")")),
       radius: number_in(line, "r") + 0.5,
     })
+  } else if line.starts_with("<path class='leader'") {
+    @leaders.push((pixel(between(line, "d='M", "L")), pixel(between(line, "L", "'"))))
   } else if line.starts_with("<rect x=") {
     @key_colors.push(between(line, "fill='", "'"))
   } else if line.starts_with("<text ") {
@@ -77,21 +123,16 @@ fn DrawnMap.add(edit self, line: Str) {
 // A part of the page belongs to the nearest heading on its left, until a rule ends that row of
 // maps.
 pub fn read_maps(picture: Str) -> List<DrawnMap> {
-  var maps = List<DrawnMap>(), shifts = List<F64>(), row = List<(F64, Size)>()
-  for line in picture.lines() {
-    var left = 0.0
-    for shift in shifts { left += shift }
-    if line.starts_with("<g transform=") {
-      shifts.push(pixel(between(line, "(", ")")).x)
-    } else if line.starts_with("</g>") {
-      _ = shifts.pop()
-    } else if line.starts_with("<rect class='rule'") {
+  var maps = List<DrawnMap>(), row = List<(F64, Size)>()
+  for (origin, line) in with_origins(picture) {
+    left = origin.x
+    if line.starts_with("<rect class='rule'") {
       row.clear()
     } else if line.starts_with("<text class='heading'") {
       row.push((left, maps.size))
       maps.push(DrawnMap { heading: shown_text(line) })
     } else if row.last_where(column => column.0 <= left) is some((_, index)) {
-      maps[index].add(line)
+      maps[index].add(origin, line)
     }
   }
 
@@ -115,6 +156,8 @@ pub fn across(corners: [Pixel]) -> F64 { corners[0].distance(corners[3]) }
 pub fn middle(corners: [Pixel]) -> Pixel {
   Pixel { x: (corners[0].x + corners[3].x) / 2.0, y: (corners[0].y + corners[3].y) / 2.0 }
 }
+
+pub fn Pixel.plus(self, other: Pixel) -> Pixel { Pixel { x: @x + other.x, y: @y + other.y } }
 
 pub fn Pixel.distance(self, other: Pixel) -> F64 { (@x - other.x).hypot(@y - other.y) }
 
@@ -165,4 +208,46 @@ pub fn DrawnOutline.encloses(self, center: Pixel) -> Bool {
   crossings =
     @strokes().count(((from, to)) => (from.y > center.y) != (to.y > center.y) and from.x > center.x)
   crossings % 2 == 1
+}
+
+// The badges that are on the map, and not beside a caption.
+pub fn DrawnMap.numbers(self) -> List<Badge> { @badges.filter(badge => badge.origin == @origin) }
+
+// Checks that each number on the map is off every outlined hexagon, and is joined to its own
+// outline by a line that keeps off all else.
+pub fn DrawnMap.expect_plain_numbers(self) {
+  inside =
+    @outlines.map(outline => @hexagons.filter(drawn => outline.encloses(middle(drawn.ground))))
+  numbers = @numbers()
+  for badge in numbers {
+    expect inside.all(group => group.all(drawn => drawn.distance(badge.center) >= badge.radius))
+  }
+
+  expect @leaders.size == numbers.size
+  for index, badge in numbers {
+    own = (badge.number.to_int() else panic("that isn't a number")) - 1
+    (foot, head) = @leaders[index]
+    expect head == badge.center
+    expect @outlines[own].strokes().any(((from, to)) => foot.distance_to_stroke(from, to) < 0.05)
+
+    // Two lines that cross come within 2 pixels of each other at one of these points.
+    steps = foot.distance(head).ceil().to_int() else panic("that isn't a length")
+    points = List.filled_by(steps, step => {
+      along = F64(step + 1) / F64(steps)
+      Pixel { x: foot.x + along * (head.x - foot.x), y: foot.y + along * (head.y - foot.y) }
+    })
+
+    for number, group in inside {
+      for drawn in group {
+        if drawn.distance(head) > F64(steps) + 2.0 { continue }
+        expect points.all(point => drawn.distance(point) > if number == own { 0.0 } else { 2.0 })
+      }
+    }
+
+    for other, (from, to) in @leaders {
+      if other == index or from.distance(foot) > F64(steps) + from.distance(to) + 2.0 { continue }
+      expect to.distance_to_stroke(foot, head) > numbers[other].radius
+      expect points.all(point => point.distance_to_stroke(from, to) > 2.0)
+    }
+  }
 }

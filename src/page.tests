@@ -1,0 +1,126 @@
+// These tests draw pages from made-up findings, and look at where things land.
+import random
+import ./counting { Cell }
+import ./elements
+import ./hexagons { Hexagon, Side }
+import ./reader { Pixel, TextLine, read_maps, text_lines }
+
+// Has two maps with these outlines, on a grid that reaches from 0, 0 to `corner`.
+fn outlined_atlas(areas: [List<Hexagon>], corner: Hexagon) -> Atlas {
+  all = Set.of(areas.flat_map(area => area) + [Hexagon { row: 0, column: 0 }, corner]).keys()
+  tally = Tally { names: 30, matches: 3 }
+  share = Share.of(tally)
+  maps = elements.parse("church: kil-\nfort: rath-").map(element => ElementMap {
+    element,
+    overall: tally,
+    by_kind: [tally],
+    tallies: List.filled(all.size, tally),
+    shares: List.filled(all.size, share),
+    expected: List.filled(all.size, share),
+    findings: areas.map(area => Finding {
+      hexagons: area,
+      tally,
+      expected: share,
+      examples: ["Kilmore"],
+    }),
+  })
+
+  cells = all.map(hexagon => Cell { hexagon, names: 30 })
+  Atlas { width: 1000, evidence: 30, kinds: none, cells, maps }
+}
+
+// Any line is taken to be as wide as a map. A key's label is centered.
+fn is_clear_of(line: TextLine, center: Pixel, radius: F64) -> Bool {
+  left = if line.class == "label" { line.start.x - 55.0 } else { line.start.x }
+  center.y + radius <= line.start.y - line.size
+    or center.y - radius >= line.start.y + 0.3 * line.size
+    or center.x + radius <= left
+    or center.x - radius >= left + 440.0
+}
+
+// Checks that no number covers anything that matters, and returns those on the first map.
+fn checked_numbers(areas: [List<Hexagon>], corner: Hexagon) -> List<Text> {
+  picture = draw(outlined_atlas(areas, corner), "Title", none)
+  (maps, lines, page) = (read_maps(picture), text_lines(picture), reader.page_size(picture))
+  maps[0].expect_plain_numbers()
+  expect maps[0].badges.size == maps[0].numbers().size + areas.size
+
+  badges = maps.flat_map(map => map.badges)
+  centers = badges.map(badge => badge.origin.plus(badge.center))
+  for index, badge in badges {
+    (center, radius) = (centers[index], badge.radius)
+    expect radius <= center.x <= page.x - radius and radius <= center.y <= page.y - radius
+
+    // A bold digit is 7 pixels wide.
+    expect 7.0 * F64(badge.number.size) < 2.0 * radius
+    for other in 0..index {
+      expect center.distance(centers[other]) >= radius + badges[other].radius
+    }
+
+    expect lines.all(line => is_clear_of(line, center, radius))
+  }
+
+  maps[0].numbers().map(badge => badge.number)
+}
+
+// Grows outlines that don't touch, by random walks. They start near one another, and often at an
+// edge of the map.
+fn scatter(edit rng: random.Rng, count: Int, corner: Hexagon) -> List<List<Hexagon>> {
+  var areas = List<List<Hexagon>>(), taken = Set<Hexagon>()
+  south = [0, corner.row / 2, max(corner.row - 6, 0)][rng.below(3)]
+  west = [0, corner.column / 2, max(corner.column - 12, 0)][rng.below(3)]
+  for _ in 0..count {
+    (row, column) = (min(south + rng.below(7), corner.row), west + rng.below(13))
+    var area = List<Hexagon>(), at = Hexagon { row, column: column + (row + column) % 2 }
+    for _ in 0..[1, 1, 4, 20][rng.below(4)] {
+      if taken.has(at) or not (0 <= at.row <= corner.row and 0 <= at.column <= corner.column) {
+        break
+      }
+
+      _ = area.push_unique(at)
+      at = at.neighbor(Side.all[rng.below(6)])
+    }
+
+    taken.extend(area + area.flat_map(hexagon => Side.all.map(side => hexagon.neighbor(side))))
+    if not area.is_empty() { areas.push(area) }
+  }
+
+  areas
+}
+
+fn up_to(count: Int) -> List<Text> { List.filled_by(count, index => "{index + 1}") }
+
+test "on any map, a number covers no outlined hexagon, number or text, and is joined to its outline" (
+  seed: u32,
+) {
+  (row, column) = each((0, 8), (0, 94), (8, 14), (54, 94), (60, 0), (300, 400), (2000, 4000))
+  var rng = random.new(seed)
+  corner = Hexagon { row, column }
+  _ = checked_numbers(scatter(edit rng, 1 + rng.below(30), corner), corner)
+}
+
+test "at the widths that the command chooses, a few outlines side by side all have their numbers" (
+  seed: u32,
+) {
+  (row, column) = each((0, 8), (0, 94), (8, 14), (54, 94), (54, 0))
+  var rng = random.new(seed)
+  corner = Hexagon { row, column }
+  areas = scatter(edit rng, 3, corner)
+  expect checked_numbers(areas, corner) == up_to(areas.size)
+}
+
+// Outlines of one hexagon each, in every `step`th hexagon of every `step`th row.
+fn lattice(rows: Int, columns: Int, step: Int) -> List<List<Hexagon>> {
+  List.filled_by(rows * columns, index => [
+    Hexagon { row: index / columns * step, column: index % columns * 2 * step },
+  ])
+}
+
+test "numbers of three digits fit too" {
+  expect checked_numbers(lattice(11, 10, 6), Hexagon { row: 62, column: 112 }) == up_to(110)
+}
+
+test "on a crowded map, a number with no room is left off, and its caption stays" {
+  numbers = checked_numbers(lattice(12, 12, 2), Hexagon { row: 54, column: 94 })
+  expect numbers[0] == "1" and 30 < numbers.size < 144
+}
