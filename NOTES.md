@@ -28,6 +28,8 @@
 12. `--also` never changes the hexagons, their numbers of names or their sizes, and never loses a
     match. With no second form filled in, it doesn't change the colors, outlines or captions either.
 13. Each form of a name is searched by itself, so a spelling can't run from one into another.
+14. An outline's number never covers an outlined hexagon, another number or any text, or leaves the
+    page. A line joins it to its own outline. If there's no room for that, it's left off the map.
 
 ## Other rules that a user would notice
 - A place on a border goes to the hexagon on its east. Positions are first rounded to about a
@@ -64,6 +66,8 @@
 - A sparse hexagon can be inside an outline on its neighbors' evidence, with no match of its own.
 - Outlines are numbered from the strongest. Equally strong ones in different groups go by their
   groups' first hexagons, reading north to south and west to east.
+- A number goes as near to its outline as it can, and then as nearly straight above it. One that's
+  left off a crowded map gets no warning.
 - A long chain of chance neighbors can bury a faint spot, if it passes whole and is stronger than the
   spot's core.
 - `--kind` and `--also` can't be any of the headings for names or coordinates, such as `lng`, even one

@@ -93,6 +93,14 @@ not Ross. A space beside the first or last hyphen, as in `kil -`, is refused.
   - An outline's edge is approximate. It can take in neighbors that are high by chance, and a core's
     can leave out part of the real concentration.
 
+## The page
+- **Numbers.** A short line joins each outline to its number. A number never covers an outlined
+  hexagon, another number or any text, though it may cover hexagons that aren't outlined.
+- **On a crowded map, a number that has no room is left off.** Its outline and its caption are still
+  there. The strongest outlines choose first, and a number needs a clear spot within about 50 pixels,
+  which its line can reach without touching another outline, number or line. So an outline that's
+  hemmed in by others may have none. A larger `--width` makes more room.
+
 ## Comparing each kind of name with its own kind
 If townlands were recorded everywhere and fields only here and there, a district can stand out just
 for its mix of the two. `--kind` allows for that. In this invented county, 10% of townlands and 1% of

@@ -635,14 +635,10 @@ fn DrawnMap.captioned_groups(
   groups = @outlines.map(outline => @sites_inside(outline))
   numbers = List.filled_by(groups.size, index => "{index + 1}")
   expect @badges.map(badge => badge.number) == numbers + numbers
+  @expect_plain_numbers()
 
   captions = @texts.last_items(2 * groups.size)
   for index, group in groups {
-    center = @center_of(group[0])
-    badge = @badges[index].center
-    expect is_about(badge.x, center.x)
-    expect is_about(badge.y, center.y - @hexagon_width() / 3.0.sqrt() - 4.0)
-
     own = counts.within(site => group.has(site))
     share = F64(own.matches) / F64(own.names)
     if is_by_kind {

@@ -1,8 +1,10 @@
 // Draws one element's hexagons and outlines.
 import markup
 import ./atlas { Atlas, ElementMap }
+import ./blocks { Block }
 import ./counting { Cell }
 import ./outlines { Spot }
+import ./pins { Bounds, Pin }
 import ./shares { Share }
 import ./wording
 
@@ -10,6 +12,9 @@ import ./wording
 pub const map_width = 440.0
 const max_map_height = 540.0
 const max_hexagon_width = 90.0
+
+// It's left above the hexagons and below them.
+const room_for_numbers = 24.0
 
 const root_three = 1.7320508075688772
 
@@ -49,9 +54,11 @@ pub fn Frame.drawn_width(self, names: Size) -> F64 {
   0.94 * @hexagon_width * (F64(min(names, @full_names)) / F64(@full_names)).sqrt()
 }
 
-fn closed_path(points: [(F64, F64)]) -> Text {
-  "M{points.map(((x, y)) => "{x.round_to(2)} {y.round_to(2)}").join("L")}Z"
+fn open_path(points: [(F64, F64)]) -> Text {
+  "M{points.map(((x, y)) => "{x.round_to(2)} {y.round_to(2)}").join("L")}"
 }
+
+fn closed_path(points: [(F64, F64)]) -> Text { open_path(points) + "Z" }
 
 pub fn hexagon_path(x: F64, y: F64, width: F64) -> Text {
   half = width / 2.0
@@ -108,19 +115,40 @@ fn draw_outline(loops: [List<Spot>], frame: Frame) -> Html {
 // The number that ties an outline to its caption.
 pub fn badge(number: Int, x: F64, y: F64) -> Html {
   center = "translate({x.round_to(2)} {y.round_to(2)})"
-  "<g class='badge' transform='{center}'><circle r='8.5'/><text y='3.7'>{number}</text></g>\n"
+  inside_rim = pins.number_radius(number) - 0.5
+  "<g class='badge' transform='{center}'><circle r='{inside_rim}'/><text y='3.7'>{number}</text></g>\n"
 }
 
-pub fn draw(whole: Atlas, map: ElementMap, frame: Frame) -> Html {
+fn draw_leader(pin: Pin, class: Literal) -> Html {
+  "<path class='{class}' d='{open_path([pin.foot, pin.head])}'/>\n"
+}
+
+pub fn draw(whole: Atlas, map: ElementMap, frame: Frame) -> Block {
+  placed = pins.place(
+    map.findings.map(found => found.hexagons.map(each => frame.pixel(outlines.center(each)))),
+    frame.hexagon_width,
+    Bounds {
+      left: 0.0,
+      top: -room_for_numbers,
+      right: map_width,
+      bottom: frame.height + room_for_numbers,
+    },
+  )
+
   var parts = List.filled_by(whole.cells.size, index => draw_cell(whole, map, frame, index))
-  borders = map.findings.map(found => outlines.trace_border(found.hexagons))
-  for loops in borders { parts.push(draw_outline(loops, frame)) }
-  for index, loops in borders {
-    top = loops.flat_map(border => border).min_by(corner => (-corner.north, corner.east))
-      else panic("a concentration has hexagons")
-    (x, y) = frame.pixel(top)
-    parts.push(badge(index + 1, x, y - 4.0))
+  for pin in placed.filter_map(pin => pin) { parts.push(draw_leader(pin, "leader-halo")) }
+  for found in map.findings {
+    parts.push(draw_outline(outlines.trace_border(found.hexagons), frame))
   }
 
-  "{parts}"
+  for index, room in placed {
+    pin = room else continue
+    parts.push(draw_leader(pin, "leader"))
+    parts.push(badge(index + 1, pin.head.0, pin.head.1))
+  }
+
+  Block {
+    height: frame.height + 2.0 * room_for_numbers,
+    drawing: Block { height: frame.height, drawing: "{parts}" }.placed(0.0, room_for_numbers),
+  }
 }

@@ -6,6 +6,7 @@ import ./counting { Tally }
 import ./kinds { Kinds }
 import ./legends
 import ./map_drawing { Frame, map_width }
+import ./pins
 import ./shares { Share }
 import ./wording
 
@@ -37,7 +38,8 @@ fn heading(whole: Atlas, map: ElementMap) -> Block {
 }
 
 fn caption(number: Int, found: Finding, whole: Atlas) -> Block {
-  indent = 26.0
+  radius = pins.number_radius(number)
+  indent = 2.0 * radius + 8.0
   multiple = Share.of(found.tally).fraction() / found.expected.fraction()
   usual = if whole.kinds is none {
     "overall share"
@@ -53,7 +55,8 @@ fn caption(number: Int, found: Finding, whole: Atlas) -> Block {
     ],
     0.0,
   )
-  side_by_side([Block { height: 18.0, drawing: map_drawing.badge(number, 9.0, 9.0) }, text], indent)
+  badge = Block { height: 2.0 * radius, drawing: map_drawing.badge(number, radius, radius) }
+  side_by_side([badge, text], indent)
 }
 
 fn captions(whole: Atlas, map: ElementMap) -> Block {
@@ -73,20 +76,12 @@ fn captions(whole: Atlas, map: ElementMap) -> Block {
 
 // Each part has a row of its own, so that the maps line up however long their headings are.
 fn row_of_maps(whole: Atlas, maps: [ElementMap], frame: Frame) -> Block {
-  drawings =
-    maps.map(map => Block { height: frame.height, drawing: map_drawing.draw(whole, map, frame) })
-  stacked(
-    [
-      side_by_side(maps.map(map => heading(whole, map)), column_step),
-      side_by_side(drawings, column_step),
-      side_by_side(
-        maps.map(map => legends.colors(map.overall, whole.kinds is not none)),
-        column_step,
-      ),
-      side_by_side(maps.map(map => captions(whole, map)), column_step),
-    ],
-    16.0,
-  )
+  headings = side_by_side(maps.map(map => heading(whole, map)), column_step)
+  drawings = side_by_side(maps.map(map => map_drawing.draw(whole, map, frame)), column_step)
+  keys =
+    side_by_side(maps.map(map => legends.colors(map.overall, whole.kinds is not none)), column_step)
+  below = side_by_side(maps.map(map => captions(whole, map)), column_step)
+  stacked([stacked([headings, drawings, keys], 2.0), below], 16.0)
 }
 
 fn header(whole: Atlas, title: Str, width: F64) -> Block {

@@ -121,6 +121,22 @@ test "numbers of three digits fit too" {
 }
 
 test "on a crowded map, a number with no room is left off, and its caption stays" {
-  numbers = checked_numbers(lattice(12, 12, 2), Hexagon { row: 54, column: 94 })
-  expect numbers[0] == "1" and 30 < numbers.size < 144
+  corner = Hexagon { row: 54, column: 94 }
+
+  // In the map's corner, only 23 of these are on an open side.
+  numbers = checked_numbers(lattice(12, 12, 2), corner)
+  expect numbers[0] == "1" and 20 < numbers.size < 144
+
+  // Of nine in the open, just the middle one is hemmed in.
+  nine = lattice(3, 3, 2)
+    .map(area => area.map(each => Hexagon { row: each.row + 20, column: each.column + 40 }))
+  expect checked_numbers(nine, corner) == up_to(9).filter(number => number != "5")
+}
+
+test "a lone outline has its number, however fine the map" (seed: u32) {
+  (row, column) = each((0, 0), (0, 94), (0, 4000), (60, 0), (300, 400), (2000, 4000))
+  var rng = random.new(seed)
+  corner = Hexagon { row, column }
+  areas = scatter(edit rng, 1, corner)
+  expect checked_numbers(areas, corner) == up_to(areas.size)
 }

@@ -5,6 +5,8 @@ text { font-family: Georgia, 'DejaVu Serif', serif; fill: #2b2622 }
 .halo, .outline { fill: none; stroke-linejoin: round }
 .halo { stroke: #fdfbf6; stroke-width: 4 }
 .outline { stroke: #2b2622; stroke-width: 1.8 }
+.leader-halo { stroke: #fdfbf6; stroke-width: 3 }
+.leader { stroke: #2b2622; stroke-width: 1.2 }
 .note, .label { fill: #655d54 }
 .label { font-size: 11px; text-anchor: middle }
 .rule { fill: #ddd6c6 }
