@@ -1329,3 +1329,24 @@ test "on a fine map, the numbers leave their hexagons in view" with scenarios {
     }
   })
 }
+
+test "a title, a label and names in capitals are whole, and inside the margins" with scenarios {
+  churches = [
+    (9, "KILMACANOGUE COMMONS UPPER"),
+    (8, "KILMAINHAMWOOD DEMESNE"),
+    (7, "KILMOON MOUNTAIN WEST"),
+  ]
+  rows = [1000, 2000, 4000, 5000].map(west => district([], west, "GORT")).join("")
+    + district(churches, 3000, "GORT")
+  (title, label) = ("CHURCH NAMES OF MONAGHAN", "CHURCH OR MONASTERY OR HERMITAGE")
+  with_tool(() => {
+    map = quiet_maps(rows, "{label}: kil-\n", "--title '{title}'")[0]
+    expect map.heading == label and map.texts[0] == "24 of 200 names (12%)"
+    expect map.outlined() == [[2]] and map.texts.has("24 of 40 names (60%), 5× the overall share")
+    expect saved_text().starts_with(title)
+    expect saved_text().contains("such as {churches.map(church => church.1).join(", ")}")
+
+    lines = reader.text_lines(read_file("map.svg") else "").filter(line => line.class != "label")
+    expect lines.filter(line => line.start.x + line.width() > 480.0).map(line => line.text) == []
+  })
+}

@@ -86,6 +86,36 @@ pub fn text_lines(picture: Str) -> List<TextLine> {
   })
 }
 
+// DejaVu Serif's widths, in thousandths of its size, from the space to the tilde.
+const ascii_widths = [
+  318, 402, 460, 838, 636, 950, 890, 275, 390, 390, 500, 838, 318, 338, 318, 337, 636, 636, 636,
+  636, 636, 636, 636, 636, 636, 636, 337, 337, 838, 838, 838, 536, 1000, 722, 735, 765, 802, 730,
+  694, 799, 872, 395, 401, 747, 664, 1024, 875, 820, 673, 820, 753, 685, 667, 843, 722, 1028, 712,
+  660, 695, 390, 337, 390, 838, 500, 500, 596, 640, 560, 640, 592, 370, 640, 644, 320, 310, 606,
+  320, 948, 644, 602, 640, 640, 478, 513, 402, 644, 565, 856, 564, 565, 527, 636, 337, 636, 838,
+]
+
+pub const other_widths: List<(Char, Int)> = [
+  ('×', 838),
+  ('Ó', 820),
+  ('Æ', 1001),
+  ('Œ', 1137),
+  ('Ж', 1124),
+  ('щ', 930),
+  ('Ἢ', 1212),
+  ('Ǆ', 1497),
+]
+
+// How wide the line is in DejaVu Serif, which is the wider of the page's fonts.
+pub fn TextLine.width(self) -> F64 {
+  thousandths = @text.replace("&#39;", "'").replace("&quot;", "\"").char_list().sum(char => {
+    if char is ' '..='~' { return ascii_widths[Int(char) - 32] }
+    other_widths.first_where(other => other.0 == char)?.1 else panic("its width isn't listed")
+  })
+
+  @size * F64(thousandths) / 1000.0
+}
+
 // The far corner of the page.
 pub fn page_size(picture: Str) -> Pixel {
   Pixel { x: number_in(picture, "width"), y: number_in(picture, "height") }
@@ -129,6 +159,11 @@ pub fn read_maps(picture: Str) -> List<DrawnMap> {
     if line.starts_with("<rect class='rule'") {
       row.clear()
     } else if line.starts_with("<text class='heading'") {
+      if row.last() is some((start, index)) and start == left {
+        maps[index].heading += " {shown_text(line)}"
+        continue
+      }
+
       row.push((left, maps.size))
       maps.push(DrawnMap { heading: shown_text(line) })
     } else if row.last_where(column => column.0 <= left) is some((_, index)) {
