@@ -140,3 +140,48 @@ test "a lone outline has its number, however fine the map" (seed: u32) {
   areas = scatter(edit rng, 1, corner)
   expect checked_numbers(areas, corner) == up_to(areas.size)
 }
+
+// Words of a few letters each, so that some are all wide, and some are longer than a line.
+fn invented_words(edit rng: random.Rng) -> Text {
+  alphabet = "WMHOmwaeil0.-%@".char_list() + reader.other_widths.map(other => other.0)
+  words = List.filled_by(1 + rng.below(12), _ => {
+    letters = rng.sample(alphabet, 1 + rng.below(3))
+    length = 1 + rng.below([3, 12, 12, 150][rng.below(4)])
+    List.filled_by(length, _ => "{letters[rng.below(letters.size)]}").join("")
+  })
+
+  words.join(" ")
+}
+
+test "whatever the user writes, every line stays in its column, and no letter is lost" (seed: u32) {
+  var rng = random.new(seed)
+  [title, label, example, kind, kind_column, second_column] =
+    List.filled_by(6, _ => invented_words(edit rng)) else panic("there are six")
+  spelling = "m".repeat(1 + rng.below(80))
+
+  corner = Hexagon { row: 0, column: 8 }
+  var whole = outlined_atlas([[corner]], corner)
+  edit map = whole.maps[0]
+  map.element = elements.parse("{label}: {spelling}")[0]
+  map.findings[0].examples = [example]
+  columns = each(1, 2, 3)
+  whole.maps = List.filled(columns, whole.maps[0])
+  whole.kinds = Kinds { column: kind_column, labels: [kind] }
+
+  picture = draw(whole, title, second_column)
+  lines = text_lines(picture).filter(line => line.class != "label")
+  (summary, _) = whole.summary().cut(',')
+  foot = lines.find_where(line => line.text.starts_with("A hexagon")) else panic("there's a foot")
+  for index, line in lines {
+    // The maps are 440 pixels wide, with 40 on each side. The page's head and foot may span them.
+    is_in_column = line.class != "title" and not line.text.starts_with(summary) and index < foot
+    column = (line.start.x / 480.0).floor()
+    right = 480.0 * if is_in_column { column + 1.0 } else { F64(columns) }
+    expect line.start.x + line.width() <= right
+  }
+
+  shown = lines.map(line => line.text.replace(" ", "")).join("")
+  for text in [title, label, spelling, example, kind, kind_column, second_column] {
+    expect shown.contains(text.replace(" ", ""))
+  }
+}
