@@ -30,6 +30,7 @@
 13. Each form of a name is searched by itself, so a spelling can't run from one into another.
 14. An outline's number never covers an outlined hexagon, another number or any text, or leaves the
     page. A line joins it to its own outline. If there's no room for that, it's left off the map.
+15. Every line of text stays within its margins and clear of the next map, and no word is lost.
 
 ## Other rules that a user would notice
 - A place on a border goes to the hexagon on its east. Positions are first rounded to about a

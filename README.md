@@ -100,6 +100,12 @@ not Ross. A space beside the first or last hyphen, as in `kil -`, is refused.
   there. The strongest outlines choose first, and a number needs a clear spot within about 50 pixels,
   which its line can reach without touching another outline, number or line. So an outline that's
   hemmed in by others may have none. A larger `--width` makes more room.
+- **Text** wraps at spaces to stay in its column. A word that's longer than a line is broken between
+  its letters, with no hyphen.
+- **Fonts.** The page asks for Georgia or DejaVu Serif, and the viewer picks. Lines are measured for
+  DejaVu Serif, which is a wide font, and it's the only one that's tested. A wider font may run over.
+  Most letters beyond Latin, Greek and Cyrillic are allowed 1.3 times the font's size, so they tend to
+  wrap early, but a font that draws them wider than that may run over too.
 
 ## Comparing each kind of name with its own kind
 If townlands were recorded everywhere and fields only here and there, a district can stand out just

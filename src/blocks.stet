@@ -1,7 +1,6 @@
 // Pieces of a page, and ways to put them together. Sizes are in pixels.
 import markup
-import unicode
-import unicode/wrapping
+import ./lettering
 
 // It's drawn from its own top left corner.
 pub data Block { height: F64, drawing: Html }
@@ -39,14 +38,10 @@ pub fn side_by_side(blocks: [Block], step: F64) -> Block {
   Block { height, drawing: "{parts}" }
 }
 
-// SVG doesn't wrap text, and the viewer picks the font, so this allows for a wide one.
 pub fn paragraph(text: Str, style: TextStyle, width: F64) -> Block {
   var lines = List<Html>(), top = 0.0
-  for line in wrapping.at_spaces(
-    text,
-    width,
-    word => 0.57 * style.size * F64(unicode.display_width(word)),
-  ) {
+  hundredths = (100.0 * width / style.size).floor().to_int() else panic("that's a width")
+  for line in lettering.wrap(text, hundredths) {
     baseline = (top + style.size).round_to(2)
     lines.push("<text class='{style.name}' y='{baseline}' font-size='{style.size}'>{line}</text>\n")
     top += 1.4 * style.size
