@@ -1,9 +1,7 @@
 # Notes
 
 ## Open questions
-- **What if a place's repeated rows give it different second forms?** It's still one place, and all of
-  them are searched, so that adding a row never loses a match. A place that's listed more often thus
-  has more chances to match. The alternative is to keep just one form, as is done for its kind.
+None.
 
 ## Rules that must always hold
 1. Every place is counted in exactly one hexagon, the one that it lies in, even on a border.

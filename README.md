@@ -163,7 +163,7 @@ unless `--kind` tells those places apart.
   if both match. Each form is searched by itself, so a spelling of several words can't run from one
   into the other.
 - **Rows are one place** by their names and coordinates alone. If they give it different second
-  forms, all of those are searched.
+  forms, all of those are searched, so a place that's listed more often has more chances to match.
 - **In a caption,** a place goes by its name if that has the element, and otherwise by its second
   form. The explanation at the foot says which column was searched too.
 
@@ -205,8 +205,8 @@ failed check. Arithmetic, positions in lists and the ranges of types, such as th
 most 100%, are checked at run time wherever the compiler can't prove them.
 
 ## What's only tested
-- Reading the files, counting repeated rows once, noticing places at 0, 0, flattening the globe and
-  matching spellings.
+- Reading the files, counting repeated rows once, noticing places at 0, 0 and line breaks inside
+  cells, flattening the globe and matching spellings.
 - Telling kinds apart and ordering them, the list of the largest, and the warning of small ones.
 - That a single kind gives the same colors and outlines as no `--kind`.
 - Reading second forms, and that `--also` leaves the places and hexagons as they were. That with no
@@ -220,6 +220,8 @@ most 100%, are checked at run time wherever the compiler can't prove them.
 - The names that a caption gives as examples.
 - All of the drawing, including the tracing of outlines. Tests run the command on generated surveys,
   read the SVG back, and compare each hexagon's position, area and color, and each outline and
-  caption, with a slow model (src/model.tests). The keys and the layout are tested on examples.
+  caption, with a slow model (src/model.tests). The keys are tested on examples.
+- That numbers cover nothing that they mustn't, and are joined to their outlines, on generated maps.
+  That text stays in its column, on generated text and in Chromium (test/margins.py).
 - That the order of the places makes no difference, that `--out` is replaced all at once, and that
   time grows in step with the survey.
