@@ -33,7 +33,8 @@ pub fn Place.has(self, element: Element) -> Bool {
 
 // The name if that has the element, and otherwise the first of the second forms that does.
 pub fn Place.form_with(self, element: Element) -> Str? {
-  claim (result is not none) == @has(element)
+  claim (result is not none)
+    == (element.is_in(@key) or any form in @second_forms { element.is_in(form.key) })
   claim if element.is_in(@key) { result == @name }
   claim if not element.is_in(@key) and result is some(written) {
     any form in @second_forms { form.written == written and element.is_in(form.key) }
