@@ -59,6 +59,11 @@ pub fn lower_case_words(text: Str) -> Text {
 fn without_accents(text: Str) -> Text {
   var bare = ""
   for char in text.chars {
+    if char.utf8_size() == 1 {
+      bare.push_char(char)
+      continue
+    }
+
     plain = text_search.fold("{char}")
     if plain.is_empty() { continue }
     base = unicode.nfd("{char}").char_list()[0]
