@@ -29,6 +29,7 @@ None.
 14. An outline's number never covers an outlined hexagon, another number or any text, or leaves the
     page. A line joins it to its own outline. If there's no room for that, it's left off the map.
 15. Every line of text stays within its margins and clear of the next map, and no word is lost.
+    That's within the limits about fonts that README.md gives.
 
 ## Other rules that a user would notice
 - A place on a border goes to the hexagon on its east. Positions are first rounded to about a

@@ -12,13 +12,14 @@ const lengths = [4, 8, 14, 20, 28, 36, 48]
 
 // Degrees clockwise from straight up, which is best.
 const directions = [
-  0, 15, -15, 30, -30, 45, -45, 60, -60, 75, -75, 90, -90, 105, -105, 120, -120, 135, -135, 150,
-  -150,
-  165, -165, 180,
+  0, 15, -15, 30, -30, 45, -45, 60, -60, 75, -75, 90, -90,
+  105, -105, 120, -120, 135, -135, 150, -150, 165, -165, 180,
 ]
 
 // A number keeps twice as far from other outlines as it usually is from its own.
 const gap_from_other_outlines = 8.0
+
+// Any other two things keep this far apart, except for a line and its own outline.
 const gap = 2.0
 
 // With its rim. A bold digit is 7 pixels wide.
