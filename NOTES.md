@@ -75,8 +75,8 @@ None.
 - A kind with just one name always has the element if that name does, so it's not among an outline's
   three matches. Matches in second forms count in deciding whether all of a kind's names have it.
 - If several of a place's second forms have the element, and its name doesn't, a caption uses the one
-  that's first by code point, once trimmed. Examples that are written alike are counted together,
-  whichever column they're from.
+  that's first by code point, once trimmed. Examples are counted together only if they have exactly
+  the same characters, whichever column they're from.
 - Kinds are ordered by their lower-case words, by code point, with (blank) last. That settles which
   kind a repeated place takes, and ties in the list of the five largest.
 - A kind is shown in the form that's first by code point, once trimmed, of all rows, even repeated
