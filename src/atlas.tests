@@ -1,8 +1,8 @@
 import ./model
+import ./samples { villages }
 
 test "each element gets its own map of the same hexagons" {
-  rows = "Kilmore,0,0\n".repeat(30) + "Rathmore,0,0\n".repeat(10) + "Rathbeg,2000,0\n".repeat(40)
-  places = survey.parse(model.separate_places(rows)).places
+  places = survey.parse(model.separate_places(villages())).places
   whole = build(places, elements.parse("church: kil-\nfort: rath-"), 1000, 30)
   expect whole.summary() == "80 names in 2 hexagons, 1 km wide (0 with fewer than 30 names)"
   expect whole.cells.map(cell => cell.names) == [40, 40]

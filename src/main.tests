@@ -8,11 +8,7 @@ import ./reader {
   DrawnHexagon, DrawnMap, DrawnOutline, Pixel, across, all_text, is_about, is_hexagon, middle,
   read_maps,
 }
-
-// Two villages, 2 km apart. Only the western one has churches.
-fn villages() -> Text {
-  "Kilmore,0,0\n".repeat(30) + "Rathmore,0,0\n".repeat(10) + "Rathbeg,2000,0\n".repeat(40)
-}
+import ./samples { district, header, lane, street, village, villages }
 
 fn write_places(lines: Str) { write_file("survey", model.separate_places(lines)) }
 
@@ -191,31 +187,14 @@ test "a reader that goes away ends the tool with 141" with scenarios {
   })
 }
 
-const header = "name,easting,northing\n"
-
-// Rows for different names at one position, of which the first few are churches.
-fn village(churches: Int, names: Int, east: Int, north: Int = 10_000) -> Text {
-  List
-    .filled_by(
-      names,
-      index => "{if index < churches { "Kil" } else { "Bal" }}{index},{east},{north}\n",
-    )
-    .join("")
-}
-
-// Villages of 30 names, a kilometer apart from west to east.
-fn street(churches: [Int], west: Int) -> Text {
-  List.filled_by(churches.size, index => village(churches[index], 30, west + 1000 * index)).join("")
-}
-
 fn saved_map() -> DrawnMap {
   read_maps(read_file("map.svg") else panic("it wasn't saved"))[0]
 }
 
 test "one name that's listed three times counts once, and isn't outlined" with scenarios {
   with_tool(() => {
-    repeats = "Kilbride,20000,10000\nKilbride,20000,10000\nKILBRIDE,20000.0,10000\n"
-    write_file("survey", header + street([0; 13], 14_000) + repeats)
+    repeats = "Kilbride,20000,500\nKilbride,20000,500\nKILBRIDE,20000.0,500\n"
+    write_file("survey", header + street([0; 13], 30, 14_000) + repeats)
     result = run_command("survey elements --width 1000 -o map.svg")
     expect saved_map().texts[0] == "1 of 391 names (0.26%)" and saved_map().outlines.is_empty()
     expect result == complaint(0, "warning: 2 repeated rows were left out")
@@ -224,7 +203,7 @@ test "one name that's listed three times counts once, and isn't outlined" with s
 
 test "a single repeated row gets its warning too" with scenarios {
   with_tool(() => {
-    write_file("survey", header + village(1, 30, 0) + "Bal1,0,10000\n")
+    write_file("survey", header + village(1, 30, 0) + "Bal1,0,500\n")
     expect run_command("survey elements -o map.svg")
       == complaint(0, "warning: 1 repeated row was left out")
   })
@@ -326,7 +305,7 @@ test "sparse neighbors don't cancel a concentration" with scenarios {
     (21_500, 7402),
     (18_500, 7402),
   ]
-  rows = village(36, 40, 20_000)
+  rows = village(36, 40, 20_000, 10_000)
     + sparse.map(((east, north)) => village(0, 14, east, north)).join("")
     + usual.map(((east, north)) => village(14, 53, east, north)).join("")
   with_tool(() => {
@@ -337,14 +316,14 @@ test "sparse neighbors don't cancel a concentration" with scenarios {
 test "chance neighbors don't swell a concentration" with scenarios {
   churches = List.filled(12, 1) + [20, 4, 4, 4, 4] + List.filled(8, 1)
   with_tool(() => {
-    expect outlined_in(street(churches, 8000), "56 of 750 names") == [(1, "20 of 30")]
+    expect outlined_in(street(churches, 30, 8000), "56 of 750 names") == [(1, "20 of 30")]
   })
 }
 
 test "a broad concentration is outlined whole" with scenarios {
   churches = List.filled(10, 1) + List.filled(5, 12) + List.filled(10, 1)
   with_tool(() => {
-    expect outlined_in(street(churches, 8000), "80 of 750 names") == [(5, "60 of 150")]
+    expect outlined_in(street(churches, 30, 8000), "80 of 750 names") == [(5, "60 of 150")]
   })
 }
 
@@ -421,7 +400,7 @@ test "however many places are at 0, 0, the user is told, and of no others" (
 
 // Maps 20 names at one position and Farside at this easting, and returns what the command says.
 fn with_farside_at(east: Str) -> CommandResult {
-  write_file("survey", header + village(0, 20, 500, 500) + "Farside,{east},500\n")
+  write_file("survey", header + village(0, 20, 500) + "Farside,{east},500\n")
   run_command("survey elements --width 1000000 --evidence 2 -o map.svg")
 }
 
@@ -806,16 +785,6 @@ test "an outline leaves out a hole, and stops at a hexagon that has no names" wi
   })
 }
 
-// Rows for names of one kind at one position, of which the first few are churches.
-fn of_kind(kind: Str, churches: Int, names: Int, east: Int) -> Text {
-  List
-    .filled_by(
-      names,
-      index => "{if index < churches { "Kil" } else { "Bal" }}{kind}{index},{east},500,{kind}\n",
-    )
-    .join("")
-}
-
 // Maps rows whose last column is "type", and returns what the command says.
 fn map_by_kind(rows: Str, options: Str = "--kind type") -> CommandResult {
   write_file("survey", "name,easting,northing,type\n" + rows)
@@ -875,14 +844,14 @@ test "a kind has one form, and a repeated place has one kind" with scenarios {
 }
 
 test "the five largest kinds are listed, and the rest are counted" with scenarios {
-  six = of_kind("townland", 2, 10, -1000)
-    + of_kind("rock", 0, 1, -1000)
-    + of_kind("lake", 0, 2, -1000)
-    + of_kind("hill", 1, 2, 1000)
-    + of_kind("Well", 1, 2, 1000)
-    + of_kind("bog", 1, 1, 1000)
+  six = village(2, 10, -1000, kind: "townland")
+    + village(0, 1, -1000, kind: "rock")
+    + village(0, 2, -1000, kind: "lake")
+    + village(1, 2, 1000, kind: "hill")
+    + village(1, 2, 1000, kind: "Well")
+    + village(1, 1, 1000, kind: "bog")
   with_tool(() => {
-    expect map_by_kind(six + of_kind("ford", 0, 1, 1000), "--kind type --evidence 3")
+    expect map_by_kind(six + village(0, 1, 1000, kind: "ford"), "--kind type --evidence 3")
       == small_kinds_warning(3)
     map = saved_map()
     expect map.texts[1..7] == [
@@ -904,9 +873,11 @@ test "the five largest kinds are listed, and the rest are counted" with scenario
 
 test "a third of the names may be in small kinds, and any more get a warning" with scenarios {
   with_tool(() => {
-    third = of_kind("townland", 3, 30, 0) + of_kind("hill", 1, 10, 0) + of_kind("bog", 1, 5, 0)
+    third = village(3, 30, 0, kind: "townland")
+      + village(1, 10, 0, kind: "hill")
+      + village(1, 5, 0, kind: "bog")
     expect map_by_kind(third) == CommandResult {}
-    expect map_by_kind(third + of_kind("lake", 0, 1, 0)) == small_kinds_warning(30)
+    expect map_by_kind(third + village(0, 1, 0, kind: "lake")) == small_kinds_warning(30)
     expect map_by_kind(third, "--kind type --evidence 31") == small_kinds_warning(31)
     expect not map_by_kind(third, "--evidence 50").stderr.contains("kinds")
   })
@@ -914,7 +885,7 @@ test "a third of the names may be in small kinds, and any more get a warning" wi
 
 test "the kinds' column has to be there once, and can't be for names or coordinates"
     with scenarios {
-  rows = of_kind("townland", 1, 2, -1000) + of_kind("field", 0, 2, 1000)
+  rows = village(1, 2, -1000, kind: "townland") + village(0, 2, 1000, kind: "field")
   with_tool(() => {
     expect map_by_kind(rows, "--kind class --evidence 2")
       == complaint(1, "survey: the header has no column \"class\"")
@@ -931,10 +902,10 @@ test "the kinds' column has to be there once, and can't be for names or coordina
 }
 
 test "a sparse hexagon's expected share is topped up as its shown share is" with scenarios {
-  rows = of_kind("townland", 3, 4, -2000)
-    + of_kind("field", 1, 18, -1000)
-    + of_kind("field", 1, 2, 1000)
-    + of_kind("townland", 2, 6, 2000)
+  rows = village(3, 4, -2000, kind: "townland")
+    + village(1, 18, -1000, kind: "field")
+    + village(1, 2, 1000, kind: "field")
+    + village(2, 6, 2000, kind: "townland")
   with_tool(() => {
     expect map_by_kind(rows, "--kind type --evidence 10").exit_code == 0
     map = saved_map()
@@ -947,15 +918,8 @@ test "a sparse hexagon's expected share is topped up as its shown share is" with
   })
 }
 
-// Villages of one kind, a kilometer apart from west to east.
-fn street_of(kind: Str, churches: [Int], names: Int, west: Int) -> Text {
-  List
-    .filled_by(churches.size, index => of_kind(kind, churches[index], names, west + 1000 * index))
-    .join("")
-}
-
 test "a district isn't outlined just because it lacks a kind" with scenarios {
-  rows = street_of("townland", [12; 9], 30, -4000) + street_of("field", [1; 4], 100, -4000)
+  rows = street([12; 9], 30, -4000, kind: "townland") + street([1; 4], 100, -4000, kind: "field")
   with_tool(() => {
     expect map_by_kind(rows) == CommandResult {}
     map = saved_map()
@@ -969,7 +933,8 @@ test "a district isn't outlined just because it lacks a kind" with scenarios {
 }
 
 test "a spot within one kind is outlined, though its share is below the survey's" with scenarios {
-  rows = street_of("field", [0, 0, 12, 0, 0], 60, -4000) + street_of("townland", [24; 4], 40, 1000)
+  rows =
+    street([0, 0, 12, 0, 0], 60, -4000, kind: "field") + street([24; 4], 40, 1000, kind: "townland")
   with_tool(() => {
     expect map_by_kind(rows, "--kind TYPE") == CommandResult {}
     map = saved_map()
@@ -991,7 +956,7 @@ test "a spot within one kind is outlined, though its share is below the survey's
 }
 
 test "a kind that always has the element, or never, is just as expected" with scenarios {
-  rows = of_kind("chapel", 30, 30, -2000) + street_of("field", [0; 4], 30, -1000)
+  rows = village(30, 30, -2000, kind: "chapel") + street([0; 4], 30, -1000, kind: "field")
   with_tool(() => {
     expect map_by_kind(rows) == CommandResult {}
     map = saved_map()
@@ -1003,9 +968,9 @@ test "a kind that always has the element, or never, is just as expected" with sc
 
 test "hexagons of such a kind aren't high, so they don't join two spots" with scenarios {
   (kind, churches) = each(("chapel", 30), ("lake", 0))
-  rows = street_of("field", [0, 0, 0, 20], 30, -4000)
-    + of_kind(kind, churches, 30, 0)
-    + street_of("field", [20, 0, 0, 0], 30, 1000)
+  rows = street([0, 0, 0, 20], 30, -4000, kind: "field")
+    + village(churches, 30, 0, kind: kind)
+    + street([20, 0, 0, 0], 30, 1000, kind: "field")
   with_tool(() => {
     expect map_by_kind(rows) == CommandResult {}
     expect saved_map().outlined() == [[3], [5]]
@@ -1016,8 +981,9 @@ test "a kind that always has the element is in a caption, but not among its thre
     with scenarios {
   chapels = List.filled_by(27, index => "Kilc{index} Holy,3000,500,chapel\n").join("")
   fields = "Kilmore Holy,3000,500,field\nKilbeg Holy,3000,500,field\nHoly Acre,3000,500,field\n"
-  rows =
-    chapels + fields + [1000, 2000, 4000, 5000].map(east => of_kind("field", 0, 150, east)).join("")
+  rows = chapels
+    + fields
+    + [1000, 2000, 4000, 5000].map(east => village(0, 150, east, kind: "field")).join("")
   with_tool(() => {
     write_file("elements", "church: kil-\nholy: holy\n")
     expect map_by_kind(rows) == CommandResult {}
@@ -1030,18 +996,14 @@ test "a kind that always has the element is in a caption, but not among its thre
 
 test "a kind's names are among the three matches as soon as one of them lacks the element"
     with scenarios {
-  rows =
-    of_kind("chapel", 29, 29, 0) + of_kind("field", 1, 1, 0) + street_of("field", [0; 4], 300, 1000)
+  rows = village(29, 29, 0, kind: "chapel")
+    + village(1, 1, 0, kind: "field")
+    + street([0; 4], 300, 1000, kind: "field")
   with_tool(() => {
     expect map_by_kind(rows) == CommandResult {} and saved_map().outlines.is_empty()
-    expect map_by_kind(rows + of_kind("chapel", 0, 1, 4000)) == CommandResult {}
+    expect map_by_kind(rows + village(0, 1, 4000, kind: "chapel")) == CommandResult {}
     expect saved_map().outlined() == [[0]]
   })
-}
-
-// Rows for places a meter apart, each with a name and a second form.
-fn lane(forms: [Text], west: Int) -> Text {
-  List.filled_by(forms.size, index => "{forms[index]},{west + index},500\n").join("")
 }
 
 fn saved_text() -> Text { all_text(read_file("map.svg") else panic("it wasn't saved")) }
@@ -1156,13 +1118,6 @@ test "the second forms' column has to be there once, and can't be for names, coo
     expect run_command("survey elements --also irish --width 1000")
       == complaint(1, "survey: the header has more than one column \"irish\"")
   })
-}
-
-// Rows for places a meter apart, with so many of each name, and then Gorts to make up 40.
-fn district(names: [(Int, Str)], west: Int, filler: Str = "Gort") -> Text {
-  var all = names.flat_map(((count, name)) => List<Text>.filled(count, name))
-  all.grow_to(40, filler)
-  lane(all, west)
 }
 
 // Maps the rows, which must give no warning, and returns each element's map.
