@@ -23,6 +23,16 @@ fn complaint(exit_code: u8, message: Str) -> CommandResult {
   CommandResult { exit_code, stderr: "hexnames: {message}\n" }
 }
 
+// Saves this survey's map of hexagons a kilometer wide, and returns what the command says.
+fn map_survey(file: Str, options: Str = "") -> CommandResult {
+  write_file("survey", file)
+  run_command("survey elements --width 1000 -o map.svg {options}")
+}
+
+fn saved_picture() -> Text { read_file("map.svg") else panic("it wasn't saved") }
+fn saved_text() -> Text { all_text(saved_picture()) }
+fn saved_map() -> DrawnMap { read_maps(saved_picture())[0] }
+
 test "the picture is printed or saved" with scenarios {
   with_tool(() => {
     printed = run_command("survey elements")
@@ -116,16 +126,14 @@ test "a third of the hexagons may be sparse, and any more get a warning" with sc
     one_of_three = villages() + "Kilbeg,1000,0\n".repeat(29)
     write_places(one_of_three)
     expect run_command("survey elements -o map.svg --width 100") == CommandResult {}
-    expect all_text(read_file("map.svg") else "")
-      .contains("109 names in 3 hexagons, 100 m wide (1 with fewer than 30 names)")
+    expect saved_text().contains("109 names in 3 hexagons, 100 m wide (1 with fewer than 30 names)")
 
     write_places(one_of_three + "Rath,500,0\n".repeat(30) + "Rath,1500,0\n")
     expect run_command("survey elements -o map.svg --width 100") == complaint(
       0,
       "warning: over a third of the hexagons have fewer than 30 names. Try a larger --width",
     )
-    expect all_text(read_file("map.svg") else "")
-      .contains("140 names in 5 hexagons, 100 m wide (2 with fewer than 30 names)")
+    expect saved_text().contains("140 names in 5 hexagons, 100 m wide (2 with fewer than 30 names)")
   })
 }
 
@@ -187,15 +195,10 @@ test "a reader that goes away ends the tool with 141" with scenarios {
   })
 }
 
-fn saved_map() -> DrawnMap {
-  read_maps(read_file("map.svg") else panic("it wasn't saved"))[0]
-}
-
 test "one name that's listed three times counts once, and isn't outlined" with scenarios {
   with_tool(() => {
     repeats = "Kilbride,20000,500\nKilbride,20000,500\nKILBRIDE,20000.0,500\n"
-    write_file("survey", header + street([0; 13], 30, 14_000) + repeats)
-    result = run_command("survey elements --width 1000 -o map.svg")
+    result = map_survey(header + street([0; 13], 30, 14_000) + repeats)
     expect saved_map().texts[0] == "1 of 391 names (0.26%)" and saved_map().outlines.is_empty()
     expect result == complaint(0, "warning: 2 repeated rows were left out")
   })
@@ -277,24 +280,6 @@ test "a place counts once, however often and in whatever form or order it's list
   })
 }
 
-// Maps the rows, and returns the number of hexagons in each outline, with its caption's counts.
-fn outlined_in(rows: Str, overall: Str) -> List<(Int, Text)> {
-  write_file("survey", header + rows)
-  expect run_command("survey elements --width 1000 -o map.svg") == CommandResult {}
-  map = saved_map()
-  expect map.texts[0].starts_with(overall)
-
-  captions = map.texts.filter(text => text.ends_with("the overall share"))
-  expect captions.size == map.outlines.size
-  List.filled_by(
-    captions.size,
-    index => (
-      map.hexagons.count(drawn => map.outlines[index].encloses(middle(drawn.ground))),
-      "{captions[index].cut_text(" names").0}",
-    ),
-  )
-}
-
 test "sparse neighbors don't cancel a concentration" with scenarios {
   sparse = [(21_000, 10_000), (19_500, 10_866), (19_500, 9134)]
   usual = [
@@ -309,21 +294,30 @@ test "sparse neighbors don't cancel a concentration" with scenarios {
     + sparse.map(((east, north)) => village(0, 14, east, north)).join("")
     + usual.map(((east, north)) => village(14, 53, east, north)).join("")
   with_tool(() => {
-    expect outlined_in(rows, "120 of 400 names") == [(1, "36 of 40")]
+    expect map_survey(header + rows) == CommandResult {}
+    map = saved_map()
+    expect map.texts[0].starts_with("120 of 400 names")
+    expect map.outlined() == [[4]] and map.caption_counts() == ["36 of 40"]
   })
 }
 
 test "chance neighbors don't swell a concentration" with scenarios {
   churches = List.filled(12, 1) + [20, 4, 4, 4, 4] + List.filled(8, 1)
   with_tool(() => {
-    expect outlined_in(street(churches, 30, 8000), "56 of 750 names") == [(1, "20 of 30")]
+    expect map_survey(header + street(churches, 30, 8000)) == CommandResult {}
+    map = saved_map()
+    expect map.texts[0].starts_with("56 of 750 names")
+    expect map.outlined() == [[12]] and map.caption_counts() == ["20 of 30"]
   })
 }
 
 test "a broad concentration is outlined whole" with scenarios {
   churches = List.filled(10, 1) + List.filled(5, 12) + List.filled(10, 1)
   with_tool(() => {
-    expect outlined_in(street(churches, 30, 8000), "80 of 750 names") == [(5, "60 of 150")]
+    expect map_survey(header + street(churches, 30, 8000)) == CommandResult {}
+    map = saved_map()
+    expect map.texts[0].starts_with("80 of 750 names")
+    expect map.outlined() == [[10, 11, 12, 13, 14]] and map.caption_counts() == ["60 of 150"]
   })
 }
 
@@ -340,11 +334,8 @@ test "0, 0 in degrees is refused" with scenarios {
 
 test "0, 0 in meters is mapped, with a warning if several places are there" with scenarios {
   with_tool(() => {
-    write_file(
-      "survey",
-      header + "Kilmore,0,0\nBallybeg,0,0\nKilmore,0,0\nLisduff,400,300\nDrumard,400,0\n",
-    )
-    result = run_command("survey elements --width 1000 --evidence 2 -o map.svg")
+    rows = "Kilmore,0,0\nBallybeg,0,0\nKilmore,0,0\nLisduff,400,300\nDrumard,400,0\n"
+    result = map_survey(header + rows, "--evidence 2")
     expect saved_map().texts[0] == "1 of 4 names (25%)" and saved_map().outlines.is_empty()
     expect result.exit_code == 0 and result.stdout == ""
     expect result.stderr.lines() == [
@@ -478,12 +469,6 @@ fn DrawnMap.center_of(self, site: Site) -> Pixel {
     x: northwest.x + F64(site.column + 7) * half,
     y: northwest.y + F64(3 - site.row) * half * 3.0.sqrt(),
   }
-}
-
-fn DrawnHexagon.count(self) -> Count {
-  [some(matches), _, some(names), ..] =
-    @tip.words().map(word => word.to_int()) else panic("a tip starts another way")
-  Count { matches, names }
 }
 
 fn percent(share: Count) -> Text { wording.percent(F64(share.matches) / F64(share.names)) }
@@ -785,28 +770,8 @@ test "an outline leaves out a hole, and stops at a hexagon that has no names" wi
   })
 }
 
-// Maps rows whose last column is "type", and returns what the command says.
 fn map_by_kind(rows: Str, options: Str = "--kind type") -> CommandResult {
-  write_file("survey", "name,easting,northing,type\n" + rows)
-  run_command("survey elements --width 1000 -o map.svg {options}")
-}
-
-fn DrawnMap.colors(self) -> List<Text> { @hexagons.map(drawn => drawn.color) }
-
-// The positions of the hexagons in each outline.
-fn DrawnMap.outlined(self) -> List<List<Int>> {
-  positions = List.filled_by(@hexagons.size, index => index)
-  @outlines.map(
-    outline => positions.filter(index => outline.encloses(middle(@hexagons[index].ground)))
-  )
-}
-
-// How each hexagon's tip ends.
-fn DrawnMap.expected_shares(self) -> List<Text> {
-  @hexagons.map(drawn => {
-    [.., share, "expected"] = drawn.tip.words().list() else panic("a tip ends another way")
-    "{share}"
-  })
+  map_survey("name,easting,northing,type\n" + rows, options)
 }
 
 fn small_kinds_warning(evidence: Int) -> CommandResult {
@@ -948,7 +913,7 @@ test "a spot within one kind is outlined, though its share is below the survey's
       == ["#8fb0c4", "#8fb0c4", "#741a38", "#8fb0c4", "#8fb0c4"] + List<Text>.filled(4, "#f3dda4")
     expect map.outlined() == [[2]] and map.texts.has("12 of 60 names (20%), 5× the expected 4%")
 
-    text = all_text(read_file("map.svg") else "")
+    text = saved_text()
     expect text.contains("compared with the share that&#39;s expected for their kinds.")
     expect text.contains("&quot;type&quot; column gives each name&#39;s kind")
     expect not text.contains("overall")
@@ -987,7 +952,7 @@ test "a kind that always has the element is in a caption, but not among its thre
   with_tool(() => {
     write_file("elements", "church: kil-\nholy: holy\n")
     expect map_by_kind(rows) == CommandResult {}
-    [church, holy] = read_maps(read_file("map.svg") else "") else panic("there are two elements")
+    [church, holy] = read_maps(saved_picture()) else panic("there are two elements")
     expect church.texts[0] == "29 of 630 names (4.6%)" and church.outlines.is_empty()
     expect holy.texts[0] == "30 of 630 names (4.8%)" and holy.outlined() == [[2]]
     expect holy.texts.has("30 of 30 names (100%), 1.1× the expected 90%")
@@ -1006,13 +971,6 @@ test "a kind's names are among the three matches as soon as one of them lacks th
   })
 }
 
-fn saved_text() -> Text { all_text(read_file("map.svg") else panic("it wasn't saved")) }
-
-// How each hexagon's tip starts.
-fn DrawnMap.counts(self) -> List<Text> {
-  @hexagons.map(drawn => "{drawn.count().matches} of {drawn.count().names}")
-}
-
 test "a place counts once if either form has the element, and goes by the one that does"
     with scenarios {
   spot = List<Text>.filled(4, "Kilmore,Cill Mhór")
@@ -1027,9 +985,9 @@ test "a place counts once if either form has the element, and goes by the one th
   }))
 
   with_tool(() => {
-    write_file("survey", "name,irish,easting,northing\n" + lane(spot, 3000) + fields.join(""))
+    file = "name,irish,easting,northing\n" + lane(spot, 3000) + fields.join("")
     write_file("elements", "church: kil-, cill\n")
-    expect run_command("survey elements --also irish --width 1000 -o map.svg") == CommandResult {}
+    expect map_survey(file, "--also irish") == CommandResult {}
     map = saved_map()
     expect map.texts[0] == "12 of 150 names (8%)"
     expect map.counts() == ["0 of 30", "0 of 30", "12 of 30", "0 of 30", "0 of 30"]
@@ -1037,7 +995,7 @@ test "a place counts once if either form has the element, and goes by the one th
     expect map.texts.has("such as Cill Bhríde, Kilmore, Kilbeg")
     expect saved_text().ends_with("make it. The &quot;irish&quot; column was searched too.")
 
-    expect run_command("survey elements --width 1000 -o map.svg") == CommandResult {}
+    expect map_survey(file) == CommandResult {}
     expect saved_map().texts[0] == "6 of 150 names (4%)" and saved_text().ends_with("make it.")
   })
 }
@@ -1053,10 +1011,8 @@ test "a spelling can't run from one form into the other" with scenarios {
     Gort,3000,500,
     """
   with_tool(() => {
-    write_file("survey", rows)
     write_file("elements", "fort: an lios, dun-\n")
-    expect run_command("survey elements --also 'IRISH FORM' --width 1000 --evidence 3 -o map.svg")
-      == CommandResult {}
+    expect map_survey(rows, "--also 'IRISH FORM' --evidence 3") == CommandResult {}
     expect saved_map().counts() == ["1 of 3", "2 of 3"] and saved_map().outlines.is_empty()
     expect saved_text().ends_with("The &quot;Irish Form&quot; column was searched too.")
   })
@@ -1079,11 +1035,8 @@ test "second forms count in their kinds' shares" with scenarios {
     Field3,Gort 3,3000,500,field
     """
   with_tool(() => {
-    write_file("survey", rows)
     write_file("elements", "church: kil-, cill\n")
-    expect run_command(
-      "survey elements --also irish --kind type --width 1000 --evidence 4 -o map.svg"
-    ) == CommandResult {}
+    expect map_survey(rows, "--also irish --kind type --evidence 4") == CommandResult {}
     map = saved_map()
     expect map.texts[1..3] == ["field: 2 of 8 names (25%)", "townland: 3 of 4 names (75%)"]
     expect map.counts() == ["3 of 6", "2 of 6"] and map.expected_shares() == ["50%", "33%"]
@@ -1120,17 +1073,11 @@ test "the second forms' column has to be there once, and can't be for names, coo
   })
 }
 
-// Maps the rows, which must give no warning, and returns each element's map.
-fn quiet_maps(rows: Str, list: Str, options: Str = "") -> List<DrawnMap> {
-  write_file("survey", header + rows)
-  write_file("elements", list)
-  expect run_command("survey elements --width 1000 -o map.svg {options}") == CommandResult {}
-  read_maps(read_file("map.svg") else panic("it wasn't saved"))
-}
-
 // How many of these names each element is found in. None of them may be outlined.
 fn matches_among(names: [Text], list: Str) -> List<Int> {
-  maps = quiet_maps(lane(names, 1), list, "--evidence 2")
+  write_file("elements", list)
+  expect map_survey(header + lane(names, 1), "--evidence 2") == CommandResult {}
+  maps = read_maps(saved_picture())
   expect maps.all(map => map.outlines.is_empty())
   maps.map(map => map.hexagons.sum(drawn => drawn.count().matches))
 }
@@ -1139,7 +1086,9 @@ test "st.- finds the saints, and doesn't outline the Stokes" with scenarios {
   rows = [1000, 2000, 4000, 5000].map(west => district([(4, "St. Mary's")], west)).join("")
     + district([(4, "St. Mary's"), (26, "Stoke")], 3000)
   with_tool(() => {
-    map = quiet_maps(rows, "saint: st.-\n")[0]
+    write_file("elements", "saint: st.-\n")
+    expect map_survey(header + rows) == CommandResult {}
+    map = saved_map()
     expect map.texts[0] == "20 of 200 names (10%)" and map.outlines.is_empty()
     expect map.counts() == List<Text>.filled(5, "4 of 40")
   })
@@ -1169,7 +1118,9 @@ test "stræt finds Strǣt too, so the one district that writes Stræt isn't outl
   rows = [1000, 2000, 4000, 5000].map(west => district([(10, "Strǣt")], west)).join("")
     + district([(10, "Stræt")], 3000)
   with_tool(() => {
-    map = quiet_maps(rows, "street: stræt\n")[0]
+    write_file("elements", "street: stræt\n")
+    expect map_survey(header + rows) == CommandResult {}
+    map = saved_map()
     expect map.texts[0] == "50 of 200 names (25%)" and map.outlines.is_empty()
     expect map.counts() == List<Text>.filled(5, "10 of 40")
   })
@@ -1212,8 +1163,7 @@ test "ditto marks that swallow rows get a warning, and the picture is as CSV has
 
     """
   with_tool(() => {
-    write_file("survey", rows)
-    result = run_command("survey elements --width 1000 --evidence 2 -o map.svg")
+    result = map_survey(rows, "--evidence 2")
     expect saved_map().texts[0] == "1 of 3 names (33%)" and saved_map().outlines.is_empty()
     expect result == CommandResult { stderr: line_break_warning(2, 3) + "\n" }
   })
@@ -1273,7 +1223,9 @@ test "on a fine map, the numbers leave their hexagons in view" with scenarios {
   }
 
   with_tool(() => {
-    map = quiet_maps(rows, "church: kil-\n", "--evidence 5")[0]
+    write_file("elements", "church: kil-\n")
+    expect map_survey(header + rows, "--evidence 5") == CommandResult {}
+    map = saved_map()
     expect map.texts[0] == "10 of 2,095 names (0.48%)"
     expect map.texts.count(text => text.starts_with("5 of 5 names (100%)")) == 2
     [[north], [south]] = map.outlined() else panic("there are two outlines of one hexagon")
@@ -1295,13 +1247,15 @@ test "a title, a label and names in capitals are whole, and inside the margins" 
     + district(churches, 3000, "GORT")
   (title, label) = ("CHURCH NAMES OF MONAGHAN", "CHURCH OR MONASTERY OR HERMITAGE")
   with_tool(() => {
-    map = quiet_maps(rows, "{label}: kil-\n", "--title '{title}'")[0]
+    write_file("elements", "{label}: kil-\n")
+    expect map_survey(header + rows, "--title '{title}'") == CommandResult {}
+    map = saved_map()
     expect map.heading == label and map.texts[0] == "24 of 200 names (12%)"
     expect map.outlined() == [[2]] and map.texts.has("24 of 40 names (60%), 5× the overall share")
     expect saved_text().starts_with(title)
     expect saved_text().contains("such as {churches.map(church => church.1).join(", ")}")
 
-    lines = reader.text_lines(read_file("map.svg") else "").filter(line => line.class != "label")
+    lines = reader.text_lines(saved_picture()).filter(line => line.class != "label")
     expect lines.filter(line => line.start.x + line.width() > 480.0).map(line => line.text) == []
   })
 }

@@ -1,4 +1,5 @@
 // Reads a finished picture back, so that a test can look at what a person would see.
+import ./model { Count }
 
 pub data Pixel { x: F64, y: F64 }
 
@@ -243,6 +244,42 @@ pub fn DrawnOutline.encloses(self, center: Pixel) -> Bool {
   crossings =
     @strokes().count(((from, to)) => (from.y > center.y) != (to.y > center.y) and from.x > center.x)
   crossings % 2 == 1
+}
+
+pub fn DrawnHexagon.count(self) -> Count {
+  [some(matches), _, some(names), ..] =
+    @tip.words().map(word => word.to_int()) else panic("a tip starts another way")
+  Count { matches, names }
+}
+
+// How each hexagon's tip starts.
+pub fn DrawnMap.counts(self) -> List<Text> {
+  @hexagons.map(drawn => "{drawn.count().matches} of {drawn.count().names}")
+}
+
+// How each hexagon's tip ends.
+pub fn DrawnMap.expected_shares(self) -> List<Text> {
+  @hexagons.map(drawn => {
+    [.., share, "expected"] = drawn.tip.words().list() else panic("a tip ends another way")
+    "{share}"
+  })
+}
+
+pub fn DrawnMap.colors(self) -> List<Text> { @hexagons.map(drawn => drawn.color) }
+
+// The positions of the hexagons in each outline.
+pub fn DrawnMap.outlined(self) -> List<List<Int>> {
+  positions = List.filled_by(@hexagons.size, index => index)
+  @outlines.map(
+    outline => positions.filter(index => outline.encloses(middle(@hexagons[index].ground)))
+  )
+}
+
+// How each caption starts, on a map without kinds.
+pub fn DrawnMap.caption_counts(self) -> List<Text> {
+  @texts
+    .filter(text => text.ends_with("the overall share"))
+    .map(text => "{text.cut_text(" names").0}")
 }
 
 // The badges that are on the map, and not beside a caption.
