@@ -1,37 +1,39 @@
-// These tests run the real main on a simulated machine.
+// Runs the real main on a simulated machine. The tests here are of its options, files and exit
+// codes. Those of each other topic are in command/, and share these helpers.
 import random
 import server/scenarios {
   CommandResult, check_all_or_nothing, read_file, run_command, start_command, write_file,
 }
 import ./model { Count, Counts, Row, Site, Wanted }
 import ./reader {
-  DrawnHexagon, DrawnMap, DrawnOutline, Pixel, across, all_text, is_about, is_hexagon, middle,
-  read_maps,
+  DrawnMap, DrawnOutline, Pixel, across, all_text, is_about, is_hexagon, middle, read_maps,
 }
 import ./samples { district, header, lane, street, village, villages }
+import ./wording
 
-fn write_places(lines: Str) { write_file("survey", model.separate_places(lines)) }
+pub fn write_places(lines: Str) { write_file("survey", model.separate_places(lines)) }
 
-fn with_tool(scene: fn()) {
+// The machine starts with a "survey" of two villages, and "elements" that has just church.
+pub fn with_tool(scene: fn()) {
   scenarios.run(main, autostart: false, files: [("elements", "church: kil-, -kirk\n")], () => {
     write_places(villages())
     scene()
   })
 }
 
-fn complaint(exit_code: u8, message: Str) -> CommandResult {
+pub fn complaint(exit_code: u8, message: Str) -> CommandResult {
   CommandResult { exit_code, stderr: "hexnames: {message}\n" }
 }
 
 // Saves this survey's map of hexagons a kilometer wide, and returns what the command says.
-fn map_survey(file: Str, options: Str = "") -> CommandResult {
+pub fn map_survey(file: Str, options: Str = "") -> CommandResult {
   write_file("survey", file)
   run_command("survey elements --width 1000 -o map.svg {options}")
 }
 
-fn saved_picture() -> Text { read_file("map.svg") else panic("it wasn't saved") }
-fn saved_text() -> Text { all_text(saved_picture()) }
-fn saved_map() -> DrawnMap { read_maps(saved_picture())[0] }
+pub fn saved_picture() -> Text { read_file("map.svg") else panic("it wasn't saved") }
+pub fn saved_text() -> Text { all_text(saved_picture()) }
+pub fn saved_map() -> DrawnMap { read_maps(saved_picture())[0] }
 
 test "the picture is printed or saved" with scenarios {
   with_tool(() => {
@@ -103,52 +105,6 @@ test "the title and the labels can't break the picture" with scenarios {
     write_file("elements", "<b>\u{1}: kil-")
     picture = run_command("survey elements --title R&D").stdout
     expect picture.contains(">R&amp;D</text>") and picture.contains(">&lt;b&gt;\u{fffd}</text>")
-  })
-}
-
-test "a stray place, or too narrow a width, gets a warning and a picture" with scenarios {
-  with_tool(() => {
-    expect run_command("survey elements -o map.svg") == CommandResult {}
-    expect run_command("survey elements -o map.svg --width 100 --evidence 50") == complaint(
-      0,
-      "warning: over a third of the hexagons have fewer than 50 names. Try a larger --width",
-    )
-    write_places(villages() + "Typo,502000,0\n")
-    expect run_command("survey elements -o map.svg") == complaint(
-      0,
-      "warning: Typo is 500 km from the middle of the survey, which stretches the map. Check its coordinates",
-    )
-  })
-}
-
-test "a third of the hexagons may be sparse, and any more get a warning" with scenarios {
-  with_tool(() => {
-    one_of_three = villages() + "Kilbeg,1000,0\n".repeat(29)
-    write_places(one_of_three)
-    expect run_command("survey elements -o map.svg --width 100") == CommandResult {}
-    expect saved_text().contains("109 names in 3 hexagons, 100 m wide (1 with fewer than 30 names)")
-
-    write_places(one_of_three + "Rath,500,0\n".repeat(30) + "Rath,1500,0\n")
-    expect run_command("survey elements -o map.svg --width 100") == complaint(
-      0,
-      "warning: over a third of the hexagons have fewer than 30 names. Try a larger --width",
-    )
-    expect saved_text().contains("140 names in 5 hexagons, 100 m wide (2 with fewer than 30 names)")
-  })
-}
-
-test "a place is stray from five times as far out as the rest, in any direction" with scenarios {
-  (near, far) = each(("4990,0", "5010,0"), ("0,-4990", "0,-5010"))
-  rows = ["-1000,0", "0,0", "1000,0"].map(point => "Rath,{point}\n".repeat(30)).join("")
-  with_tool(() => {
-    write_places(rows + "Typo,{near}\n")
-    expect run_command("survey elements -o map.svg") == CommandResult {}
-
-    write_places(rows + "Typo,{far}\n")
-    expect run_command("survey elements -o map.svg --width 100 --evidence 31").stderr.lines() == [
-      "hexnames: warning: Typo is 5 km from the middle of the survey, which stretches the map. Check its coordinates",
-      "hexnames: warning: over a third of the hexagons have fewer than 31 names. Try a larger --width",
-    ]
   })
 }
 
@@ -385,48 +341,6 @@ test "however many places are at 0, 0, the user is told, and of no others" (
       )
     } else {
       expect not in_meters.stderr.contains("0, 0")
-    }
-  })
-}
-
-// Maps 20 names at one position and Farside at this easting, and returns what the command says.
-fn with_farside_at(east: Str) -> CommandResult {
-  write_file("survey", header + village(0, 20, 500) + "Farside,{east},500\n")
-  run_command("survey elements --width 1000000 --evidence 2 -o map.svg")
-}
-
-fn farside_warning(distance: Str) -> CommandResult {
-  complaint(
-    0,
-    "warning: Farside is {distance} from the middle of the survey, which stretches the map. Check its coordinates",
-  )
-}
-
-test "a stray place that's near is given in meters" with scenarios {
-  with_tool(() => {
-    expect with_farside_at("540") == farside_warning("40 m")
-    expect saved_map().texts[0] == "0 of 21 names (0%)" and saved_map().outlines.is_empty()
-  })
-}
-
-type Decimeters = Int where 0 <= it <= 1_000_000
-
-test "a stray place's distance is right to a meter, or from 1 km to a tenth of that" (
-  drawn: Decimeters,
-) with scenarios {
-  with_tool(() => {
-    for decimeters in [drawn, drawn % 10_000, 4, 5, 9994, 9995, 10_496] {
-      said = with_farside_at("{500 + decimeters / 10}.{decimeters % 10}")
-      meters = (decimeters + 5) / 10
-      if meters == 0 {
-        expect said == CommandResult {}
-      } else if meters < 1000 {
-        expect said == farside_warning("{meters} m")
-      } else {
-        // A distance that's exactly halfway may go either way.
-        nearest = [decimeters + 499, decimeters + 500].map(each => F64(each / 1000) / 10.0)
-        expect nearest.any(kilometers => said == farside_warning("{kilometers} km"))
-      }
     }
   })
 }
@@ -1071,74 +985,6 @@ test "the second forms' column has to be there once, and can't be for names, coo
     expect run_command("survey elements --also irish --width 1000")
       == complaint(1, "survey: the header has more than one column \"irish\"")
   })
-}
-
-// How many of these names each element is found in. None of them may be outlined.
-fn matches_among(names: [Text], list: Str) -> List<Int> {
-  write_file("elements", list)
-  expect map_survey(header + lane(names, 1), "--evidence 2") == CommandResult {}
-  maps = read_maps(saved_picture())
-  expect maps.all(map => map.outlines.is_empty())
-  maps.map(map => map.hexagons.sum(drawn => drawn.count().matches))
-}
-
-test "st.- finds the saints, and doesn't outline the Stokes" with scenarios {
-  rows = [1000, 2000, 4000, 5000].map(west => district([(4, "St. Mary's")], west)).join("")
-    + district([(4, "St. Mary's"), (26, "Stoke")], 3000)
-  with_tool(() => {
-    write_file("elements", "saint: st.-\n")
-    expect map_survey(header + rows) == CommandResult {}
-    map = saved_map()
-    expect map.texts[0] == "20 of 200 names (10%)" and map.outlines.is_empty()
-    expect map.counts() == List<Text>.filled(5, "4 of 40")
-  })
-}
-
-test "a period or an apostrophe ends a word, though a hyphen is beside it" with scenarios {
-  names: List<Text> = [
-    "Stoke", "St Ives", "St.Bees", "Oak", "O'Brien", "O’Neill", "Ross", "Wood's End", "Lyon",
-    "L'Isle",
-  ]
-  list = "saint: st.-\ngrandson: o’-\nowner: -'s\narticle: l'-\nstart: st-\n"
-  with_tool(() => { expect matches_among(names, list) == [2, 2, 1, 1, 3] })
-}
-
-test "a space beside a spelling's first or last hyphen is refused" with scenarios {
-  written = each("kil -", "- kirk")
-  with_tool(() => {
-    write_file("elements", "fort: rath-\nchurch: {written}, -kirk\n")
-    expect run_command("survey elements") == complaint(
-      1,
-      "elements: line 2: \"{written}\" isn't a spelling, such as cill, kil- or -kirk",
-    )
-  })
-}
-
-test "stræt finds Strǣt too, so the one district that writes Stræt isn't outlined" with scenarios {
-  rows = [1000, 2000, 4000, 5000].map(west => district([(10, "Strǣt")], west)).join("")
-    + district([(10, "Stræt")], 3000)
-  with_tool(() => {
-    write_file("elements", "street: stræt\n")
-    expect map_survey(header + rows) == CommandResult {}
-    map = saved_map()
-    expect map.texts[0] == "50 of 200 names (25%)" and map.outlines.is_empty()
-    expect map.counts() == List<Text>.filled(5, "10 of 40")
-  })
-}
-
-test "the likes of æ, ð and ø are letters, and not accents" with scenarios {
-  names: List<Text> = [
-    "Ísafjörður", "Sæból", "Crèvecœur", "Kəlá", "Łódź", "Strǣt", "Stræt", "Straet", "Samsø",
-    "Samso",
-  ]
-  list = """
-    letters: -fjorður, sæbol, crevecœur, kəla, łodz
-    ash: stræt
-    plain: straet
-    long: strǣt
-    island: -ø
-    """
-  with_tool(() => { expect matches_among(names, list) == [5, 2, 3, 1, 1] })
 }
 
 fn line_break_warning(cells: Int, line: Int) -> Text {
