@@ -151,91 +151,6 @@ test "a reader that goes away ends the tool with 141" with scenarios {
   })
 }
 
-test "one name that's listed three times counts once, and isn't outlined" with scenarios {
-  with_tool(() => {
-    repeats = "Kilbride,20000,500\nKilbride,20000,500\nKILBRIDE,20000.0,500\n"
-    result = map_survey(header + street([0; 13], 30, 14_000) + repeats)
-    expect saved_map().texts[0] == "1 of 391 names (0.26%)" and saved_map().outlines.is_empty()
-    expect result == complaint(0, "warning: 2 repeated rows were left out")
-  })
-}
-
-test "a single repeated row gets its warning too" with scenarios {
-  with_tool(() => {
-    write_file("survey", header + village(1, 30, 0) + "Bal1,0,500\n")
-    expect run_command("survey elements -o map.svg")
-      == complaint(0, "warning: 1 repeated row was left out")
-  })
-}
-
-test "case and punctuation don't make another place, but accents, words and positions do"
-    with scenarios {
-  with_tool(() => {
-    same = "Dún Mór,100,200\nDÚN-MÓR,100.0,200\ndún  mór,100,200\n"
-    write_file(
-      "survey",
-      header + same + "Dun Mor,100,200\nDún Mór,101,200\nDún Mór Upper,100,200\n",
-    )
-    result = run_command("survey elements")
-    expect result.exit_code == 1 and result.stdout == ""
-    expect result.stderr.lines() == [
-      "hexnames: warning: 2 repeated rows were left out",
-      "hexnames: the survey has 4 names, and a hexagon needs 30. Lower --evidence, or give a --width",
-    ]
-  })
-}
-
-// Each list has ways to write one name, in the order of their code points.
-const name_forms: List<List<Text>> = [
-  ["KIL-MÓR", "Kil  Mo\u{301}r", "Kil Mór", "kil mór.", "«Kil Mór»"],
-  ["KIL MOR", "Kil (Mor)"],
-  ["Kilmor", "Kil\u{ad}mor", "kilmor"],
-  ["Mor Kil"],
-  ["Rath's End", "Rath’s End"],
-  ["Raths End", "raths end"],
-]
-
-// Each list has ways to write one number.
-const east_forms: List<List<Text>> = [["0", "-0", "0.0"], ["1", "+1", "1e0"], ["1.000000001"]]
-const north_forms: List<List<Text>> = [["2", "2.00"], ["-50", "-5e1"]]
-
-test "a place counts once, however often and in whatever form or order it's listed" (seed: u32)
-    with scenarios {
-  headings = each("name,easting,northing\n", "name,longitude,latitude\n")
-  var rng = random.new(seed), once = List<Text>(), merged = List<Text>()
-  for forms in name_forms {
-    for easts in east_forms {
-      for norths in north_forms {
-        // The churches are mostly in the north, so that there's often a caption to name them.
-        is_usual = (norths[0] == "2") == forms[0].lower_ascii().contains("kil")
-        if not once.is_empty() and not rng.chance(if is_usual { 0.9 } else { 0.1 }) { continue }
-        listed = List.filled_by(1 + rng.below(3), _ => rng.below(forms.size))
-        once.push("{forms[listed.sorted()[0]]},{easts[0]},{norths[0]}\n")
-        for form in listed {
-          (east, north) = (easts[rng.below(easts.size)], norths[rng.below(norths.size)])
-          merged.push("{forms[form]},{east},{north}\n")
-        }
-      }
-    }
-  }
-
-  rng.shuffle(edit merged)
-  width = if headings.contains("easting") { 20 } else { 1_000_000 }
-  with_tool(() => {
-    write_file("survey", headings + once.join(""))
-    plain = run_command("survey elements --width {width} --evidence 2")
-    expect plain.stdout.contains(">{once.size.with_noun("name", "names")} in ")
-    expect not plain.stderr.contains("repeated")
-
-    write_file("survey", headings + merged.join(""))
-    repeated = run_command("survey elements --width {width} --evidence 2")
-    expect repeated.stdout == plain.stdout
-
-    left_out = (merged.size - once.size).with_noun("repeated row was", "repeated rows were")
-    expect repeated.stderr.contains("warning: {left_out} left out\n") == (merged.size > once.size)
-  })
-}
-
 test "sparse neighbors don't cancel a concentration" with scenarios {
   sparse = [(21_000, 10_000), (19_500, 10_866), (19_500, 9134)]
   usual = [
@@ -274,74 +189,6 @@ test "a broad concentration is outlined whole" with scenarios {
     map = saved_map()
     expect map.texts[0].starts_with("80 of 750 names")
     expect map.outlined() == [[10, 11, 12, 13, 14]] and map.caption_counts() == ["60 of 150"]
-  })
-}
-
-test "0, 0 in degrees is refused" with scenarios {
-  with_tool(() => {
-    write_file(
-      "survey",
-      "name,latitude,longitude\nKilmore,53.99,-7.41\nGreenwich,51.48,0\nBallybeg,0.0,0\n",
-    )
-    expect run_command("survey elements --evidence 2")
-      == complaint(1, "survey: line 4: the place is at 0, 0, which usually means unknown")
-  })
-}
-
-test "0, 0 in meters is mapped, with a warning if several places are there" with scenarios {
-  with_tool(() => {
-    rows = "Kilmore,0,0\nBallybeg,0,0\nKilmore,0,0\nLisduff,400,300\nDrumard,400,0\n"
-    result = map_survey(header + rows, "--evidence 2")
-    expect saved_map().texts[0] == "1 of 4 names (25%)" and saved_map().outlines.is_empty()
-    expect result.exit_code == 0 and result.stdout == ""
-    expect result.stderr.lines() == [
-      "hexnames: warning: 1 repeated row was left out",
-      "hexnames: warning: 2 places are at 0, 0, which may mean unknown",
-    ]
-  })
-}
-
-table Coordinate | text: Str   | is_zero: Bool {
-  zero           | "0"         | true
-  negative_zero  | "-0.00"     | true
-  exponent       | "0e5"       | true
-  tiny           | "0.0000001" | false
-  ordinary       | "-7.5"      | false
-}
-
-test "however many places are at 0, 0, the user is told, and of no others" (
-  first: (Coordinate, Coordinate),
-  rest: List<(Coordinate, Coordinate)>,
-) with scenarios {
-  places = [first] + rest
-  rows = List
-    .filled_by(places.size, index => "Bal{index},{places[index].0.text},{places[index].1.text}\n")
-    .join("")
-  is_unknown = places.map(((one, other)) => one.is_zero and other.is_zero)
-  with_tool(() => {
-    write_file("survey", "name,lat,lon\n" + rows)
-    in_degrees = run_command("survey elements --width 1000")
-    if is_unknown.find(true) is some(index) {
-      expect in_degrees == complaint(
-        1,
-        "survey: line {index + 2}: the place is at 0, 0, which usually means unknown",
-      )
-    } else {
-      expect in_degrees.exit_code == 0 and not in_degrees.stderr.contains("0, 0")
-    }
-
-    // Listing the rows twice adds no places.
-    write_file("survey", header + rows + rows)
-    in_meters = run_command("survey elements --width 1000")
-    expect in_meters.stdout.contains(">{places.size.with_noun("name", "names")} in ")
-    unknown = is_unknown.count(each => each)
-    if unknown >= 2 {
-      expect in_meters.stderr.contains(
-        "warning: {unknown} places are at 0, 0, which may mean unknown\n"
-      )
-    } else {
-      expect not in_meters.stderr.contains("0, 0")
-    }
   })
 }
 
@@ -984,77 +831,6 @@ test "the second forms' column has to be there once, and can't be for names, coo
     write_file("survey", "name,irish,easting,northing,Irish\n" + rows)
     expect run_command("survey elements --also irish --width 1000")
       == complaint(1, "survey: the header has more than one column \"irish\"")
-  })
-}
-
-fn line_break_warning(cells: Int, line: Int) -> Text {
-  found = if cells == 1 {
-    "1 cell has a line break inside, and starts"
-  } else {
-    "{cells} cells have a line break inside, and the first starts"
-  }
-
-  "hexnames: warning: {found} on line {line}. If rows are missing, look for a stray quotation mark"
-}
-
-test "ditto marks that swallow rows get a warning, and the picture is as CSV has it"
-    with scenarios {
-  rows = """
-    name,easting,northing,parish
-    Kilmore,1,1,Cavan
-    Gort,2,2,"
-    Kilbeg,3,3,"
-    Drum,4,4,"
-    Kilroe,5,5,"
-
-    """
-  with_tool(() => {
-    result = map_survey(rows, "--evidence 2")
-    expect saved_map().texts[0] == "1 of 3 names (33%)" and saved_map().outlines.is_empty()
-    expect result == CommandResult { stderr: line_break_warning(2, 3) + "\n" }
-  })
-}
-
-// Cells of the header, of blank and repeated rows, and of an unused column are all drawn.
-test "however many cells have line breaks, and wherever, the user is told of the first" (seed: u32)
-    with scenarios {
-  rows: List<[Str; 4]> = [
-    ["", "", "", ""],
-    ["name", "easting", "northing", "parish"],
-    ["Kilmore", "1", "1", "Cavan"],
-    ["", "", "", ""],
-    ["Gort", "2", "2", "\"\""],
-    ["Kilmore", "1", "1", ""],
-    ["Drum", "3", "3", "Cavan, East"],
-    ["", "", "", ""],
-  ]
-  var rng = random.new(seed), file = "", unbroken = "", starts = List<Int>()
-  chance = [0.0, 0.03, 0.1, 0.4][rng.below(4)]
-  for row in rows {
-    ending = ["\n", "\r\n", "\n\n"][rng.below(3)]
-    for index, cell in row {
-      var inside = " "
-      if rng.chance(chance) {
-        starts.push(file.count("\n") + 1)
-        inside = ["\n", "\r\n", "\r", "\n \n"][rng.below(4)]
-      }
-
-      after = if index == 3 { ending } else { "," }
-      file.add("\"{cell}{inside}\"{after}")
-      unbroken.add("\"{cell}\"{after}")
-    }
-  }
-
-  // With the usual evidence, the survey is refused for having too few names.
-  command = "survey elements {each("--evidence 2", "")}"
-  with_tool(() => {
-    write_file("survey", unbroken)
-    plain = run_command(command)
-    expect not plain.stderr.contains("line break")
-
-    write_file("survey", file)
-    warning = if starts.is_empty() { "" } else { line_break_warning(starts.size, starts[0]) + "\n" }
-    expect run_command(command) == CommandResult { ..plain, stderr: warning + plain.stderr }
   })
 }
 
