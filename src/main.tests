@@ -67,6 +67,18 @@ test "mistakes in the input are explained" with scenarios {
   })
 }
 
+test "a mistake's line number counts comments and blank rows" with scenarios {
+  with_tool(() => {
+    write_file("bad", "fort: rath-\n# Irish\nFort: dun\n")
+    expect run_command("survey bad --evidence 2")
+      == complaint(1, "bad: line 3: Fort is already listed")
+
+    write_file("bad", "name\tlat\tlon\nKilmore\t53.99\t-7.41\n\t\t\nGort\t95\t-7.4\n")
+    expect run_command("bad elements --evidence 2")
+      == complaint(1, "bad: line 4: the latitude \"95\" isn't a number from -90 to 90 degrees")
+  })
+}
+
 test "wrong files and options are refused" with scenarios {
   with_tool(() => {
     expect run_command("x elements") == complaint(2, "\"x\": no such file or folder")
@@ -75,7 +87,10 @@ test "wrong files and options are refused" with scenarios {
     expect read_file("survey") == model.separate_places(villages())
     expect run_command("survey elements --width 0").exit_code == 2
     expect run_command("survey elements --evidence 1").exit_code == 2
-    expect run_command("survey elements -o missing/map.svg").exit_code == 3
+
+    unwritten = run_command("survey elements -o missing/map.svg")
+    expect unwritten.exit_code == 3 and unwritten.stderr.contains("couldn't write the picture")
+    expect unwritten.stdout == "" and read_file("missing/map.svg") is none
   })
 }
 

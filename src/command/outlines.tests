@@ -1,6 +1,6 @@
 // Which hexagons the command outlines.
 import server/scenarios { CommandResult }
-import ../main { map_survey, saved_map, with_tool }
+import ../main { complaint, map_survey, saved_map, with_tool }
 import ../samples { header, street, village }
 
 test "sparse neighbors don't cancel a concentration" with scenarios {
@@ -41,5 +41,18 @@ test "a broad concentration is outlined whole" with scenarios {
     map = saved_map()
     expect map.texts[0].starts_with("80 of 750 names")
     expect map.outlined() == [[10, 11, 12, 13, 14]] and map.caption_counts() == ["60 of 150"]
+  })
+}
+
+test "a group is outlined whole if its best core is only equally strong" with scenarios {
+  rows = street([40, 20], 40, 1000) + village(0, 40, 5000)
+  with_tool(() => {
+    expect map_survey(header + rows, "--evidence 80") == complaint(
+      0,
+      "warning: over a third of the hexagons have fewer than 80 names. Try a larger --width",
+    )
+    map = saved_map()
+    expect map.counts() == ["40 of 40", "20 of 40", "0 of 40"] and map.outlined() == [[0, 1]]
+    expect map.texts.has("60 of 80 names (75%), 1.5× the overall share")
   })
 }

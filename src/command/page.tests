@@ -4,6 +4,8 @@ import ../main { map_survey, saved_map, saved_picture, saved_text, with_tool, wr
 import ../reader { across, all_text, is_about, middle, read_maps }
 import ../samples { district, header, village, villages }
 
+const small_page: Str = embed "small_page.svg"
+
 test "each map says what was found" with scenarios {
   with_tool(() => {
     write_file("elements", "church: kil-\nany: kil-, rath-\nwood: derry-")
@@ -117,5 +119,44 @@ test "a title, a label and names in capitals are whole, and inside the margins" 
 
     lines = reader.text_lines(saved_picture()).filter(line => line.class != "label")
     expect lines.filter(line => line.start.x + line.width() > 480.0).map(line => line.text) == []
+  })
+}
+
+test "a small survey's whole picture is the same, byte for byte" with scenarios {
+  rows = """
+    Lng;NAME;parish;Lat
+    -7,4;Kilmore;Cavan;53,9
+    -7,4;Kilbeg;Cavan;53,9
+    -7,4;Cill Dara;Cavan;53,9
+    -7,4;Falkirk;Cavan;53,9
+    -7,4;Kilroe;Cavan;53,9
+    -7,3;Gort;;53,9
+    -7,3;Drum;;53,9
+    -7,3;Lisduff;;53,9
+    -7,3;Newtown;;53,9
+    -7,3;Kirkby;;53,9
+
+    """
+  with_tool(() => {
+    write_file("survey", rows)
+    write_file("elements", "church: kil-, cill, -kirk\n")
+    expect run_command("survey elements --evidence 5") == CommandResult { stdout: small_page }
+  })
+}
+
+test "a place on a border is drawn in the hexagon on its east, and counts once" with scenarios {
+  rows = """
+    Gort,1000,500
+    Drum,1000,500
+    Kilkirk Cill,1500,500
+    Gort,2000,500
+    Kilbeg,2500,500
+    Gort,3000,500
+    """
+  with_tool(() => {
+    write_file("elements", "church: kil-, cill, -kirk\n")
+    expect map_survey(header + rows, "--evidence 2") == CommandResult {}
+    expect saved_map().counts() == ["0 of 2", "1 of 2", "1 of 2"]
+      and saved_map().outlines.is_empty()
   })
 }

@@ -160,3 +160,18 @@ test "with no second form filled in, --also changes nothing above the foot" (
     expect maps_of(rows, evidence, is_by_kind, true) == maps_of(rows, evidence, is_by_kind)
   })
 }
+
+test "a repeated row is left out, but its second form still matches" with scenarios {
+  rows = """
+    name,irish,easting,northing
+    Newtown,An Baile Nua,1000,500
+    Gort,,1200,500
+    NEWTOWN,Cill Nua,1000,500
+    """
+  with_tool(() => {
+    write_file("elements", "church: kil-, cill, -kirk\n")
+    expect map_survey(rows, "--also irish --evidence 2")
+      == complaint(0, "warning: 1 repeated row was left out")
+    expect saved_map().counts() == ["1 of 2"] and saved_map().outlines.is_empty()
+  })
+}
