@@ -295,31 +295,43 @@ fn log_likelihood(matches: Int, names: Int) -> F64 {
   sum
 }
 
+// The strength of an area whose expected share is the survey's.
+fn strength_against_survey(area: Tally, survey: Tally) -> F64 {
+  log_likelihood(area.matches, area.names)
+    + log_likelihood(survey.matches - area.matches, survey.names - area.names)
+    - log_likelihood(survey.matches, survey.names)
+}
+
 // One count's part in a strength.
 fn surprise(count: Int, expected: F64) -> F64 {
   if count == 0 { 0.0 } else { F64(count) * (F64(count) / expected).ln() }
 }
 
-// Kulldorff's scan statistic: how much better the names are explained by one share inside the group
-// and another outside it, than by the expected shares.
-fn strength(group: Tally, expected: Share, survey: Tally) -> F64 {
-  matches_outside = survey.matches - group.matches
-  names_outside = survey.names - group.names
-
-  // This is the same sum as below. Its rounding settles near ties on a map with only one kind.
-  overall = Share.of(survey)
-  if expected.is_at_least(overall) and overall.is_at_least(expected) {
-    return log_likelihood(group.matches, group.names)
-      + log_likelihood(matches_outside, names_outside)
-      - log_likelihood(survey.matches, survey.names)
-  }
-
-  matches = F64(group.names) * expected.fraction()
-  others = F64(group.names) - matches
-  inside = surprise(group.matches, matches) + surprise(group.names - group.matches, others)
+// The strength of an area with any expected share.
+fn strength_against_expected(area: Tally, expected: Share, survey: Tally) -> F64 {
+  matches_outside = survey.matches - area.matches
+  names_outside = survey.names - area.names
+  matches = F64(area.names) * expected.fraction()
+  others = F64(area.names) - matches
+  inside = surprise(area.matches, matches) + surprise(area.names - area.matches, others)
   outside = surprise(matches_outside, F64(survey.matches) - matches)
     + surprise(names_outside - matches_outside, F64(survey.names - survey.matches) - others)
   inside + outside
+}
+
+// Kulldorff's scan statistic: how much better the names are explained by one share inside the area
+// and another outside it, than by the expected shares.
+//
+// Where the survey's share is expected, the two formulas are equal on paper, but round differently.
+// Areas with different counts can be exactly as strong, and then rounding picks the one to outline.
+// So using the second formula everywhere would change some maps, as concentrations.tests shows.
+fn strength(area: Tally, expected: Share, survey: Tally) -> F64 {
+  overall = Share.of(survey)
+  if expected.is_at_least(overall) and overall.is_at_least(expected) {
+    strength_against_survey(area, survey)
+  } else {
+    strength_against_expected(area, expected, survey)
+  }
 }
 
 fn Concentration.strength(self, survey: Tally) -> F64 { strength(@tally, @expected, survey) }

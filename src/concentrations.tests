@@ -342,6 +342,25 @@ test "strength compares four counts with those that are expected" {
   expect strength(tally(5, 5), Share { part: 1, whole: 2 }, tally(5, 20)).to_fixed(3) == "6.201"
 }
 
+// Each survey has 44 matches in 92 names. In both, the first hexagon is exactly as strong alone as
+// with the second, which is high by what it borrows.
+test "rounding settles a tie between a group and its core, and the other formula would reverse it" {
+  survey = tally(44, 92)
+  neighbors: List<List<Size>> = [[1], [0], []]
+  for (core, second, rest, outlined) in [
+    (tally(36, 36), tally(7, 13), tally(1, 43), tally(43, 49)),
+    (tally(32, 32), tally(10, 18), tally(2, 42), tally(32, 32)),
+  ] {
+    whole = counting.total([core, second])
+    expect (pooled_strength(core, survey) - pooled_strength(whole, survey)).abs() < 1e-12
+    expect find_pooled([core, second, rest], neighbors, 30).map(found => found.tally) == [outlined]
+
+    other_prefers_core = strength_against_expected(core, Share.of(survey), survey)
+      > strength_against_expected(whole, Share.of(survey), survey)
+    expect other_prefers_core == (outlined == whole)
+  }
+}
+
 // The strength of the group's best core, or else 0.
 fn core_strength(group: [Size], tallies: [Tally], neighbors: [List<Size>], survey: Tally) -> F64 {
   is_wanted = List.filled_by(tallies.size, cell => group.has(cell))
