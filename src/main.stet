@@ -8,11 +8,12 @@ import ./hexagons { Width }
 import ./page
 import ./sizing { Evidence }
 import ./survey { Place }
+import ./survey_file
 import ./warnings
 import ./wording
 
 type Heading = Text
-  where not survey.is_for_names_or_coordinates(it), "can't be a column of names or coordinates"
+  where not survey_file.is_for_names_or_coordinates(it), "can't be a column of names or coordinates"
 
 fn is_same_column(one: Heading?, other: Heading?) -> Bool {
   (some(first), some(second)) = (one, other) else return false
@@ -86,7 +87,7 @@ fn run(options: Options) {
     read_text(options.survey),
     options.kind,
     options.also,
-  ) catch survey.SurveyError(e) {
+  ) catch survey_file.SurveyError(e) {
     fail Failure.bad_input("{options.survey.text()}: {e.message()}")
   }
 
