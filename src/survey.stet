@@ -74,8 +74,9 @@ fn Identity.north(self) -> F64 { F64.from_bits(@north_bits) }
 fn Identity.is_at_origin(self) -> Bool { @east() == 0.0 and @north() == 0.0 }
 
 // Of all a place's rows, it has the form of the name that's first by code point, and the first
-// kind, so that the order of the rows can't choose them. `kind` is a number in the register.
-data Entry { name: Text, kind: Size }
+// kind, so that the order of the rows can't choose them. `kind_number` is from the register, or is
+// 0 if no kinds were read.
+data Entry { name: Text, kind_number: Size }
 
 // The rows that have been read, with one entry for each place. `second_cells` has the position of
 // each row's entry, and what the row gives as its second form.
@@ -87,14 +88,29 @@ data MergedRows {
 }
 
 fn MergedRows.add(edit self, row: Row) {
-  kind = if row.kind is some(written) { @register.add(written) } else { 0 }
+  kind_number = if row.kind is some(written) { @register.add(written) } else { 0 }
   identity = Identity(row.name, row.east, row.north)
-  position = @entries.position_or_insert(identity, Entry { name: row.name, kind })
+  position = @entries.position_or_insert(identity, Entry { name: row.name, kind_number })
   edit entry = @entries.value_at(position)
   if row.name < entry.name { entry.name = row.name }
-  if kind != entry.kind and @register.is_before(kind, entry.kind) { entry.kind = kind }
+  if kind_number != entry.kind_number and @register.is_before(kind_number, entry.kind_number) {
+    entry.kind_number = kind_number
+  }
+
   if row.second_form is some(written) { @second_cells.push((position, unicode.trim(written))) }
   @count += 1
+}
+
+// For each kind that has a place, its number in the register and its position in the survey's
+// kinds.
+fn MergedRows.order_kinds(self) -> Map<Size, Size> {
+  var used = Set<Size>()
+  for _, entry in @entries { _ = used.add(entry.kind_number) }
+
+  var numbers = used.keys(), order = Map<Size, Size>()
+  numbers.sort_with((one, other) => @register.is_before(one, other))
+  for position, number in numbers { order[number] = position }
+  order
 }
 
 // Where each place is on a flat map.
@@ -113,18 +129,6 @@ fn midpoint(values: [F64]) -> F64 {
   (some(low), some(high)) =
     (values.min_by(value => value), values.max_by(value => value)) else panic("a survey has places")
   (low + high) / 2.0
-}
-
-// Changes each place's kind from its number in the register to its position in the labels.
-fn sort_kinds(edit places: [Place], register: Register, column: Str) -> Kinds {
-  var positions = Map<Size, Size>()
-  for place in places { positions[place.kind] = 0 }
-
-  var numbers = positions.keys()
-  numbers.sort_with((one, other) => register.is_before(one, other))
-  for position, number in numbers { positions[number] = position }
-  for edit place in places { place.kind = positions[place.kind] }
-  Kinds { column, labels: numbers.map(number => register.label(number)) }
 }
 
 // A place keeps the second forms of all its rows, so that their order can't choose one, and no
@@ -157,19 +161,23 @@ pub fn parse(text: Str, kind_heading: Text? = none, second_heading: Text? = none
   positions = rows.positions(file.is_in_degrees)
   east = midpoint(positions.map(position => position.east))
   north = midpoint(positions.map(position => position.north))
+  kind_order = rows.order_kinds()
   var places = List<Place>()
   for identity, entry in take rows.entries {
     position = positions[places.size]
     point = Point.from_meters(position.east - east, position.north - north)
       else panic("coordinates are within their limits")
-    places.push(Place { name: take entry.name, key: take identity.key, point, kind: entry.kind })
+    kind = kind_order[entry.kind_number]
+    places.push(Place { name: take entry.name, key: take identity.key, point, kind })
   }
 
   add_second_forms(edit places, take rows.second_cells)
-  found = file.kind_heading.map(column => sort_kinds(edit places, rows.register, column))
   Survey {
     places,
-    kinds: found,
+    kinds: file.kind_heading.map(column => Kinds {
+      column,
+      labels: kind_order.map((number, _) => rows.register.label(number)),
+    }),
     second_heading: file.second_heading,
     repeated_rows,
     at_origin,
