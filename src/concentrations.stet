@@ -29,11 +29,11 @@ pub data Concentration { cells: List<Size>, tally: Tally, expected: Share }
 // A share is high from one and a half times the expected one. A common element could never get
 // there, so halfway from the expected share to all of the names is high too.
 fn is_high_share(share: Share, expected: Share) -> Bool {
-  claim result == is_high(share.part, share.whole, expected)
+  claim result == is_high(share.numerator, share.denominator, expected)
 
   threshold = Share {
-    part: min(3 * expected.part, expected.part + expected.whole),
-    whole: 2 * expected.whole,
+    numerator: min(3 * expected.numerator, expected.numerator + expected.denominator),
+    denominator: 2 * expected.denominator,
   }
 
   share.is_at_least(threshold) and not expected.is_at_least(share)
@@ -41,16 +41,16 @@ fn is_high_share(share: Share, expected: Share) -> Bool {
 
 // The same rule for claims, about so many matches in so many names.
 pub spec fn is_high(matches: Int, names: Int, expected: Share) -> Bool {
-  matches * expected.whole > expected.part * names
-    and (2 * matches * expected.whole >= 3 * expected.part * names
-      or 2 * matches * expected.whole >= (expected.part + expected.whole) * names)
+  matches * expected.denominator > expected.numerator * names
+    and (2 * matches * expected.denominator >= 3 * expected.numerator * names
+      or 2 * matches * expected.denominator >= (expected.numerator + expected.denominator) * names)
 }
 
 pub spec fn which_are_high(shown: [Share], expected: [Share]) -> [Bool] {
   range_list(0, shown.size).map(
     cell => shown.get(cell) is some(share)
       and expected.get(cell) is some(usual)
-      and is_high(share.part, share.whole, usual)
+      and is_high(share.numerator, share.denominator, usual)
   )
 }
 
@@ -182,7 +182,7 @@ pub spec fn stands_out(group: Count, expected: Share) -> Bool {
   // One name can't make a concentration, and nor can two.
   group.matches >= 3
     // Nor can a thick survey, of any kind: the element has a greater share there than is expected.
-    and group.matches * expected.whole > expected.part * group.names
+    and group.matches * expected.denominator > expected.numerator * group.names
     and is_high(group.matches, group.names, expected)
 }
 

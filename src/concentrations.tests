@@ -335,11 +335,13 @@ test "a group's strength is its log likelihood ratio" {
 
 // 12 ln(12 / 2.4) + 48 ln(48 / 57.6) inside, and 96 ln(96 / 105.6) + 304 ln(304 / 294.4) outside.
 test "strength compares four counts with those that are expected" {
-  expect strength(tally(12, 60), Share { part: 4, whole: 100 }, tally(108, 460)).to_fixed(3)
+  expect strength(tally(12, 60), Share { numerator: 4, denominator: 100 }, tally(108, 460))
+      .to_fixed(3)
     == "11.167"
 
   // Counts of 0 add nothing, which leaves 5 ln(5 / 2.5) + 15 ln(15 / 12.5).
-  expect strength(tally(5, 5), Share { part: 1, whole: 2 }, tally(5, 20)).to_fixed(3) == "6.201"
+  expect strength(tally(5, 5), Share { numerator: 1, denominator: 2 }, tally(5, 20)).to_fixed(3)
+    == "6.201"
 }
 
 // Each survey has 44 matches in 92 names. In both, the first hexagon is exactly as strong alone as

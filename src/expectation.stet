@@ -80,7 +80,7 @@ fn certain_by_cell(by_kind: [Deck], cells: Size) -> List<Size> {
 
 // The share is the average of so many kinds' shares, rounded down to a unit.
 pub spec fn is_average(share: Share, sum: Int, names: Int, units: Int) -> Bool {
-  share.whole == units and share.part * names <= sum < (share.part + 1) * names
+  share.denominator == units and share.numerator * names <= sum < (share.numerator + 1) * names
 }
 
 fn average(sum: i128, names: i128, units: Int) -> Share {
@@ -88,7 +88,7 @@ fn average(sum: i128, names: i128, units: Int) -> Share {
 
   claim is_average(result, sum, names, units)
 
-  Share { part: Int(sum / names), whole: units }
+  Share { numerator: Int(sum / names), denominator: units }
 }
 
 pub spec fn sum_at(sums: [i128], positions: [Size]) -> Int {
@@ -204,7 +204,7 @@ pub fn Expectation.certain_at(self, positions: [Size]) -> Int {
 }
 
 pub spec fn is_survey_share(share: Share, survey: Count) -> Bool {
-  share.part * survey.names == survey.matches * share.whole
+  share.numerator * survey.names == survey.matches * share.denominator
 }
 
 // If all the names have the survey's share, so does their average, exactly.

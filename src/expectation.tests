@@ -20,8 +20,8 @@ test "an expected share is never above the exact one, nor a billionth below it" 
 
   pieces = (sizes[0] + 1) * (sizes[1] + 1) * (sizes[2] + 1)
   exact = Share {
-    part: by_kind.sum(deck => pieces / deck.homes.size * deck.matches),
-    whole: 3 * pieces,
+    numerator: by_kind.sum(deck => pieces / deck.homes.size * deck.matches),
+    denominator: 3 * pieces,
   }
 
   for share in [expected.shares[0], expected.share_at(tallies, [0])] {
@@ -33,6 +33,6 @@ test "the largest evidence, in a large survey, is topped up exactly for one kind
   tallies = [Tally { names: 1, matches: 1 }, Tally { names: 2_999_999, matches: 999_999 }]
   deck = Deck { homes: [0] + List<Size>.filled(2_999_999, 1), matches: 1_000_000 }
   for share in Expectation([deck], tallies, [[1], [0]], 1_000_000).shares {
-    expect 3 * share.part == share.whole
+    expect 3 * share.numerator == share.denominator
   }
 }

@@ -94,10 +94,10 @@ fn run(options: Options) {
   warn(warnings.about_rows(surveyed))
   places = surveyed.places
   width = hexagon_width(places, options)
-  whole = atlas.build(places, wanted, width, options.evidence, surveyed.kinds)
-  warn(warnings.list(places, whole))
+  atlas = atlas.build(places, wanted, width, options.evidence, surveyed.kinds)
+  warn(warnings.list(places, atlas))
 
-  picture = page.draw(whole, options.title, surveyed.second_heading)
+  picture = page.draw(atlas, options.title, surveyed.second_heading)
   io.save_or_print(options.out?.path(), add => add(picture)) catch e {
     fail Failure.write_failed("couldn't write the picture: {e}")
   }

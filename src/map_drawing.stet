@@ -82,23 +82,23 @@ pub table Shade | halves: Int | color: Literal {
 }
 
 fn shade_of(share: Share, expected: Share) -> Shade {
-  if share.part == 0 { return :rare }
+  if share.numerator == 0 { return :rare }
   Shade.all.last_where(
-    shade => 2 * i128(share.part) * expected.whole
-      >= i128(shade.halves) * expected.part * share.whole
+    shade => 2 * i128(share.numerator) * expected.denominator
+      >= i128(shade.halves) * expected.numerator * share.denominator
   ) else panic("the first shade starts at 0")
 }
 
-fn draw_cell(whole: Atlas, map: ElementMap, frame: Frame, index: Size) -> Html {
-  cell = whole.cells[index]
+fn draw_cell(atlas: Atlas, map: ElementMap, frame: Frame, index: Size) -> Html {
+  cell = atlas.cells[index]
   share = map.shares[index]
   var tip = wording.tally(map.tallies[index])
-  if cell.names < whole.evidence {
+  if cell.names < atlas.evidence {
     tip += ", sparse and shown as {wording.percent(share.fraction())}"
   }
 
   expected = map.expected[index]
-  if whole.kinds is not none { tip += ", {wording.percent(expected.fraction())} expected" }
+  if atlas.kinds is not none { tip += ", {wording.percent(expected.fraction())} expected" }
 
   (x, y) = frame.pixel(outlines.center(cell.hexagon))
   ground = hexagon_path(x, y, frame.hexagon_width)
@@ -123,7 +123,7 @@ fn draw_leader(pin: Pin, class: Literal) -> Html {
   "<path class='{class}' d='{open_path([pin.foot, pin.head])}'/>\n"
 }
 
-pub fn draw(whole: Atlas, map: ElementMap, frame: Frame) -> Block {
+pub fn draw(atlas: Atlas, map: ElementMap, frame: Frame) -> Block {
   placed = pins.place(
     map.findings.map(found => found.hexagons.map(each => frame.pixel(outlines.center(each)))),
     frame.hexagon_width,
@@ -135,7 +135,7 @@ pub fn draw(whole: Atlas, map: ElementMap, frame: Frame) -> Block {
     },
   )
 
-  var parts = List.filled_by(whole.cells.size, index => draw_cell(whole, map, frame, index))
+  var parts = List.filled_by(atlas.cells.size, index => draw_cell(atlas, map, frame, index))
   for pin in placed.filter_map(pin => pin) { parts.push(draw_leader(pin, "leader-halo")) }
   for found in map.findings {
     parts.push(draw_outline(outlines.trace_border(found.hexagons), frame))

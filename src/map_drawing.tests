@@ -36,9 +36,9 @@ test "every hexagon fits on the map" (steps: [(i8, i8); 3]) {
 }
 
 test "a shade starts exactly at its multiple of the expected share" {
-  expected = Share { part: 100, whole: 1000 }
+  expected = Share { numerator: 100, denominator: 1000 }
   shades = [0, 4, 5, 10, 14, 15, 20, 30, 49, 50, 100].map(
-    part => shade_of(Share { part, whole: 100 }, expected)
+    numerator => shade_of(Share { numerator, denominator: 100 }, expected)
   )
   expect shades == [
     :rare,
@@ -53,5 +53,6 @@ test "a shade starts exactly at its multiple of the expected share" {
     :fivefold,
     :fivefold,
   ]
-  expect shade_of(Share { part: 0, whole: 30 }, Share { part: 0, whole: 30 }) == :rare
+  expect shade_of(Share { numerator: 0, denominator: 30 }, Share { numerator: 0, denominator: 30 })
+    == :rare
 }

@@ -25,9 +25,9 @@ fn kind_lines(found: Kinds, tallies: [Tally]) -> List<Text> {
   lines
 }
 
-fn heading(whole: Atlas, map: ElementMap) -> Block {
+fn heading(atlas: Atlas, map: ElementMap) -> Block {
   var counts: List<Text> = [wording.tally(map.overall)]
-  if whole.kinds is some(found) { counts.append(kind_lines(found, map.by_kind)) }
+  if atlas.kinds is some(found) { counts.append(kind_lines(found, map.by_kind)) }
   spellings = map.element.spellings.map(spelling => spelling.written).join(", ")
   stacked(
     [paragraph(map.element.label, :heading, map_width)]
@@ -37,11 +37,11 @@ fn heading(whole: Atlas, map: ElementMap) -> Block {
   )
 }
 
-fn caption(number: Int, found: Finding, whole: Atlas) -> Block {
+fn caption(number: Int, found: Finding, atlas: Atlas) -> Block {
   radius = pins.number_radius(number)
   indent = 2.0 * radius + 8.0
   multiple = Share.of(found.tally).fraction() / found.expected.fraction()
-  usual = if whole.kinds is none {
+  usual = if atlas.kinds is none {
     "overall share"
   } else {
     "expected {wording.percent(found.expected.fraction())}"
@@ -59,7 +59,7 @@ fn caption(number: Int, found: Finding, whole: Atlas) -> Block {
   side_by_side([badge, text], indent)
 }
 
-fn captions(whole: Atlas, map: ElementMap) -> Block {
+fn captions(atlas: Atlas, map: ElementMap) -> Block {
   if map.overall.matches == 0 {
     return paragraph("No name has this element.", :body, map_width)
   }
@@ -69,27 +69,27 @@ fn captions(whole: Atlas, map: ElementMap) -> Block {
   }
 
   stacked(
-    List.filled_by(map.findings.size, index => caption(index + 1, map.findings[index], whole)),
+    List.filled_by(map.findings.size, index => caption(index + 1, map.findings[index], atlas)),
     6.0,
   )
 }
 
 // Each part has a row of its own, so that the maps line up however long their headings are.
-fn row_of_maps(whole: Atlas, maps: [ElementMap], frame: Frame) -> Block {
-  headings = side_by_side(maps.map(map => heading(whole, map)), column_step)
-  drawings = side_by_side(maps.map(map => map_drawing.draw(whole, map, frame)), column_step)
+fn row_of_maps(atlas: Atlas, maps: [ElementMap], frame: Frame) -> Block {
+  headings = side_by_side(maps.map(map => heading(atlas, map)), column_step)
+  drawings = side_by_side(maps.map(map => map_drawing.draw(atlas, map, frame)), column_step)
   keys =
-    side_by_side(maps.map(map => legends.colors(map.overall, whole.kinds is not none)), column_step)
-  below = side_by_side(maps.map(map => captions(whole, map)), column_step)
+    side_by_side(maps.map(map => legends.colors(map.overall, atlas.kinds is not none)), column_step)
+  below = side_by_side(maps.map(map => captions(atlas, map)), column_step)
   stacked([stacked([headings, drawings, keys], 2.0), below], 16.0)
 }
 
-fn header(whole: Atlas, title: Str, width: F64) -> Block {
-  stacked([paragraph(title, :title, width), paragraph(whole.summary(), :body, width)], 2.0)
+fn header(atlas: Atlas, title: Str, width: F64) -> Block {
+  stacked([paragraph(title, :title, width), paragraph(atlas.summary(), :body, width)], 2.0)
 }
 
-fn explanation(whole: Atlas, second_heading: Text?) -> Text {
-  compared = if whole.kinds is some(found) {
+fn explanation(atlas: Atlas, second_heading: Text?) -> Text {
+  compared = if atlas.kinds is some(found) {
     ", compared with the share that's expected for their kinds. The survey's \"{found.column}\" column gives each name's kind, "
       + "and the expected share is the average, over those names, of their kinds' shares in the whole survey. A hexagon"
   } else {
@@ -103,15 +103,15 @@ fn explanation(whole: Atlas, second_heading: Text?) -> Text {
   }
 
   "A hexagon's area shows its number of names, and its color shows the element's share of them"
-    + "{compared} with fewer than {whole.evidence.with_commas()} names is pulled toward its neighbors' share. "
+    + "{compared} with fewer than {atlas.evidence.with_commas()} names is pulled toward its neighbors' share. "
     + "An outline marks connected hexagons where the share is higher than chance is likely to make it."
     + searched
 }
 
-fn footer(whole: Atlas, second_heading: Text?, frame: Frame, columns: Int) -> Block {
-  keys = stacked([legends.sizes(frame), legends.scale_bar(frame, whole.width)], 12.0)
+fn footer(atlas: Atlas, second_heading: Text?, frame: Frame, columns: Int) -> Block {
+  keys = stacked([legends.sizes(frame), legends.scale_bar(frame, atlas.width)], 12.0)
   notes = paragraph(
-    explanation(whole, second_heading),
+    explanation(atlas, second_heading),
     :note,
     F64(max(columns - 1, 1)) * column_step - margin,
   )
@@ -123,17 +123,17 @@ fn rule(width: F64) -> Block {
 }
 
 // `second_heading` is that of the column of second forms, if one was searched.
-pub fn draw(whole: Atlas, title: Str, second_heading: Text?) -> Text {
-  frame = Frame(whole.cells)
-  columns = if whole.maps.size == 4 { 2 } else { min(whole.maps.size, 3) }
+pub fn draw(atlas: Atlas, title: Str, second_heading: Text?) -> Text {
+  frame = Frame(atlas.cells)
+  columns = if atlas.maps.size == 4 { 2 } else { min(atlas.maps.size, 3) }
   inner_width = F64(columns) * column_step - margin
-  var sections: List<Block> = [header(whole, title, inner_width), rule(inner_width)]
-  for maps in whole.maps.chunks(columns) {
-    sections.push(row_of_maps(whole, maps, frame))
+  var sections: List<Block> = [header(atlas, title, inner_width), rule(inner_width)]
+  for maps in atlas.maps.chunks(columns) {
+    sections.push(row_of_maps(atlas, maps, frame))
     sections.push(rule(inner_width))
   }
 
-  sections.push(footer(whole, second_heading, frame, columns))
+  sections.push(footer(atlas, second_heading, frame, columns))
   body = stacked(sections, 18.0)
   width = inner_width + 2.0 * margin
   height = (body.height + 2.0 * margin).ceil()

@@ -160,17 +160,17 @@ test "whatever the user writes, every line stays in its column, and no letter is
   spelling = "m".repeat(1 + rng.below(80))
 
   corner = Hexagon { row: 0, column: 8 }
-  var whole = outlined_atlas([[corner]], corner)
-  edit map = whole.maps[0]
+  var atlas = outlined_atlas([[corner]], corner)
+  edit map = atlas.maps[0]
   map.element = elements.parse("{label}: {spelling}")[0]
   map.findings[0].examples = [example]
   columns = each(1, 2, 3)
-  whole.maps = List.filled(columns, whole.maps[0])
-  whole.kinds = Kinds { column: kind_column, labels: [kind] }
+  atlas.maps = List.filled(columns, atlas.maps[0])
+  atlas.kinds = Kinds { column: kind_column, labels: [kind] }
 
-  picture = draw(whole, title, second_column)
+  picture = draw(atlas, title, second_column)
   lines = text_lines(picture).filter(line => line.class != "label")
-  (summary, _) = whole.summary().cut(',')
+  (summary, _) = atlas.summary().cut(',')
   foot = lines.find_where(line => line.text.starts_with("A hexagon")) else panic("there's a foot")
   for index, line in lines {
     // The maps are 440 pixels wide, with 40 on each side. The page's head and foot may span them.

@@ -7,26 +7,27 @@ import ./counting { Count, Tally, count_all, count_at }
 import ./sizing { Evidence }
 
 // An exact fraction, so that a share that's right on a threshold is never rounded across it.
-pub data Share { part: Int, whole: Int } where 0 <= part <= whole and whole > 0
+pub data Share { numerator: Int, denominator: Int }
+  where 0 <= numerator <= denominator and denominator > 0
 
 pub fn Share.of(tally: Tally) -> Share {
   require tally.names > 0
 
-  Share { part: tally.matches, whole: tally.names }
+  Share { numerator: tally.matches, denominator: tally.names }
 }
 
-pub fn Share.fraction(self) -> F64 { F64(@part) / F64(@whole) }
+pub fn Share.fraction(self) -> F64 { F64(@numerator) / F64(@denominator) }
 
 pub fn Share.is_at_least(self, other: Share) -> Bool {
-  claim result == (@part * other.whole >= other.part * @whole)
+  claim result == (@numerator * other.denominator >= other.numerator * @denominator)
 
-  i128(@part) * other.whole >= i128(other.part) * @whole
+  i128(@numerator) * other.denominator >= i128(other.numerator) * @denominator
 }
 
 // Negative if the share is below the tally's own, zero if they're equal, and positive if it's
 // above.
 spec fn compared(share: Share, tally: Tally) -> Int {
-  share.part * tally.names - tally.matches * share.whole
+  share.numerator * tally.names - tally.matches * share.denominator
 }
 
 // The share is strictly between the two tallies' shares, or if those are equal, it's the same.
@@ -59,7 +60,8 @@ pub spec fn is_topped_up(
   lenders = max(nearby.names, 1)
   matches = (own.matches * lenders + borrowed * nearby.matches) * survey.names
     + short * survey.matches * lenders
-  share.part * (own.names + borrowed + short) * lenders * survey.names == matches * share.whole
+  share.numerator * (own.names + borrowed + short) * lenders * survey.names
+    == matches * share.denominator
 }
 
 pub fn estimate(own: Tally, nearby: Tally, survey: Tally, evidence: Evidence) -> Share {
@@ -84,22 +86,23 @@ pub fn estimate(own: Tally, nearby: Tally, survey: Tally, evidence: Evidence) ->
 
   // A lone name in a neighborhood lifts a share no more than 1 / evidence above the survey's.
   claim if own.matches + nearby.matches <= 1 {
-    result.part * evidence * survey.names
-      <= (survey.names + survey.matches * evidence) * result.whole
+    result.numerator * evidence * survey.names
+      <= (survey.names + survey.matches * evidence) * result.denominator
   }
 
   missing = evidence - own.names
   if missing <= 0 { return Share.of(own) }
   if missing <= nearby.names {
     return Share {
-      part: own.matches * nearby.names + missing * nearby.matches,
-      whole: evidence * nearby.names,
+      numerator: own.matches * nearby.names + missing * nearby.matches,
+      denominator: evidence * nearby.names,
     }
   }
 
   Share {
-    part: (own.matches + nearby.matches) * survey.names + (missing - nearby.names) * survey.matches,
-    whole: evidence * survey.names,
+    numerator: (own.matches + nearby.matches) * survey.names
+      + (missing - nearby.names) * survey.matches,
+    denominator: evidence * survey.names,
   }
 }
 
@@ -119,11 +122,11 @@ pub proof fn neighbors_always_count(
 
   low = estimate(own, fewer, survey, evidence)
   high = estimate(own, more, survey, evidence)
-  prove low.whole == high.whole
+  prove low.denominator == high.denominator
   missing = evidence - own.names
   weight = if missing <= fewer.names { missing } else { survey.names }
-  prove high.part - low.part == weight * (more.matches - fewer.matches)
-  prove low.part < high.part
+  prove high.numerator - low.numerator == weight * (more.matches - fewer.matches)
+  prove low.numerator < high.numerator
 }
 
 // Returns a share for each cell.

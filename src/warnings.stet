@@ -64,18 +64,18 @@ fn small_kinds(places: [Place], evidence: Evidence) -> Text? {
   "over a third of the names are in kinds with fewer than {wording.counted(evidence, "name")}"
 }
 
-pub fn list(places: [Place], whole: Atlas) -> List<Text> {
-  claim if whole.cells.count(cell => cell.names < whole.evidence) * 3 > whole.cells.size {
-    result.has(sparse_hexagons(whole.evidence))
+pub fn list(places: [Place], atlas: Atlas) -> List<Text> {
+  claim if atlas.cells.count(cell => cell.names < atlas.evidence) * 3 > atlas.cells.size {
+    result.has(sparse_hexagons(atlas.evidence))
   }
 
   var warnings = List<Text>()
   if stray_place(places) is some(warning) { warnings.push(warning) }
-  if not sizing.most_have_enough(whole.cells, whole.evidence) {
-    warnings.push(sparse_hexagons(whole.evidence))
+  if not sizing.most_have_enough(atlas.cells, atlas.evidence) {
+    warnings.push(sparse_hexagons(atlas.evidence))
   }
 
-  if whole.kinds is not none and small_kinds(places, whole.evidence) is some(warning) {
+  if atlas.kinds is not none and small_kinds(places, atlas.evidence) is some(warning) {
     warnings.push(warning)
   }
 
