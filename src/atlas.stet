@@ -4,7 +4,7 @@ import ./census {
   one_kind_is_exact, places_are_summed, places_are_tallied, sums_add_up, tallies_add_up,
 }
 import ./certainty { all_certain_are_counted, has_three_telling_matches, three_matches_are_telling }
-import ./concentrations { are_apart, is_core, is_high, is_patch, stands_out, which_are_high }
+import ./concentrations { are_apart, is_core, is_high, is_group, stands_out, which_are_high }
 import ./counting {
   Cell, Count, Tally, count_all, count_at, is_mutual, lists_neighbors, lists_others_once,
 }
@@ -128,7 +128,7 @@ pub spec fn is_high_area(area: [Hexagon], cells: [Cell], shows_high: [Bool]) -> 
 }
 
 // No other high hexagon touches the area.
-pub spec fn is_whole_patch(area: [Hexagon], cells: [Cell], shows_high: [Bool]) -> Bool {
+pub spec fn is_hexagon_group(area: [Hexagon], cells: [Cell], shows_high: [Bool]) -> Bool {
   opaque
 
   is_high_area(area, cells, shows_high) and every index, cell in cells {
@@ -157,14 +157,14 @@ pub spec fn never_meet(area: [Hexagon], other: [Hexagon]) -> Bool {
   }
 }
 
-// Each finding is a whole patch or a core. Its tally and its expected share are of the places in
+// Each finding is a whole group or a core. Its tally and its expected share are of the places in
 // it, and those alone make it stand out. No two findings overlap or touch.
 pub spec fn has_true_findings(map: ElementMap, cells: [Cell], census: Census) -> Bool {
   opaque
 
   shows_high = which_are_high(map.shares, map.expected)
   (every found in map.findings {
-    (is_whole_patch(found.hexagons, cells, shows_high)
+    (is_hexagon_group(found.hexagons, cells, shows_high)
         or is_hexagon_core(found.hexagons, cells, shows_high))
       and found.tally.count() == census.within(hexagon => found.hexagons.has(hexagon))
       and is_average(
@@ -240,10 +240,10 @@ fn hexagons_at(cells: [Cell], positions: [Size]) -> List<Hexagon> {
   positions.map(position => cells[position].hexagon)
 }
 
-// A patch or a core of positions in the lists of neighbors is one of hexagons on the map.
+// A group or a core of positions in the lists of neighbors is one of hexagons on the map.
 proof fn shape_on_map(
   area: [Hexagon],
-  group: [Size],
+  positions: [Size],
   cells: [Cell],
   neighbors: [List<Size>],
   shows_high: [Bool],
@@ -251,12 +251,12 @@ proof fn shape_on_map(
   require cells.all_distinct(cell => cell.hexagon)
   require neighbors.size == cells.size and shows_high.size == cells.size
   require every index, cell in cells { lists_neighbors(neighbors[index], cell.hexagon, cells) }
-  require is_at(area, group, cells)
+  require is_at(area, positions, cells)
 
-  claim if is_patch(group, shows_high, neighbors) { is_whole_patch(area, cells, shows_high) }
-  claim if is_core(group, shows_high, neighbors) { is_hexagon_core(area, cells, shows_high) }
+  claim if is_group(positions, shows_high, neighbors) { is_hexagon_group(area, cells, shows_high) }
+  claim if is_core(positions, shows_high, neighbors) { is_hexagon_core(area, cells, shows_high) }
 
-  prove every position, cell in cells { area.has(cell.hexagon) == group.has(position) }
+  prove every position, cell in cells { area.has(cell.hexagon) == positions.has(position) }
 }
 
 proof fn apart_on_map(
@@ -343,10 +343,10 @@ fn map_element(
     )
   }
 
-  groups = concentrations.find(tallies, matched, expected, neighbors, evidence)
+  outlined = concentrations.find(tallies, matched, expected, neighbors, evidence)
   names = matching_names(places, width, element, is_match)
   var findings = List<Finding>()
-  for done, found in groups {
+  for done, found in outlined {
     invariant findings.size == done
 
     area = hexagons_at(cells, found.cells)
@@ -381,8 +381,8 @@ fn map_element(
     apart_on_map(
       findings[earlier].hexagons,
       findings[later].hexagons,
-      groups[earlier].cells,
-      groups[later].cells,
+      outlined[earlier].cells,
+      outlined[later].cells,
       cells,
       neighbors,
     )

@@ -56,10 +56,10 @@ pub spec fn which_are_high(shown: [Share], expected: [Share]) -> [Bool] {
 
 // Each cell after the first is a neighbor of an earlier one, so there's a path to it from the
 // first.
-pub spec fn is_connected(group: [Size], neighbors: [List<Size>]) -> Bool {
-  every index in 1..group.size {
+pub spec fn is_connected(area: [Size], neighbors: [List<Size>]) -> Bool {
+  every index in 1..area.size {
     any earlier in 0..index {
-      neighbors.get(group[earlier]) is some(beside) and beside.has(group[index])
+      neighbors.get(area[earlier]) is some(beside) and beside.has(area[index])
     }
   }
 }
@@ -120,8 +120,8 @@ pub spec fn is_area(area: [Size], is_wanted: [Bool], neighbors: [List<Size>]) ->
     }
 }
 
-// The group is one whole connected patch of the wanted cells.
-pub spec fn is_patch(group: [Size], is_wanted: [Bool], neighbors: [List<Size>]) -> Bool {
+// A group is an area that leaves out no wanted neighbor.
+pub spec fn is_group(group: [Size], is_wanted: [Bool], neighbors: [List<Size>]) -> Bool {
   is_area(group, is_wanted, neighbors) and every cell in group {
     every neighbor in neighbors[cell] {
       neighbor < is_wanted.size and group.has(neighbor) == is_wanted[neighbor]
@@ -149,14 +149,14 @@ fn core_around(center: Size, is_wanted: [Bool], neighbors: [List<Size>]) -> List
 fn connected_groups(is_wanted: [Bool], neighbors: [List<Size>]) -> List<List<Size>> {
   proved require is_mutual(neighbors)
 
-  claim every group in result { is_patch(group, is_wanted, neighbors) }
+  claim every group in result { is_group(group, is_wanted, neighbors) }
   claim every cell in 0..is_wanted.size {
     result.count(group => group.has(cell)) == Int(is_wanted[cell])
   }
 
   var groups = List<List<Size>>(), is_waiting = copy is_wanted
   for start in 0..is_wanted.size {
-    invariant every group in groups { is_patch(group, is_wanted, neighbors) }
+    invariant every group in groups { is_group(group, is_wanted, neighbors) }
     invariant every cell in 0..is_wanted.size {
       groups.count(group => group.has(cell)) + Int(is_waiting[cell]) == Int(is_wanted[cell])
     }
@@ -176,17 +176,17 @@ fn connected_groups(is_wanted: [Bool], neighbors: [List<Size>]) -> List<List<Siz
   groups
 }
 
-pub spec fn stands_out(group: Count, expected: Share) -> Bool {
+pub spec fn stands_out(area: Count, expected: Share) -> Bool {
   opaque
 
   // One name can't make a concentration, and nor can two.
-  group.matches >= 3
+  area.matches >= 3
     // Nor can a thick survey, of any kind: the element has a greater share there than is expected.
-    and group.matches * expected.denominator > expected.numerator * group.names
-    and is_high(group.matches, group.names, expected)
+    and area.matches * expected.denominator > expected.numerator * area.names
+    and is_high(area.matches, area.names, expected)
 }
 
-// A concentration is a whole patch or a core of the cells that show a high share. Its tally is of
+// A concentration is a whole group or a core of the cells that show a high share. Its tally is of
 // the names that are really in it, and those alone make it one.
 pub spec fn is_sound(
   found: Concentration,
@@ -197,7 +197,7 @@ pub spec fn is_sound(
 ) -> Bool {
   opaque
 
-  (is_patch(found.cells, is_wanted, neighbors) or is_core(found.cells, is_wanted, neighbors))
+  (is_group(found.cells, is_wanted, neighbors) or is_core(found.cells, is_wanted, neighbors))
     and found.tally.count() == count_at(tallies, found.cells)
     and is_average(
       found.expected,
@@ -228,10 +228,11 @@ fn candidate(take cells: List<Size>, tallies: [Tally], expected: Expectation) ->
   }
 }
 
-// The ways to outline one patch. It has only those with enough matches of their own.
-data Group { whole: Concentration?, cores: List<Concentration> }
+// The ways to outline one group: whole, or by its cores. It has only those with enough matches of
+// their own.
+data Candidates { whole: Concentration?, cores: List<Concentration> }
 
-spec fn Group.is_sound(
+spec fn Candidates.is_sound(
   self,
   tallies: [Tally],
   expected: Expectation,
@@ -242,39 +243,39 @@ spec fn Group.is_sound(
     and every core in @cores { is_sound(core, tallies, expected, is_wanted, neighbors) }
 }
 
-fn Group.new(
-  patch: [Size],
+fn Candidates.new(
+  group: [Size],
   tallies: [Tally],
   expected: Expectation,
   is_wanted: [Bool],
   neighbors: [List<Size>],
-) -> Group {
-  proved require is_patch(patch, is_wanted, neighbors)
+) -> Candidates {
+  proved require is_group(group, is_wanted, neighbors)
   proved require is_mutual(neighbors) and lists_others_once(neighbors)
 
   claim result.is_sound(tallies, expected, is_wanted, neighbors)
 
   var cores = List<Concentration>()
-  for cell in patch {
+  for cell in group {
     if candidate([cell], tallies, expected) is some(core) { cores.push(core) }
     around = core_around(cell, is_wanted, neighbors)
     if candidate(around, tallies, expected) is some(core) { cores.push(core) }
   }
 
-  Group { whole: candidate(patch, tallies, expected), cores }
+  Candidates { whole: candidate(group, tallies, expected), cores }
 }
 
-fn candidates(
+fn candidates_by_group(
   tallies: [Tally],
   expected: Expectation,
   neighbors: [List<Size>],
   evidence: Evidence,
-) -> List<Group> {
+) -> List<Candidates> {
   proved require is_mutual(neighbors) and lists_others_once(neighbors)
 
   claim if shares.estimate_all(tallies, neighbors, evidence) returns shown {
-    every group in result {
-      group.is_sound(tallies, expected, which_are_high(shown, expected.shares), neighbors)
+    every candidates in result {
+      candidates.is_sound(tallies, expected, which_are_high(shown, expected.shares), neighbors)
     }
   }
 
@@ -282,7 +283,7 @@ fn candidates(
   is_wanted = List.filled_by(shown.size, cell => is_high_share(shown[cell], expected.shares[cell]))
   prove is_wanted == which_are_high(shown, expected.shares)
   connected_groups(is_wanted, neighbors)
-    .map(patch => Group(patch, tallies, expected, is_wanted, neighbors))
+    .map(group => Candidates(group, tallies, expected, is_wanted, neighbors))
 }
 
 // The logarithm of the probability of these matches, given their own share.
@@ -355,9 +356,9 @@ fn strength_of_chance(
   for _ in 0..deals {
     var best = 0.0
     dealt = decks.deal(tallies, edit by_kind, edit rng)
-    for group in candidates(dealt, expected, neighbors, evidence) {
-      if group.whole is some(whole) { best = max(best, whole.strength(survey)) }
-      for core in group.cores { best_core = max(best_core, core.strength(survey)) }
+    for candidates in candidates_by_group(dealt, expected, neighbors, evidence) {
+      if candidates.whole is some(whole) { best = max(best, whole.strength(survey)) }
+      for core in candidates.cores { best_core = max(best_core, core.strength(survey)) }
     }
 
     strongest.push(best)
@@ -369,7 +370,7 @@ fn strength_of_chance(
 
 // The whole group if it beats chance and no core that does is stronger. Otherwise the cores that
 // do, best first, which may overlap.
-fn Group.passing(self, bar: Bar, survey: Tally) -> List<Concentration> {
+fn Candidates.passing(self, bar: Bar, survey: Tally) -> List<Concentration> {
   claim every found in result { @whole == found or @cores.has(found) }
 
   var cores = @cores.filter(core => core.strength(survey) > bar.core)
@@ -442,12 +443,14 @@ pub fn find(
 
   claim all_apart(result, neighbors)
 
-  groups = candidates(tallies, expected, neighbors, evidence)
-  if groups.all(group => group.whole is none and group.cores.is_empty()) { return [] }
+  by_group = candidates_by_group(tallies, expected, neighbors, evidence)
+  if by_group.all(candidates => candidates.whole is none and candidates.cores.is_empty()) {
+    return []
+  }
 
   survey = counting.total(tallies)
   bar = strength_of_chance(tallies, by_kind, expected, neighbors, evidence)
-  var passing = groups.flat_map(group => group.passing(bar, survey))
+  var passing = by_group.flat_map(candidates => candidates.passing(bar, survey))
   passing.sort_by(found => -found.strength(survey))
   keep_apart(passing, neighbors)
 }

@@ -308,7 +308,7 @@ test "the bar is the least that beats 191 of 199 deals, or for a core all of the
   survey = counting.total(tallies)
   for _ in 0..199 {
     dealt = decks.deal(tallies, edit by_kind, edit dealer)
-    groups = candidates(dealt, expected, in_a_row, evidence)
+    groups = candidates_by_group(dealt, expected, in_a_row, evidence)
     cores.append(groups.flat_map(group => group.cores.map(core => core.strength(survey))))
     strengths = groups.filter_map(group => group.whole.map(whole => whole.strength(survey)))
     best.push(strengths.max_by(each => each) else 0.0)
@@ -368,7 +368,7 @@ fn core_strength(group: [Size], tallies: [Tally], neighbors: [List<Size>], surve
   is_wanted = List.filled_by(tallies.size, cell => group.has(cell))
   sums = tallies.map(each => i128(each.names) * survey.matches)
   expected = Expectation { units: survey.names, sums, shares: [], certain: tallies.map(_ => 0) }
-  cores = Group(group, tallies, expected, is_wanted, neighbors).cores
+  cores = Candidates(group, tallies, expected, is_wanted, neighbors).cores
   cores.map(core => core.strength(survey)).max_by(each => each) else 0.0
 }
 

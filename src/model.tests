@@ -248,7 +248,7 @@ pub data Area { sites: List<Site>, strength: F64 }
 
 // The whole and the cores are only here if they have three telling matches and a high share of
 // their own.
-pub data Group { whole: Area?, cores: List<Area> }
+pub data Candidates { whole: Area?, cores: List<Area> }
 
 fn Counts.judged(self, area: [Site]) -> Area? {
   own = @within(site => area.has(site))
@@ -257,7 +257,7 @@ fn Counts.judged(self, area: [Site]) -> Area? {
   Area { sites: area, strength: @strength(area).round_to(9) }
 }
 
-pub fn Counts.groups(self) -> List<Group> {
+pub fn Counts.groups(self) -> List<Candidates> {
   high = @by_site.keys().filter(site => is_high(@share(site), @expected_share(site)))
   var groups = List<List<Site>>()
   for start in high {
@@ -275,7 +275,7 @@ pub fn Counts.groups(self) -> List<Group> {
     with_neighbors = group.filter_map(
       center => @judged(group.filter(site => site == center or site.touches(center)))
     )
-    Group { whole: @judged(group), cores: alone + with_neighbors }
+    Candidates { whole: @judged(group), cores: alone + with_neighbors }
   })
 }
 
@@ -284,7 +284,7 @@ fn Area.meets(self, other: Area) -> Bool {
 }
 
 // What's outlined, strongest first, if chance reaches these strengths for a whole and for a core.
-pub fn outlines(groups: [Group], whole_bar: F64, core_bar: F64) -> List<List<Site>> {
+pub fn outlines(groups: [Candidates], whole_bar: F64, core_bar: F64) -> List<List<Site>> {
   var outlined = List<Area>()
   for group in groups {
     var cores = group.cores.filter(core => core.strength > core_bar)
