@@ -14,7 +14,7 @@ const max_map_height = 540.0
 const max_hexagon_width = 90.0
 
 // It's left above the hexagons and below them.
-const room_for_numbers = 24.0
+const room_for_badges = 24.0
 
 const root_three = 1.7320508075688772
 
@@ -112,15 +112,15 @@ fn draw_outline(loops: [List<Spot>], frame: Frame) -> Html {
   "<path class='halo' d='{path}'/><path class='outline' d='{path}'/>\n"
 }
 
-// The number that ties an outline to its caption.
+// The disc with the number that ties an outline to its caption.
 pub fn badge(number: Int, x: F64, y: F64) -> Html {
   center = "translate({x.round_to(2)} {y.round_to(2)})"
-  inside_rim = pins.number_radius(number) - 0.5
+  inside_rim = pins.badge_radius(number) - 0.5
   "<g class='badge' transform='{center}'><circle r='{inside_rim}'/><text y='3.7'>{number}</text></g>\n"
 }
 
 fn draw_leader(pin: Pin, class: Literal) -> Html {
-  "<path class='{class}' d='{open_path([pin.foot, pin.head])}'/>\n"
+  "<path class='{class}' d='{open_path([pin.foot, pin.badge])}'/>\n"
 }
 
 pub fn draw(atlas: Atlas, map: ElementMap, frame: Frame) -> Block {
@@ -129,9 +129,9 @@ pub fn draw(atlas: Atlas, map: ElementMap, frame: Frame) -> Block {
     frame.hexagon_width,
     Bounds {
       left: 0.0,
-      top: -room_for_numbers,
+      top: -room_for_badges,
       right: map_width,
-      bottom: frame.height + room_for_numbers,
+      bottom: frame.height + room_for_badges,
     },
   )
 
@@ -144,11 +144,11 @@ pub fn draw(atlas: Atlas, map: ElementMap, frame: Frame) -> Block {
   for index, room in placed {
     pin = room else continue
     parts.push(draw_leader(pin, "leader"))
-    parts.push(badge(index + 1, pin.head.0, pin.head.1))
+    parts.push(badge(index + 1, pin.badge.0, pin.badge.1))
   }
 
   Block {
-    height: frame.height + 2.0 * room_for_numbers,
-    drawing: Block { height: frame.height, drawing: "{parts}" }.placed(0.0, room_for_numbers),
+    height: frame.height + 2.0 * room_for_badges,
+    drawing: Block { height: frame.height, drawing: "{parts}" }.placed(0.0, room_for_badges),
   }
 }

@@ -38,7 +38,7 @@ fn heading(atlas: Atlas, map: ElementMap) -> Block {
 }
 
 fn caption(number: Int, found: Finding, atlas: Atlas) -> Block {
-  radius = pins.number_radius(number)
+  radius = pins.badge_radius(number)
   indent = 2.0 * radius + 8.0
   multiple = Share.of(found.tally).fraction() / found.expected.fraction()
   usual = if atlas.kinds is none {

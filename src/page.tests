@@ -42,8 +42,8 @@ fn is_clear_of(line: TextLine, center: Pixel, radius: F64) -> Bool {
 fn checked_numbers(areas: [List<Hexagon>], corner: Hexagon) -> List<Text> {
   picture = draw(outlined_atlas(areas, corner), "Title", none)
   (maps, lines, page) = (read_maps(picture), text_lines(picture), reader.page_size(picture))
-  maps[0].expect_plain_numbers()
-  expect maps[0].badges.size == maps[0].numbers().size + areas.size
+  maps[0].expect_plain_badges()
+  expect maps[0].badges.size == maps[0].pinned_badges().size + areas.size
 
   badges = maps.flat_map(map => map.badges)
   centers = badges.map(badge => badge.origin.plus(badge.center))
@@ -60,7 +60,7 @@ fn checked_numbers(areas: [List<Hexagon>], corner: Hexagon) -> List<Text> {
     expect lines.all(line => is_clear_of(line, center, radius))
   }
 
-  maps[0].numbers().map(badge => badge.number)
+  maps[0].pinned_badges().map(badge => badge.number)
 }
 
 // Grows outlines that don't touch, by random walks. They start near one another, and often at an

@@ -1,13 +1,13 @@
-// Finds room on a map for each outline's number, which is pinned to it by a line. Sizes are in
-// pixels, and y goes down.
+// Finds room on a map for each outline's badge, which is the disc that shows its number. A line
+// pins the badge to the outline. Sizes are in pixels, and y goes down.
 
-// The line runs from `foot`, on the outline, to `head`, the middle of the number.
-pub data Pin { foot: (F64, F64), head: (F64, F64) }
+// The line runs from `foot`, on the outline, to the middle of the badge.
+pub data Pin { foot: (F64, F64), badge: (F64, F64) }
 
-// The box that the numbers have to stay in.
+// The box that the badges have to stay in.
 pub data Bounds { left: F64, top: F64, right: F64, bottom: F64 }
 
-// How far a number may be from its outline, nearest first.
+// How far a badge may be from its outline, nearest first.
 const lengths = [4, 8, 14, 20, 28, 36, 48]
 
 // Degrees clockwise from straight up, which is best.
@@ -16,14 +16,14 @@ const directions = [
   105, -105, 120, -120, 135, -135, 150, -150, 165, -165, 180,
 ]
 
-// A number keeps twice as far from other outlines as it usually is from its own.
+// A badge keeps twice as far from other outlines as it usually is from its own.
 const gap_from_other_outlines = 8.0
 
 // Any other two things keep this far apart, except for a line and its own outline.
 const gap = 2.0
 
 // With its rim. A bold digit is 7 pixels wide.
-pub fn number_radius(number: Int) -> F64 { max(9.0, 3.5 * F64("{number}".size) + 2.0) }
+pub fn badge_radius(number: Int) -> F64 { max(9.0, 3.5 * F64("{number}".size) + 2.0) }
 
 data Disc { x: F64, y: F64, radius: F64 }
 
@@ -82,13 +82,13 @@ fn Ray.foot(self) -> (F64, F64) {
   (foot.x, foot.y)
 }
 
-fn Obstacles.have_room(self, outline: Size, ray: Ray, length: Int, head: Disc) -> Bool {
-  has_room_for_head = @are_clear_of(head, obstacle => match obstacle.outline {
+fn Obstacles.have_room(self, outline: Size, ray: Ray, length: Int, badge: Disc) -> Bool {
+  has_room_for_badge = @are_clear_of(badge, obstacle => match obstacle.outline {
     some(other) if other != outline => gap_from_other_outlines
     else => gap
   })
 
-  if not has_room_for_head { return false }
+  if not has_room_for_badge { return false }
 
   for step in 1..=length {
     dot = ray.dot(step)
@@ -101,17 +101,17 @@ fn Obstacles.have_room(self, outline: Size, ray: Ray, length: Int, head: Disc) -
 
 // Takes the first room that there is for this outline's pin.
 fn Obstacles.add_pin(edit self, outline: Size, hexagons: [Disc], bounds: Bounds) -> Pin? {
-  radius = number_radius(outline + 1)
+  radius = badge_radius(outline + 1)
   for length in lengths {
     for degrees in directions {
       for hexagon in hexagons {
         ray = Ray { hexagon, degrees }
-        head = ray.disc(F64(length) + radius, radius)
-        if not (head.is_within(bounds) and @have_room(outline, ray, length, head)) { continue }
+        badge = ray.disc(F64(length) + radius, radius)
+        if not (badge.is_within(bounds) and @have_room(outline, ray, length, badge)) { continue }
 
-        @add(head, none)
+        @add(badge, none)
         for step in 1..=length { @add(ray.dot(step), none) }
-        return Pin { foot: ray.foot(), head: (head.x, head.y) }
+        return Pin { foot: ray.foot(), badge: (badge.x, badge.y) }
       }
     }
   }
@@ -127,7 +127,7 @@ pub fn place(outlines: [List<(F64, F64)>], hexagon_width: F64, bounds: Bounds) -
     .sorted_by(((x, y)) => (y, x))
     .map(((x, y)) => Disc { x, y, radius }))
 
-  reach = number_radius(outlines.size) + gap_from_other_outlines
+  reach = badge_radius(outlines.size) + gap_from_other_outlines
   var obstacles = Obstacles { by_square: Map(), reach }, pins = List<Pin?>()
   for outline, hexagons in circles {
     for hexagon in hexagons { obstacles.add(hexagon, outline) }

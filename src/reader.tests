@@ -15,7 +15,7 @@ pub data Badge { number: Text, origin: Pixel, center: Pixel, radius: F64 }
 pub data TextLine { text: Text, class: Text, size: F64, start: Pixel }
 
 // All that's in the column under one heading. `origin` is the map's own corner on the page, and
-// `leaders` are the lines from outlines to their numbers.
+// `leaders` are the lines from outlines to their badges.
 pub data DrawnMap {
   heading: Text,
   origin: Pixel = Pixel { x: 0.0, y: 0.0 },
@@ -283,42 +283,44 @@ pub fn DrawnMap.caption_counts(self) -> List<Text> {
 }
 
 // The badges that are on the map, and not beside a caption.
-pub fn DrawnMap.numbers(self) -> List<Badge> { @badges.filter(badge => badge.origin == @origin) }
+pub fn DrawnMap.pinned_badges(self) -> List<Badge> {
+  @badges.filter(badge => badge.origin == @origin)
+}
 
-// Checks that each number on the map is off every outlined hexagon, and is joined to its own
+// Checks that each badge on the map is off every outlined hexagon, and is joined to its own
 // outline by a line that keeps off all else.
-pub fn DrawnMap.expect_plain_numbers(self) {
+pub fn DrawnMap.expect_plain_badges(self) {
   inside =
     @outlines.map(outline => @hexagons.filter(drawn => outline.encloses(middle(drawn.ground))))
-  numbers = @numbers()
-  for badge in numbers {
+  pinned = @pinned_badges()
+  for badge in pinned {
     expect inside.all(group => group.all(drawn => drawn.distance(badge.center) >= badge.radius))
   }
 
-  expect @leaders.size == numbers.size
-  for index, badge in numbers {
+  expect @leaders.size == pinned.size
+  for index, badge in pinned {
     own = (badge.number.to_int() else panic("that isn't a number")) - 1
-    (foot, head) = @leaders[index]
-    expect head == badge.center
+    (foot, end) = @leaders[index]
+    expect end == badge.center
     expect @outlines[own].strokes().any(((from, to)) => foot.distance_to_stroke(from, to) < 0.05)
 
     // Two lines that cross come within 2 pixels of each other at one of these points.
-    steps = foot.distance(head).ceil().to_int() else panic("that isn't a length")
+    steps = foot.distance(end).ceil().to_int() else panic("that isn't a length")
     points = List.filled_by(steps, step => {
       along = F64(step + 1) / F64(steps)
-      Pixel { x: foot.x + along * (head.x - foot.x), y: foot.y + along * (head.y - foot.y) }
+      Pixel { x: foot.x + along * (end.x - foot.x), y: foot.y + along * (end.y - foot.y) }
     })
 
     for number, group in inside {
       for drawn in group {
-        if drawn.distance(head) > F64(steps) + 2.0 { continue }
+        if drawn.distance(end) > F64(steps) + 2.0 { continue }
         expect points.all(point => drawn.distance(point) > if number == own { 0.0 } else { 2.0 })
       }
     }
 
     for other, (from, to) in @leaders {
       if other == index or from.distance(foot) > F64(steps) + from.distance(to) + 2.0 { continue }
-      expect to.distance_to_stroke(foot, head) > numbers[other].radius
+      expect to.distance_to_stroke(foot, end) > pinned[other].radius
       expect points.all(point => point.distance_to_stroke(from, to) > 2.0)
     }
   }

@@ -88,7 +88,7 @@ fn DrawnMap.captioned_groups(
   groups = @outlines.map(outline => @sites_inside(outline))
   numbers = List.filled_by(groups.size, index => "{index + 1}")
   expect @badges.map(badge => badge.number) == numbers + numbers
-  @expect_plain_numbers()
+  @expect_plain_badges()
 
   captions = @texts.last_items(2 * groups.size)
   for index, group in groups {
