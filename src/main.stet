@@ -95,7 +95,7 @@ fn run(options: Options) {
   places = surveyed.places
   width = hexagon_width(places, options)
   atlas = atlas.build(places, wanted, width, options.evidence, surveyed.kinds)
-  warn(warnings.list(places, atlas))
+  warn(warnings.about_map(places, atlas))
 
   picture = page.draw(atlas, options.title, surveyed.second_heading)
   io.save_or_print(options.out?.path(), add => add(picture)) catch e {

@@ -64,7 +64,8 @@ fn small_kinds(places: [Place], evidence: Evidence) -> Text? {
   "over a third of the names are in kinds with fewer than {wording.counted(evidence, "name")}"
 }
 
-pub fn list(places: [Place], atlas: Atlas) -> List<Text> {
+// These are about what may make the map mislead: a stray place, sparse hexagons or small kinds.
+pub fn about_map(places: [Place], atlas: Atlas) -> List<Text> {
   claim if atlas.cells.count(cell => cell.names < atlas.evidence) * 3 > atlas.cells.size {
     result.has(sparse_hexagons(atlas.evidence))
   }
