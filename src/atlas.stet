@@ -1,13 +1,11 @@
 // Works out all that the picture shows: one grid of hexagons, and a map of it for each element.
 import ./census {
-  Census, all_tallies_add_up, are_decks_of, decks_add_up, is_gathered, is_one_kind,
-  one_kind_is_exact, places_are_summed, places_are_tallied, sums_add_up, tallies_add_up,
+  Census, all_tallies_add_up, decks_add_up, is_gathered, is_one_kind, one_kind_is_exact,
+  places_are_summed, places_are_tallied, sums_add_up, tallies_add_up,
 }
 import ./certainty { all_certain_are_counted, has_three_telling_matches, three_matches_are_telling }
-import ./concentrations { are_apart, is_core, is_high, is_group, stands_out, which_are_high }
-import ./counting {
-  Cell, Count, Tally, count_all, count_at, is_mutual, lists_neighbors, lists_others_once,
-}
+import ./concentrations { are_apart, is_core, is_group, stands_out, which_are_high }
+import ./counting { Cell, Tally, count_at, is_mutual, lists_neighbors, lists_others_once }
 import ./decks { Deck, lists_homes }
 import ./elements { Element }
 import ./expectation {

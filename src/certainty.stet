@@ -1,5 +1,5 @@
 // Proves that a kind that always has the element never supplies an outline's three matches.
-import ./census { Census, are_decks_of, count_kind, counts_add_up, sum_by_kind }
+import ./census { Census, are_decks_of, counts_add_up, sum_by_kind }
 import ./counting { Cell }
 import ./decks { Deck }
 import ./elements { Element }

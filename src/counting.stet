@@ -51,7 +51,6 @@ pub fn gather(points: [Point], width: Width) -> List<Cell> {
   claim result.sum(cell => cell.names) == points.size
 
   // No hexagon is listed twice, and none that holds a place is left out.
-  claim every cell in result { result.count(other => other.hexagon == cell.hexagon) == 1 }
   claim result.all_distinct(cell => cell.hexagon)
   claim every point in points {
     any cell in result { cell.hexagon == hexagons.containing(point, width) }

@@ -1,7 +1,7 @@
 // Sorts a survey's names into a deck for each kind, so that an element can be dealt out within it.
 import random
 import ./counting { Cell, Tally }
-import ./hexagons { Hexagon, Width }
+import ./hexagons { Width }
 import ./survey { Place }
 
 // One kind's names, each as the position of its cell, and how many of them have some element.

@@ -3,7 +3,7 @@
 // North is measured in units that are √3 times as long as east's. That puts the center of every
 // hexagon on whole numbers, so rounding can never give a place to two hexagons, or to none.
 
-const root_three = 1.7320508075688772
+pub const root_three = 1.7320508075688772
 
 // A million kilometers, in millimeters, which is more than any map grid needs.
 const max_offset = 1_000_000_000_000

@@ -3,6 +3,7 @@ import markup
 import ./atlas { Atlas, ElementMap }
 import ./blocks { Block }
 import ./counting { Cell }
+import ./hexagons { root_three }
 import ./outlines { Spot }
 import ./pins { Bounds, Pin }
 import ./shares { Share }
@@ -15,8 +16,6 @@ const max_hexagon_width = 90.0
 
 // It's left above the hexagons and below them.
 const room_for_badges = 24.0
-
-const root_three = 1.7320508075688772
 
 // How the grid is fitted onto a map. A hexagon with `full_names` names is drawn at full size.
 pub data Frame { hexagon_width: F64, origin_x: F64, origin_y: F64, height: F64, full_names: Size }

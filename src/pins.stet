@@ -1,5 +1,6 @@
 // Finds room on a map for each outline's badge, which is the disc that shows its number. A line
 // pins the badge to the outline. Sizes are in pixels, and y goes down.
+import ./hexagons { root_three }
 
 // The line runs from `foot`, on the outline, to the middle of the badge.
 pub data Pin { foot: (F64, F64), badge: (F64, F64) }
@@ -21,6 +22,13 @@ const gap_from_other_outlines = 8.0
 
 // Any other two things keep this far apart, except for a line and its own outline.
 const gap = 2.0
+
+// A line is taken as a row of dots, one to a pixel. They're a little wider than its stroke of 1.2,
+// but under a pixel in radius, so that the first one clears the line's own hexagon.
+const dot_radius = 0.75
+
+// Obstacles are looked up by squares of about a badge's size. This only affects speed.
+const square_size = 16.0
 
 // With its rim. A bold digit is 7 pixels wide.
 pub fn badge_radius(number: Int) -> F64 { max(9.0, 3.5 * F64("{number}".size) + 2.0) }
@@ -45,7 +53,7 @@ data Obstacle { disc: Disc, outline: Size? }
 type Obstacles { by_square: Map<(Int, Int), List<Obstacle>>, reach: F64 }
 
 fn square(position: F64) -> Int {
-  (position / 16.0).floor().to_int() else panic("it's on the page")
+  (position / square_size).floor().to_int() else panic("it's on the page")
 }
 
 fn Obstacles.add(edit self, disc: Disc, outline: Size?) {
@@ -71,8 +79,7 @@ fn Ray.disc(self, beyond: F64, radius: F64) -> Disc {
   Disc { x: @hexagon.x + distance * angle.sin(), y: @hexagon.y - distance * angle.cos(), radius }
 }
 
-// A line is taken as a row of dots, one to a pixel.
-fn Ray.dot(self, step: Int) -> Disc { @disc(F64(step), 0.75) }
+fn Ray.dot(self, step: Int) -> Disc { @disc(F64(step), dot_radius) }
 
 // Where it leaves the hexagon, which has a corner every 60 degrees.
 fn Ray.foot(self) -> (F64, F64) {
@@ -122,7 +129,7 @@ fn Obstacles.add_pin(edit self, outline: Size, hexagons: [Disc], bounds: Bounds)
 // Takes the middles of each outline's hexagons, and returns its pin, or none if there's no room.
 // Earlier outlines choose first, and each prefers its topmost hexagon.
 pub fn place(outlines: [List<(F64, F64)>], hexagon_width: F64, bounds: Bounds) -> List<Pin?> {
-  radius = hexagon_width / 3.0.sqrt()
+  radius = hexagon_width / root_three
   circles = outlines.map(middles => middles
     .sorted_by(((x, y)) => (y, x))
     .map(((x, y)) => Disc { x, y, radius }))

@@ -21,7 +21,6 @@ test "where the neighbors are sparse too, the survey makes up the rest" {
   expect percent(estimate(tally(5, 5), tally(10, 10), survey, 30)) == "55.0"
 }
 
-// This is an open question in NOTES.md.
 test "the survey can outweigh a few neighbors, and move a hexagon away from their share" {
   expect percent(estimate(tally(1, 2), tally(5, 5), survey, 30)) == "27.7"
 }
