@@ -1,20 +1,22 @@
 // Works out all that the picture shows: one grid of hexagons, and a map of it for each element.
-import ./census {
-  Census, all_tallies_add_up, decks_add_up, is_gathered, is_one_kind, one_kind_is_exact,
-  places_are_summed, places_are_tallied, sums_add_up, tallies_add_up,
+import ./atlas_specs {
+  expects_survey_share, has_raised_kind, has_three_telling_matches, has_true_expectations,
+  has_true_findings, has_true_shares, is_gathered, is_hexagon_core, is_hexagon_group, never_meet,
 }
-import ./certainty { all_certain_are_counted, has_three_telling_matches, three_matches_are_telling }
-import ./concentrations { are_apart, is_core, is_group, stands_out, which_are_high }
+import ./census {
+  Census, all_tallies_add_up, decks_add_up, is_one_kind, one_kind_is_exact, places_are_summed,
+  places_are_tallied, sums_add_up, tallies_add_up,
+}
+import ./certainty { all_certain_are_counted, three_matches_are_telling }
+import ./concentrations { are_apart, is_core, is_group, which_are_high }
 import ./counting { Cell, Tally, count_at, is_mutual, lists_neighbors, lists_others_once }
 import ./decks { Deck, lists_homes }
 import ./elements { Element }
-import ./expectation {
-  Expectation, is_average, is_survey_share, top_up_is_exact, is_topped_up_average, sum_at,
-}
-import ./hexagons { Hexagon, Width, are_connected, touches }
+import ./expectation { Expectation, is_average, is_survey_share, sum_at, top_up_is_exact }
+import ./hexagons { Hexagon, Width, touches }
 import ./kinds { Kinds }
-import ./mixtures { has_raised_kind, some_kind_is_raised }
-import ./shares { Share, is_topped_up }
+import ./mixtures { some_kind_is_raised }
+import ./shares { Share }
 import ./sizing { Evidence }
 import ./survey { Place }
 import ./wording
@@ -72,120 +74,6 @@ fn commonest_names(area: [Hexagon], names: Map<Hexagon, List<Text>>) -> List<Tex
 
   ranked = counts.entry_list().sorted_by(entry => (-entry.value, entry.key[..]))
   ranked.first_items(3).map(entry => entry.key)
-}
-
-// Each hexagon's tally counts the places in it, and what its share borrows is counted from the
-// places in the hexagons that touch it.
-pub spec fn has_true_shares(map: ElementMap, cells: [Cell], census: Census, evidence: Int) -> Bool {
-  opaque
-
-  map.overall.count() == census.overall()
-    and census.is_tallied(cells, map.tallies)
-    and map.shares.size == cells.size
-    and every index, cell in cells {
-      nearby = census.within(other => touches(cell.hexagon, other))
-      is_topped_up(map.shares[index], census.at(cell.hexagon), nearby, census.overall(), evidence)
-    }
-}
-
-// Each hexagon's expected share is the average of its places' kinds' shares, topped up from the
-// places in the hexagons that touch it.
-pub spec fn has_true_expectations(
-  map: ElementMap,
-  cells: [Cell],
-  census: Census,
-  evidence: Int,
-) -> Bool {
-  opaque
-
-  map.expected.size == cells.size and every index, cell in cells {
-    is_topped_up_average(
-      map.expected[index],
-      census.at(cell.hexagon).names,
-      census.sum_at(cell.hexagon),
-      census.within(other => touches(cell.hexagon, other)).names,
-      census.sum_within(other => touches(cell.hexagon, other)),
-      census.overall(),
-      evidence,
-    )
-  }
-}
-
-// The area is connected, and all of its hexagons show a high share.
-pub spec fn is_high_area(area: [Hexagon], cells: [Cell], shows_high: [Bool]) -> Bool {
-  area.size > 0
-    and area.all_distinct(hexagon => hexagon)
-    and are_connected(area)
-    and (every hexagon in area {
-      any cell in cells { cell.hexagon == hexagon }
-    })
-    and shows_high.size == cells.size
-    and every index, cell in cells {
-      if area.has(cell.hexagon) { shows_high[index] }
-    }
-}
-
-// No other high hexagon touches the area.
-pub spec fn is_hexagon_group(area: [Hexagon], cells: [Cell], shows_high: [Bool]) -> Bool {
-  opaque
-
-  is_high_area(area, cells, shows_high) and every index, cell in cells {
-    if shows_high[index] and not area.has(cell.hexagon) {
-      every hexagon in area { not touches(hexagon, cell.hexagon) }
-    }
-  }
-}
-
-// The area is its first hexagon, alone or with all the high ones that touch it.
-pub spec fn is_hexagon_core(area: [Hexagon], cells: [Cell], shows_high: [Bool]) -> Bool {
-  opaque
-
-  is_high_area(area, cells, shows_high)
-    and (area.size == 1 or every index, cell in cells {
-      area.has(cell.hexagon)
-        == (cell.hexagon == area[0] or (shows_high[index] and touches(area[0], cell.hexagon)))
-    })
-}
-
-pub spec fn never_meet(area: [Hexagon], other: [Hexagon]) -> Bool {
-  opaque
-
-  every hexagon in area {
-    every each in other { hexagon != each and not touches(hexagon, each) }
-  }
-}
-
-// Each finding is a whole group or a core. Its tally and its expected share are of the places in
-// it, and those alone make it stand out. No two findings overlap or touch.
-pub spec fn has_true_findings(map: ElementMap, cells: [Cell], census: Census) -> Bool {
-  opaque
-
-  shows_high = which_are_high(map.shares, map.expected)
-  (every found in map.findings {
-    (is_hexagon_group(found.hexagons, cells, shows_high)
-        or is_hexagon_core(found.hexagons, cells, shows_high))
-      and found.tally.count() == census.within(hexagon => found.hexagons.has(hexagon))
-      and is_average(
-        found.expected,
-        census.sum_within(hexagon => found.hexagons.has(hexagon)),
-        found.tally.names,
-        census.units(),
-      )
-      and stands_out(found.tally.count(), found.expected)
-  })
-    and every later in 0..map.findings.size {
-      every earlier in 0..later {
-        never_meet(map.findings[earlier].hexagons, map.findings[later].hexagons)
-      }
-    }
-}
-
-// Every hexagon and every finding is compared with exactly the survey's share.
-pub spec fn expects_survey_share(map: ElementMap, census: Census) -> Bool {
-  opaque
-
-  (every share in map.expected { is_survey_share(share, census.overall()) })
-    and every found in map.findings { is_survey_share(found.expected, census.overall()) }
 }
 
 proof fn one_kind_is_pooled(

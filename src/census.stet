@@ -1,5 +1,6 @@
 // Counts straight from a survey's places, with no cells or lists of neighbors in between. This is
 // only for claims, which use it to say what the numbers on a map mean.
+import ./atlas_specs { is_gathered, is_tallied }
 import ./counting { Cell, Count, Tally, count_all, count_at }
 import ./decks { Deck, adds_up_to, lists_homes }
 import ./elements { Element }
@@ -13,6 +14,14 @@ pub spec data Weight { home: Hexagon, share: Int }
 // The hexagon of each place, the hexagon of each place whose name has the element, and each place's
 // weight.
 pub spec data Census { names: List<Hexagon>, matches: List<Hexagon>, weights: List<Weight> }
+
+pub spec fn lies_in(place: Place, area: [Hexagon], width: Width) -> Bool {
+  area.has(hexagons.containing(place.point, width))
+}
+
+pub spec fn is_one_kind(places: [Place]) -> Bool {
+  every place in places { place.kind == places[0].kind }
+}
 
 pub spec fn count_kind(places: [Place], element: Element, kind: Int) -> Count {
   Count {
@@ -59,31 +68,6 @@ pub spec fn Census.sum_within(self, is_inside: fn(Hexagon) -> Bool) -> Int {
 
 pub spec fn Census.sum_at(self, hexagon: Hexagon) -> Int { @sum_within(home => home == hexagon) }
 
-// The cells are the hexagons that hold a place, each with its number of them.
-pub spec fn is_gathered(cells: [Cell], places: [Place], width: Width) -> Bool {
-  cells.all_distinct(cell => cell.hexagon)
-    and (every cell in cells {
-      cell.names > 0
-        and cell.names == places.count(place => holds(cell.hexagon, width, place.point))
-    })
-    and every place in places {
-      any cell in cells { cell.hexagon == hexagons.containing(place.point, width) }
-    }
-}
-
-// Every place is in one of the cells, and each cell's tally counts the places in it.
-pub spec fn Census.is_tallied(self, cells: [Cell], tallies: [Tally]) -> Bool {
-  tallies.size == cells.size
-    and cells.all_distinct(cell => cell.hexagon)
-    and (every home in @names {
-      any cell in cells { cell.hexagon == home }
-    })
-    and (every home in @matches {
-      any cell in cells { cell.hexagon == home }
-    })
-    and every index, cell in cells { tallies[index].count() == @at(cell.hexagon) }
-}
-
 // What `counting.tally` claims of its result is enough.
 pub proof fn places_are_tallied(
   places: [Place],
@@ -100,7 +84,7 @@ pub proof fn places_are_tallied(
   }
 
   spec census = Census.of(places, width, element)
-  claim census.is_tallied(cells, tallies)
+  claim is_tallied(census, cells, tallies)
 
   prove every cell in cells { census.names.count_of(cell.hexagon) == cell.names }
   prove every index, cell in cells {
@@ -138,7 +122,7 @@ pub proof fn tallies_add_up(
   positions: [Size],
   is_inside: fn(Hexagon) -> Bool,
 ) {
-  require census.is_tallied(cells, tallies)
+  require is_tallied(census, cells, tallies)
   require positions.all_distinct(position => position)
   require every position in positions { position < cells.size }
   require every position, cell in cells { positions.has(position) == is_inside(cell.hexagon) }
@@ -153,7 +137,7 @@ pub proof fn tallies_add_up(
 }
 
 pub proof fn all_tallies_add_up(census: Census, cells: [Cell], tallies: [Tally]) {
-  require census.is_tallied(cells, tallies)
+  require is_tallied(census, cells, tallies)
 
   claim count_all(tallies) == census.overall()
 
@@ -274,7 +258,8 @@ pub proof fn decks_add_up(
 ) {
   spec census = Census.of(places, width, element)
 
-  require census.is_tallied(cells, tallies) and are_decks_of(by_kind, places, element, cells, width)
+  require is_tallied(census, cells, tallies)
+    and are_decks_of(by_kind, places, element, cells, width)
 
   claim adds_up_to(by_kind, tallies)
 
@@ -352,8 +337,4 @@ proof fn equal_weights(weights: [Weight], share: Int, is_inside: fn(Hexagon) -> 
     == weights.count(weight => is_inside(weight.home)) * share
 
   if weights.size > 0 { equal_weights(weights[..weights.size - 1], share, is_inside) }
-}
-
-pub spec fn is_one_kind(places: [Place]) -> Bool {
-  every place in places { place.kind == places[0].kind }
 }

@@ -1,33 +1,12 @@
 // Proves that a kind that always has the element never supplies an outline's three matches.
-import ./census { Census, are_decks_of, counts_add_up, sum_by_kind }
+import ./atlas_specs { has_three_telling_matches, sometimes_lacks }
+import ./census { Census, are_decks_of, counts_add_up, lies_in, sum_by_kind }
 import ./counting { Cell }
 import ./decks { Deck }
 import ./elements { Element }
 import ./expectation { certain_among, certain_in }
 import ./hexagons { Hexagon, Width }
-import ./mixtures { lies_in }
 import ./survey { Place }
-
-// Some name of this kind lacks the element.
-spec fn sometimes_lacks(places: [Place], element: Element, kind: Int) -> Bool {
-  any place in places { place.kind == kind and not place.has(element) }
-}
-
-// At least three places in the area have the element, though others of their kinds lack it.
-pub spec fn has_three_telling_matches(
-  places: [Place],
-  width: Width,
-  element: Element,
-  area: [Hexagon],
-) -> Bool {
-  opaque
-
-  places.count(
-    place => lies_in(place, area, width)
-      and place.has(element)
-      and sometimes_lacks(places, element, place.kind)
-  ) >= 3
-}
 
 // The hexagon of each place whose kind always has the element.
 spec fn certain_homes(places: [Place], width: Width, element: Element) -> [Hexagon] {

@@ -1,5 +1,6 @@
 // Proves that an area never stands out just for its mix of kinds, despite rounding.
-import ./census { Census, count_kind, kind_share, one_more_kind }
+import ./atlas_specs { count_kind_within, has_raised_kind }
+import ./census { Census, count_kind, kind_share, lies_in, one_more_kind }
 import ./concentrations { stands_out }
 import ./counting { Count }
 import ./elements { Element }
@@ -7,41 +8,6 @@ import ./expectation { is_average }
 import ./hexagons { Hexagon, Width }
 import ./shares { Share }
 import ./survey { Place }
-
-pub spec fn lies_in(place: Place, area: [Hexagon], width: Width) -> Bool {
-  area.has(hexagons.containing(place.point, width))
-}
-
-spec fn count_kind_within(
-  places: [Place],
-  width: Width,
-  element: Element,
-  kind: Int,
-  area: [Hexagon],
-) -> Count {
-  Count {
-    names: places.count(place => place.kind == kind and lies_in(place, area, width)),
-    matches: places.count(
-      place => place.kind == kind and (lies_in(place, area, width) and place.has(element))
-    ),
-  }
-}
-
-// The element's exact share of some kind's names is greater in the area than in the whole survey.
-pub spec fn has_raised_kind(
-  places: [Place],
-  width: Width,
-  element: Element,
-  area: [Hexagon],
-) -> Bool {
-  opaque
-
-  any kind: Int {
-    inside = count_kind_within(places, width, element, kind, area)
-    overall = count_kind(places, element, kind)
-    inside.matches * overall.names > overall.matches * inside.names
-  }
-}
 
 // Four times the share that's a quarter above this one, or a quarter of the way from it to 100%.
 // That is more than rounding can add, and less than a high share needs.
