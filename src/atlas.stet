@@ -1,21 +1,23 @@
 // Works out all that the picture shows: one grid of hexagons, and a map of it for each element.
 import ./atlas_specs {
   expects_survey_share, has_raised_kind, has_three_telling_matches, has_true_expectations,
-  has_true_findings, has_true_shares, is_gathered, is_hexagon_core, is_hexagon_group, never_meet,
+  has_true_findings, has_true_shares, is_gathered, never_meet,
 }
-import ./census {
-  Census, all_tallies_add_up, decks_add_up, is_one_kind, one_kind_is_exact, places_are_summed,
-  places_are_tallied, sums_add_up, tallies_add_up,
-}
-import ./certainty { all_certain_are_counted, three_matches_are_telling }
-import ./concentrations { are_apart, is_core, is_group, which_are_high }
+import ./census { Census, is_one_kind }
+import ./concentrations { which_are_high }
 import ./counting { Cell, Tally, count_at, is_mutual, lists_neighbors, lists_others_once }
 import ./decks { Deck, lists_homes }
 import ./elements { Element }
-import ./expectation { Expectation, is_average, is_survey_share, sum_at, top_up_is_exact }
+import ./expectation { Expectation, is_average, sum_at }
 import ./hexagons { Hexagon, Width, touches }
 import ./kinds { Kinds }
-import ./mixtures { some_kind_is_raised }
+import ./lemmas/deck_sums { decks_add_up }
+import ./lemmas/raised_kind { some_kind_is_raised }
+import ./lemmas/survey_share { one_kind_is_pooled }
+import ./lemmas/telling_matches { all_certain_are_counted, three_matches_are_telling }
+import ./lemmas/true_expectations { places_are_summed, sums_add_up }
+import ./lemmas/true_findings { apart_on_map, is_at, shape_on_map }
+import ./lemmas/true_shares { all_tallies_add_up, places_are_tallied, tallies_add_up }
 import ./shares { Share }
 import ./sizing { Evidence }
 import ./survey { Place }
@@ -76,47 +78,6 @@ fn commonest_names(area: [Hexagon], names: Map<Hexagon, List<Text>>) -> List<Tex
   ranked.first_items(3).map(entry => entry.key)
 }
 
-proof fn one_kind_is_pooled(
-  map: ElementMap,
-  cells: [Cell],
-  places: [Place],
-  width: Width,
-  element: Element,
-  evidence: Int,
-) {
-  spec census = Census.of(places, width, element)
-
-  require is_one_kind(places)
-  require has_true_expectations(map, cells, census, evidence)
-    and has_true_findings(map, cells, census)
-
-  claim expects_survey_share(map, census)
-
-  prove every index, cell in cells { is_survey_share(map.expected[index], census.overall()) } by {
-    one_kind_is_exact(places, width, element, other => other == cell.hexagon)
-    one_kind_is_exact(places, width, element, other => touches(cell.hexagon, other))
-    top_up_is_exact(
-      map.expected[index],
-      census.at(cell.hexagon).names,
-      census.sum_at(cell.hexagon),
-      census.within(other => touches(cell.hexagon, other)).names,
-      census.sum_within(other => touches(cell.hexagon, other)),
-      census.overall(),
-      evidence,
-    )
-  }
-
-  prove every found in map.findings { is_survey_share(found.expected, census.overall()) } by {
-    one_kind_is_exact(places, width, element, hexagon => found.hexagons.has(hexagon))
-  }
-}
-
-spec fn is_at(area: [Hexagon], positions: [Size], cells: [Cell]) -> Bool {
-  area.size == positions.size and every index, position in positions {
-    position < cells.size and area[index] == cells[position].hexagon
-  }
-}
-
 fn hexagons_at(cells: [Cell], positions: [Size]) -> List<Hexagon> {
   claim is_at(result, positions, cells)
   claim if cells.all_distinct(cell => cell.hexagon) {
@@ -124,41 +85,6 @@ fn hexagons_at(cells: [Cell], positions: [Size]) -> List<Hexagon> {
   }
 
   positions.map(position => cells[position].hexagon)
-}
-
-// A group or a core of positions in the lists of neighbors is one of hexagons on the map.
-proof fn shape_on_map(
-  area: [Hexagon],
-  positions: [Size],
-  cells: [Cell],
-  neighbors: [List<Size>],
-  shows_high: [Bool],
-) {
-  require cells.all_distinct(cell => cell.hexagon)
-  require neighbors.size == cells.size and shows_high.size == cells.size
-  require every index, cell in cells { lists_neighbors(neighbors[index], cell.hexagon, cells) }
-  require is_at(area, positions, cells)
-
-  claim if is_group(positions, shows_high, neighbors) { is_hexagon_group(area, cells, shows_high) }
-  claim if is_core(positions, shows_high, neighbors) { is_hexagon_core(area, cells, shows_high) }
-
-  prove every position, cell in cells { area.has(cell.hexagon) == positions.has(position) }
-}
-
-proof fn apart_on_map(
-  first_area: [Hexagon],
-  second_area: [Hexagon],
-  first: [Size],
-  second: [Size],
-  cells: [Cell],
-  neighbors: [List<Size>],
-) {
-  require cells.all_distinct(cell => cell.hexagon) and neighbors.size == cells.size
-  require every index, cell in cells { lists_neighbors(neighbors[index], cell.hexagon, cells) }
-  require is_at(first_area, first, cells) and is_at(second_area, second, cells)
-  require are_apart(first, second, neighbors)
-
-  claim never_meet(first_area, second_area)
 }
 
 fn map_element(

@@ -1,5 +1,5 @@
 // The terms in which `atlas.build` claims that its maps are true to the survey. None of this runs.
-// The lemmas for each term are in lemmas/, in a file that's named after it.
+// Each `has_` or `expects_` term is proved in the file of lemmas/ that's named after it.
 import ./atlas { ElementMap }
 import ./census { Census, count_kind, lies_in }
 import ./concentrations { stands_out, which_are_high }

@@ -1,12 +1,15 @@
-// Proves that a kind that always has the element never supplies an outline's three matches.
-import ./atlas_specs { has_three_telling_matches, sometimes_lacks }
-import ./census { Census, are_decks_of, counts_add_up, lies_in, sum_by_kind }
-import ./counting { Cell }
-import ./decks { Deck }
-import ./elements { Element }
-import ./expectation { certain_among, certain_in }
-import ./hexagons { Hexagon, Width }
-import ./survey { Place }
+// Proves `has_three_telling_matches`: a kind that always has the element never supplies an
+// outline's three matches.
+import ../atlas_specs { has_three_telling_matches, sometimes_lacks }
+import ../census { Census, lies_in }
+import ../counting { Cell }
+import ../decks { Deck }
+import ../elements { Element }
+import ../expectation { certain_among, certain_in }
+import ../hexagons { Hexagon, Width }
+import ../survey { Place }
+import ./deck_sums { are_decks_of, sum_by_kind }
+import ./true_shares { counts_add_up }
 
 // The hexagon of each place whose kind always has the element.
 spec fn certain_homes(places: [Place], width: Width, element: Element) -> [Hexagon] {

@@ -1,13 +1,14 @@
-// Proves that an area never stands out just for its mix of kinds, despite rounding.
-import ./atlas_specs { count_kind_within, has_raised_kind }
-import ./census { Census, count_kind, kind_share, lies_in, one_more_kind }
-import ./concentrations { stands_out }
-import ./counting { Count }
-import ./elements { Element }
-import ./expectation { is_average }
-import ./hexagons { Hexagon, Width }
-import ./shares { Share }
-import ./survey { Place }
+// Proves `has_raised_kind`: an area never stands out just for its mix of kinds, despite rounding.
+import ../atlas_specs { count_kind_within, has_raised_kind }
+import ../census { Census, count_kind, kind_share, lies_in }
+import ../concentrations { stands_out }
+import ../counting { Count }
+import ../elements { Element }
+import ../expectation { is_average }
+import ../hexagons { Hexagon, Width }
+import ../shares { Share }
+import ../survey { Place }
+import ./deck_sums { one_more_kind }
 
 // Four times the share that's a quarter above this one, or a quarter of the way from it to 100%.
 // That is more than rounding can add, and less than a high share needs.
