@@ -1,23 +1,23 @@
 // Works out all that the picture shows: one grid of hexagons, and a map of it for each element.
 import ./atlas_specs {
   expects_survey_share, has_raised_kind, has_three_telling_matches, has_true_expectations,
-  has_true_findings, has_true_shares, is_gathered, never_meet,
+  has_true_findings, has_true_shares, is_gathered, is_grid_of,
 }
 import ./census { Census, is_one_kind }
-import ./concentrations { which_are_high }
-import ./counting { Cell, Tally, count_at, is_mutual, lists_neighbors, lists_others_once }
-import ./decks { Deck, lists_homes }
+import ./concentrations { Concentration }
+import ./counting { Cell, Tally }
+import ./decks { Deck }
 import ./elements { Element }
-import ./expectation { Expectation, is_average, sum_at }
-import ./hexagons { Hexagon, Width, touches }
+import ./expectation { Expectation }
+import ./hexagons { Hexagon, Width }
 import ./kinds { Kinds }
 import ./lemmas/deck_sums { decks_add_up }
 import ./lemmas/raised_kind { some_kind_is_raised }
 import ./lemmas/survey_share { one_kind_is_pooled }
-import ./lemmas/telling_matches { all_certain_are_counted, three_matches_are_telling }
-import ./lemmas/true_expectations { places_are_summed, sums_add_up }
-import ./lemmas/true_findings { apart_on_map, is_at, shape_on_map }
-import ./lemmas/true_shares { all_tallies_add_up, places_are_tallied, tallies_add_up }
+import ./lemmas/telling_matches { all_matches_are_telling }
+import ./lemmas/true_expectations { expectations_are_true }
+import ./lemmas/true_findings { findings_are_true, is_finding_for }
+import ./lemmas/true_shares { places_are_tallied, shares_are_true }
 import ./shares { Share }
 import ./sizing { Evidence }
 import ./survey { Place }
@@ -46,6 +46,19 @@ pub data Atlas {
   kinds: Kinds?,
   cells: List<Cell>,
   maps: List<ElementMap>,
+}
+
+// What all of an atlas's maps share. `neighbors` has an item for each cell, and `decks` for each
+// kind, with no matches yet.
+pub data Grid { width: Width, cells: List<Cell>, neighbors: List<List<Size>>, decks: List<Deck> }
+
+fn Grid.new(places: [Place], width: Width) -> Grid {
+  claim result.width == width and is_grid_of(result, places)
+
+  cells = counting.gather(places.map(place => place.point), width)
+  neighbors = counting.find_neighbors(cells)
+  unmatched = decks.gather(places, cells, width)
+  Grid { width, cells, neighbors, decks: unmatched }
 }
 
 // The names in each hexagon that have the element, each in a form that shows it.
@@ -78,129 +91,51 @@ fn commonest_names(area: [Hexagon], names: Map<Hexagon, List<Text>>) -> List<Tex
   ranked.first_items(3).map(entry => entry.key)
 }
 
-fn hexagons_at(cells: [Cell], positions: [Size]) -> List<Hexagon> {
-  claim is_at(result, positions, cells)
-  claim if cells.all_distinct(cell => cell.hexagon) {
-    every position, cell in cells { result.has(cell.hexagon) == positions.has(position) }
-  }
+fn describe(found: Concentration, cells: [Cell], names: Map<Hexagon, List<Text>>) -> Finding {
+  claim is_finding_for(result, found, cells)
 
-  positions.map(position => cells[position].hexagon)
+  area = found.cells.map(position => cells[position].hexagon)
+  examples = commonest_names(area, names)
+  Finding { hexagons: area, tally: found.tally, expected: found.expected, examples }
 }
 
-fn map_element(
-  places: [Place],
-  element: Element,
-  cells: [Cell],
-  neighbors: [List<Size>],
-  unmatched: [Deck],
-  width: Width,
-  evidence: Evidence,
-) -> ElementMap {
-  proved require is_gathered(cells, places, width)
-  proved require lists_homes(unmatched, places, cells, width)
-  proved require every deck in unmatched { deck.matches == 0 }
-  proved require neighbors.size == cells.size
-    and is_mutual(neighbors)
-    and lists_others_once(neighbors)
-  proved require every index, cell in cells {
-    lists_neighbors(neighbors[index], cell.hexagon, cells)
-  }
+fn map_element(places: [Place], element: Element, grid: Grid, evidence: Evidence) -> ElementMap {
+  proved require is_grid_of(grid, places)
 
-  spec census = Census.of(places, width, element)
+  spec census = Census.of(places, grid.width, element)
   claim result.element == element
-  claim has_true_shares(result, cells, census, evidence)
-  claim has_true_expectations(result, cells, census, evidence)
-  claim has_true_findings(result, cells, census)
+  claim has_true_shares(result, grid.cells, census, evidence)
+  claim has_true_expectations(result, grid.cells, census, evidence)
+  claim has_true_findings(result, grid.cells, census)
   claim if is_one_kind(places) { expects_survey_share(result, census) } by {
-    one_kind_is_pooled(result, cells, places, width, element, evidence)
+    one_kind_is_pooled(result, grid.cells, places, grid.width, element, evidence)
   }
 
   claim every found in result.findings {
-    has_raised_kind(places, width, element, found.hexagons)
+    has_raised_kind(places, grid.width, element, found.hexagons)
   } by {
-    some_kind_is_raised(places, width, element, found.hexagons, found.expected)
+    some_kind_is_raised(places, grid.width, element, found.hexagons, found.expected)
   }
 
   claim every found in result.findings {
-    has_three_telling_matches(places, width, element, found.hexagons)
+    has_three_telling_matches(places, grid.width, element, found.hexagons)
   }
 
-  tallies = counting.tally(cells, places, width, element)
-  proof places_are_tallied(places, width, element, cells, tallies)
-  proof all_tallies_add_up(census, cells, tallies)
-  prove every index, cell in cells {
-    count_at(tallies, neighbors[index]) == census.within(other => touches(cell.hexagon, other))
-  } by {
-    tallies_add_up(census, cells, tallies, neighbors[index], other => touches(cell.hexagon, other))
-  }
-
+  tallies = counting.tally(grid.cells, places, grid.width, element)
   is_match = places.map(place => place.has(element))
-  matched = decks.with_matches(unmatched, places, is_match)
-  proof decks_add_up(places, width, element, cells, tallies, matched)
+  matched = decks.with_matches(grid.decks, places, is_match)
+  proof places_are_tallied(places, grid.width, element, grid.cells, tallies)
+  proof decks_add_up(places, grid.width, element, grid.cells, tallies, matched)
+
   by_kind = matched.map(deck => deck.tally())
-  shown = shares.estimate_all(tallies, neighbors, evidence)
-  expected = Expectation(matched, tallies, neighbors, evidence)
-  proof places_are_summed(places, width, element, cells, matched, expected.sums)
-  proof all_certain_are_counted(places, width, element, cells, matched, expected.certain)
-  prove every index, cell in cells {
-    sum_at(expected.sums, neighbors[index])
-      == census.sum_within(other => touches(cell.hexagon, other))
-  } by {
-    sums_add_up(
-      census,
-      cells,
-      expected.sums,
-      neighbors[index],
-      other => touches(cell.hexagon, other),
-    )
-  }
-
-  outlined = concentrations.find(tallies, matched, expected, neighbors, evidence)
-  names = matching_names(places, width, element, is_match)
-  var findings = List<Finding>()
-  for done, found in outlined {
-    invariant findings.size == done
-
-    area = hexagons_at(cells, found.cells)
-    proof shape_on_map(area, found.cells, cells, neighbors, which_are_high(shown, expected.shares))
-    proof tallies_add_up(census, cells, tallies, found.cells, hexagon => area.has(hexagon))
-    proof sums_add_up(census, cells, expected.sums, found.cells, hexagon => area.has(hexagon))
-    proof three_matches_are_telling(
-      places, width, element, cells, expected.certain, found.cells, area,
-    )
-
-    // The expected share is of the places in the area. Saying so here keeps the proof quick.
-    prove is_average(
-      found.expected,
-      census.sum_within(hexagon => area.has(hexagon)),
-      found.tally.names,
-      census.units(),
-    )
-    examples = commonest_names(area, names)
-    findings.push(Finding {
-      hexagons: area,
-      tally: found.tally,
-      expected: found.expected,
-      examples,
-    })
-  }
-
-  prove every later in 0..findings.size {
-    every earlier in 0..later {
-      never_meet(findings[earlier].hexagons, findings[later].hexagons)
-    }
-  } by {
-    apart_on_map(
-      findings[earlier].hexagons,
-      findings[later].hexagons,
-      outlined[earlier].cells,
-      outlined[later].cells,
-      cells,
-      neighbors,
-    )
-  }
-
-  ElementMap {
+  shown = shares.estimate_all(tallies, grid.neighbors, evidence)
+  expected = Expectation(matched, tallies, grid.neighbors, evidence)
+  spec decks_used = matched  // The code moves these two, and the proofs still need them.
+  spec expectation_used = expected
+  outlined = concentrations.find(tallies, matched, expected, grid.neighbors, evidence)
+  names = matching_names(places, grid.width, element, is_match)
+  findings = outlined.map(found => describe(found, grid.cells, names))
+  map = ElementMap {
     element,
     overall: counting.total(tallies),
     by_kind,
@@ -209,6 +144,12 @@ fn map_element(
     expected: expected.shares,
     findings,
   }
+
+  proof shares_are_true(map, grid, places, evidence)
+  proof expectations_are_true(map, grid, places, evidence, decks_used, expectation_used)
+  proof findings_are_true(map, grid, places, expectation_used, outlined)
+  proof all_matches_are_telling(map, grid, places, decks_used, expectation_used, outlined)
+  map
 }
 
 pub fn build(
@@ -246,13 +187,9 @@ pub fn build(
     }
   }
 
-  cells = counting.gather(places.map(place => place.point), width)
-  neighbors = counting.find_neighbors(cells)
-  unmatched = decks.gather(places, cells, width)
-  maps = wanted.map(
-    element => map_element(places, element, cells, neighbors, unmatched, width, evidence)
-  )
-  Atlas { width, evidence, kinds, cells, maps }
+  grid = Grid(places, width)
+  maps = wanted.map(element => map_element(places, element, grid, evidence))
+  Atlas { width, evidence, kinds, cells: take grid.cells, maps }
 }
 
 pub fn Atlas.summary(self) -> Text {

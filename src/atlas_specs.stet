@@ -1,9 +1,10 @@
 // The terms in which `atlas.build` claims that its maps are true to the survey. None of this runs.
 // Each `has_` or `expects_` term is proved in the file of lemmas/ that's named after it.
-import ./atlas { ElementMap }
+import ./atlas { ElementMap, Grid }
 import ./census { Census, count_kind, lies_in }
 import ./concentrations { stands_out, which_are_high }
-import ./counting { Cell, Count, Tally }
+import ./counting { Cell, Count, Tally, is_mutual, lists_neighbors, lists_others_once }
+import ./decks { lists_homes }
 import ./elements { Element }
 import ./expectation { is_average, is_survey_share, is_topped_up_average }
 import ./hexagons { Hexagon, Width, are_connected, holds, touches }
@@ -20,6 +21,19 @@ pub spec fn is_gathered(cells: [Cell], places: [Place], width: Width) -> Bool {
     and every place in places {
       any cell in cells { cell.hexagon == hexagons.containing(place.point, width) }
     }
+}
+
+// The grid has the places' cells, those cells' neighbors, and the places' decks with no matches.
+pub spec fn is_grid_of(grid: Grid, places: [Place]) -> Bool {
+  is_gathered(grid.cells, places, grid.width)
+    and grid.neighbors.size == grid.cells.size
+    and (every index, cell in grid.cells {
+      lists_neighbors(grid.neighbors[index], cell.hexagon, grid.cells)
+    })
+    and is_mutual(grid.neighbors)
+    and lists_others_once(grid.neighbors)
+    and lists_homes(grid.decks, places, grid.cells, grid.width)
+    and every deck in grid.decks { deck.matches == 0 }
 }
 
 // Every place is in one of the cells, and each cell's tally counts the places in it.

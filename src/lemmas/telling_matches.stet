@@ -1,14 +1,17 @@
 // Proves `has_three_telling_matches`: a kind that always has the element never supplies an
 // outline's three matches.
-import ../atlas_specs { has_three_telling_matches, sometimes_lacks }
+import ../atlas { ElementMap, Grid }
+import ../atlas_specs { has_three_telling_matches, has_true_findings, sometimes_lacks }
 import ../census { Census, lies_in }
+import ../concentrations { Concentration }
 import ../counting { Cell }
 import ../decks { Deck }
 import ../elements { Element }
-import ../expectation { certain_among, certain_in }
+import ../expectation { Expectation, certain_among, certain_in }
 import ../hexagons { Hexagon, Width }
 import ../survey { Place }
 import ./deck_sums { are_decks_of, sum_by_kind }
+import ./true_findings { are_findings_for }
 import ./true_shares { counts_add_up }
 
 // The hexagon of each place whose kind always has the element.
@@ -42,7 +45,7 @@ proof fn certain_are_counted(
 }
 
 // For each cell, `certain` counts the places in it whose kind always has the element.
-pub spec fn counts_certain(
+spec fn counts_certain(
   certain: [Size],
   cells: [Cell],
   places: [Place],
@@ -57,7 +60,7 @@ pub spec fn counts_certain(
 }
 
 // What `Expectation.new` claims of its counts is enough.
-pub proof fn all_certain_are_counted(
+proof fn all_certain_are_counted(
   places: [Place],
   width: Width,
   element: Element,
@@ -93,7 +96,7 @@ proof fn matches_split(
 }
 
 // What `concentrations.find` claims of a concentration at these positions is enough.
-pub proof fn three_matches_are_telling(
+proof fn three_matches_are_telling(
   places: [Place],
   width: Width,
   element: Element,
@@ -125,4 +128,38 @@ pub proof fn three_matches_are_telling(
     place => place.has(element),
     place => sometimes_lacks(places, element, place.kind),
   )
+}
+
+pub proof fn all_matches_are_telling(
+  map: ElementMap,
+  grid: Grid,
+  places: [Place],
+  by_kind: [Deck],
+  expected: Expectation,
+  outlined: [Concentration],
+) {
+  require are_decks_of(by_kind, places, map.element, grid.cells, grid.width)
+  require expected.certain.size == grid.cells.size
+  require every home, count in expected.certain { count == certain_in(home, by_kind) }
+  require are_findings_for(map, outlined, grid, expected)
+  require has_true_findings(map, grid.cells, Census.of(places, grid.width, map.element))
+
+  claim every found in map.findings {
+    has_three_telling_matches(places, grid.width, map.element, found.hexagons)
+  }
+
+  all_certain_are_counted(places, grid.width, map.element, grid.cells, by_kind, expected.certain)
+  prove every index, found in map.findings {
+    has_three_telling_matches(places, grid.width, map.element, found.hexagons)
+  } by {
+    three_matches_are_telling(
+      places,
+      grid.width,
+      map.element,
+      grid.cells,
+      expected.certain,
+      outlined[index].cells,
+      found.hexagons,
+    )
+  }
 }

@@ -1,13 +1,15 @@
-// Toward `has_true_expectations`: adding up the cells' sums adds up their places' kinds' shares.
-import ../atlas_specs { is_gathered }
+// Proves `has_true_expectations`: adding up the cells' sums adds up their places' kinds' shares.
+import ../atlas { ElementMap, Grid }
+import ../atlas_specs { has_true_expectations, is_gathered, is_grid_of, is_tallied }
 import ../census { Census, kind_share }
-import ../counting { Cell }
+import ../counting { Cell, count_all, count_at }
 import ../decks { Deck }
 import ../elements { Element }
-import ../expectation { in_units, sum_at, sum_in }
-import ../hexagons { Hexagon, Width }
+import ../expectation { Expectation, in_units, is_topped_up_average, sum_at, sum_in }
+import ../hexagons { Hexagon, Width, touches }
 import ../survey { Place }
 import ./deck_sums { are_decks_of, sum_by_kind }
+import ./true_shares { all_tallies_add_up, neighbors_add_up }
 
 // Every place is in one of the cells, and each cell's sum is of the places in it.
 pub spec fn is_summed(census: Census, cells: [Cell], sums: [i128]) -> Bool {
@@ -20,7 +22,7 @@ pub spec fn is_summed(census: Census, cells: [Cell], sums: [i128]) -> Bool {
 }
 
 // What `Expectation.new` claims of its sums is enough.
-pub proof fn places_are_summed(
+proof fn places_are_summed(
   places: [Place],
   width: Width,
   element: Element,
@@ -75,4 +77,52 @@ pub proof fn sums_add_up(
 
   area = positions.map(position => cells[position].hexagon)
   area_sums_add_up(census, area)
+}
+
+// What `Expectation.new` claims of its shares is enough.
+pub proof fn expectations_are_true(
+  map: ElementMap,
+  grid: Grid,
+  places: [Place],
+  evidence: Int,
+  by_kind: [Deck],
+  expected: Expectation,
+) {
+  spec census = Census.of(places, grid.width, map.element)
+
+  require is_grid_of(grid, places) and is_tallied(census, grid.cells, map.tallies)
+  require are_decks_of(by_kind, places, map.element, grid.cells, grid.width)
+  require expected.units == count_all(map.tallies).names * 1_000_000_000
+  require expected.sums.size == grid.cells.size and map.expected.size == grid.cells.size
+  require every cell, sum in expected.sums { sum == sum_in(cell, by_kind, expected.units) }
+  require every cell, own in map.tallies {
+    is_topped_up_average(
+      map.expected[cell],
+      own.names,
+      expected.sums[cell],
+      count_at(map.tallies, grid.neighbors[cell]).names,
+      sum_at(expected.sums, grid.neighbors[cell]),
+      count_all(map.tallies),
+      evidence,
+    )
+  }
+
+  claim has_true_expectations(map, grid.cells, census, evidence)
+  claim expected.units == census.units() and is_summed(census, grid.cells, expected.sums)
+
+  all_tallies_add_up(census, grid.cells, map.tallies)
+  neighbors_add_up(census, grid, places, map.tallies)
+  places_are_summed(places, grid.width, map.element, grid.cells, by_kind, expected.sums)
+  prove every index, cell in grid.cells {
+    sum_at(expected.sums, grid.neighbors[index])
+      == census.sum_within(other => touches(cell.hexagon, other))
+  } by {
+    sums_add_up(
+      census,
+      grid.cells,
+      expected.sums,
+      grid.neighbors[index],
+      other => touches(cell.hexagon, other),
+    )
+  }
 }

@@ -1,9 +1,11 @@
-// Toward `has_true_shares`: adding up the cells' tallies counts the places in them.
-import ../atlas_specs { is_gathered, is_tallied }
+// Proves `has_true_shares`: adding up the cells' tallies counts the places in them.
+import ../atlas { ElementMap, Grid }
+import ../atlas_specs { has_true_shares, is_gathered, is_grid_of, is_tallied }
 import ../census { Census }
 import ../counting { Cell, Tally, count_all, count_at }
 import ../elements { Element }
-import ../hexagons { Hexagon, Width, holds }
+import ../hexagons { Hexagon, Width, holds, touches }
+import ../shares { is_topped_up }
 import ../survey { Place }
 
 // What `counting.tally` claims of its result is enough.
@@ -84,4 +86,37 @@ pub proof fn all_tallies_add_up(census: Census, cells: [Cell], tallies: [Tally])
   counts_add_up(census.matches, area)
   prove tallies.map(tally => tally.names) == area.map(hexagon => census.names.count_of(hexagon))
   prove tallies.map(tally => tally.matches) == area.map(hexagon => census.matches.count_of(hexagon))
+}
+
+pub proof fn neighbors_add_up(census: Census, grid: Grid, places: [Place], tallies: [Tally]) {
+  require is_grid_of(grid, places) and is_tallied(census, grid.cells, tallies)
+
+  claim every index, cell in grid.cells {
+    count_at(tallies, grid.neighbors[index]) == census.within(other => touches(cell.hexagon, other))
+  } by {
+    tallies_add_up(
+      census,
+      grid.cells,
+      tallies,
+      grid.neighbors[index],
+      other => touches(cell.hexagon, other),
+    )
+  }
+}
+
+// What `shares.estimate_all` claims of its result is enough.
+pub proof fn shares_are_true(map: ElementMap, grid: Grid, places: [Place], evidence: Int) {
+  spec census = Census.of(places, grid.width, map.element)
+
+  require is_grid_of(grid, places) and is_tallied(census, grid.cells, map.tallies)
+  require map.overall.count() == count_all(map.tallies) and map.shares.size == map.tallies.size
+  require every index, own in map.tallies {
+    nearby = count_at(map.tallies, grid.neighbors[index])
+    is_topped_up(map.shares[index], own.count(), nearby, count_all(map.tallies), evidence)
+  }
+
+  claim has_true_shares(map, grid.cells, census, evidence)
+
+  all_tallies_add_up(census, grid.cells, map.tallies)
+  neighbors_add_up(census, grid, places, map.tallies)
 }
