@@ -27,7 +27,7 @@ pub spec fn count_kind(places: [Place], element: Element, kind: Int) -> Count {
   }
 }
 
-// It's rounded down, in units of which a billion for each of the survey's names make a whole.
+// It's rounded down, in units of which a billion for each of the survey's names make 100%.
 pub spec fn kind_share(places: [Place], element: Element, kind: Int) -> Int {
   count = count_kind(places, element, kind)
   count.matches * (places.size * 1_000_000_000) / max(count.names, 1)

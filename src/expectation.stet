@@ -11,7 +11,7 @@ import ./sizing { Evidence }
 
 const precision = 1_000_000_000
 
-// `units` is how many units make a whole. For each cell, `sums` adds up its names' kinds' shares,
+// `units` is how many units make 100%. For each cell, `sums` adds up its names' kinds' shares,
 // in those units, `shares` has what its shown share is compared with, and `certain` counts its
 // names whose kind always has the element.
 pub data Expectation { units: Int, sums: List<i128>, shares: List<Share>, certain: List<Size> }

@@ -96,6 +96,7 @@ proof fn counts_on_map(
   claim count_at(tallies, positions) == census.within(hexagon => area.has(hexagon))
   claim sum_at(sums, positions) == census.sum_within(hexagon => area.has(hexagon))
 
+  // No hexagon has two cells, so the area takes in no cell at any other position.
   prove every position, cell in cells { area.has(cell.hexagon) == positions.has(position) }
 
   tallies_add_up(census, cells, tallies, positions, hexagon => area.has(hexagon))
